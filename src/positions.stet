@@ -1,0 +1,81 @@
+// Works out what the sampled offsets say about how far the importer read.
+
+// One look at the running importer. Its parts are read in the order that they're listed here.
+pub data Sample {
+  bytes_read: Size,  // by all of its processes, from anything
+  output: Size,      // its offset in the output
+  input: Size,       // its offset in the input, or 0 if it didn't have that open
+}
+
+// The output up to `output_end` can only come from records that start before `input_end`.
+pub data Window { output_end: Size, input_end: Size }
+
+pub type Trail {
+  // Only the samples at the furthest input offset so far. A lower one may be a second reader's, or
+  // come after a rewind, so it doesn't limit what was read.
+  pub readonly samples: List<Sample> = [],
+  pub readonly furthest: Size = 0,
+}
+  claim every sample in @samples { sample.input <= @furthest }
+  claim if @samples.last() is some(sample) { sample.input == @furthest }
+
+pub fn Trail.new() -> Trail { Trail {} }
+
+pub fn Trail.add(edit self, sample: Sample) {
+  claim @furthest == max(old @furthest, sample.input)
+
+  // An importer that maps its input, or reads it with pread, stays at offset 0 throughout.
+  if sample.input == 0 or sample.input < @furthest { return }
+  @samples.push(sample)
+  @furthest = sample.input
+}
+
+pub fn Trail.windows(self) -> List<Window> {
+  @samples.map(sample => Window { output_end: sample.output, input_end: sample.input })
+}
+
+// Returns the importer's reach, which is an offset that it can't have read past, or none if that
+// isn't known. `total_read` is its final count of bytes read, if the watcher saw it end. `margin`
+// is how much further the operator says that it may have gone.
+pub fn Trail.reach(self, total_read: Size?, margin: Size?) -> Int? {
+  // Nothing that the importer was seen to read is beyond its reach.
+  claim if result is some(reach) { reach >= @furthest + (margin else 0) }
+
+  // The last offset that was seen is never taken for the last that it got to.
+  claim if total_read is none and margin is none { result is none }
+
+  // It may have spent all of its later reads on the input.
+  claim if result is some(reach) and margin is none and total_read is some(total) {
+    @samples.last() is some(sample) and reach >= sample.input + total - sample.bytes_read
+  }
+
+  measured = if total_read is some(total) { @measured_reach(total) } else { none }
+  extra = margin else return measured
+  (measured else @furthest) + extra
+}
+
+// Linux counts a read just before it moves the offset, so a sample that falls between the two
+// comes up a buffer short. Using the last two samples covers that.
+fn Trail.measured_reach(self, total_read: Size) -> Int? {
+  if @samples.size < 2 { return none }
+  earlier = try reach_after(@samples[@samples.size - 2], total_read)
+  latest = try reach_after(@samples[@samples.size - 1], total_read)
+  max(earlier, latest)
+}
+
+// A total that's below the sample's count has missed a process, so it limits nothing.
+fn reach_after(sample: Sample, total_read: Size) -> Int? {
+  if total_read < sample.bytes_read { return none }
+  sample.input + (total_read - sample.bytes_read)
+}
+
+// The most that the input offset grew from one sample to the next, as a guide to a margin.
+pub fn Trail.longest_step(self) -> Int {
+  var longest = 0, previous = 0
+  for sample in @samples {
+    longest = max(longest, sample.input - previous)
+    previous = sample.input
+  }
+
+  longest
+}

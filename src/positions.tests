@@ -1,0 +1,59 @@
+// Each pair is a count of bytes read and an input offset.
+fn trail_of(looks: [(Size, Size)]) -> Trail {
+  var trail = Trail.new()
+  for (bytes_read, input) in looks { trail.add(Sample { bytes_read, output: 0, input }) }
+  trail
+}
+
+test "what was read after the last sample counts toward the reach" {
+  trail = trail_of([(1100, 100), (1200, 200)])
+  expect trail.reach(1200, none) == 200
+  expect trail.reach(1250, none) == 250
+  expect trail.reach(1250, 30) == 280
+}
+
+test "with no final count, only a margin gives a reach" {
+  trail = trail_of([(1100, 100), (1250, 250)])
+  expect trail.reach(none, none) is none
+  expect trail.reach(none, 30) == 280
+  expect trail.longest_step() == 150
+}
+
+test "a final count is no use without two offsets, or if it has lost a process" {
+  expect trail_of([]).reach(5000, none) is none
+  expect trail_of([(1100, 100)]).reach(5000, none) is none
+  expect trail_of([(1100, 0), (1200, 0), (1300, 0)]).reach(5000, none) is none
+  expect trail_of([(1100, 100), (1200, 200)]).reach(1150, none) is none
+}
+
+test "a sample that has counted a read, but has the offset from before it, doesn't cut the reach" {
+  expect trail_of([(1100, 100), (1300, 200)]).reach(1300, none) == 300
+}
+
+test "a lower offset, as when the leading reader has finished, doesn't cut the reach" {
+  trail = trail_of([(100, 600), (200, 700), (600, 300), (700, 400)])
+  expect trail.reach(700, none) == 1200
+  expect trail.windows().map(window => window.input_end) == [600, 700]
+}
+
+type Event = read_input(u8) | read_other(u8) | rewind | sample
+
+test "an importer never gets past its reach, whenever it's sampled" (events: List<Event>) {
+  var trail = Trail.new(), offset = 0, furthest = 0, total = 0
+  for event in events {
+    match event {
+      :read_input(size) => (offset, total) = (offset + size, total + size)
+      :read_other(size) => total += size
+      // A rewind hides the reads since the last sample, so the importer has to be seen before it.
+      :rewind => {
+        trail.add(Sample { bytes_read: total, output: 0, input: offset })
+        offset = 0
+      }
+      :sample => trail.add(Sample { bytes_read: total, output: 0, input: offset })
+    }
+
+    furthest = max(furthest, offset)
+  }
+
+  if trail.reach(total, none) is some(reach) { expect reach >= furthest }
+}
