@@ -1,0 +1,84 @@
+// The journal has a line for each entry: a CRC-32 in hex, a space, and the entry as JSON.
+import crc
+import file_details
+import io
+import json { Json }
+import ./fingerprint { Fingerprint }
+import ./positions { Sample, Trail }
+
+// All that's needed to divide the records later. Both paths are absolute.
+pub data Beginning {
+  input: Text,
+  input_key: Text,
+  header_lines: Size,
+  fingerprint: Fingerprint,
+  output: Text,
+  output_key: Text,
+  output_start: Size,  // What comes before this offset is from an earlier run.
+}
+
+pub type Fate = exited(Int) | killed(Int)
+
+pub data Ending {
+  fate: Fate,
+  total_read: Size?,  // the final count for `Sample.bytes_read`, if Linux gave one
+  output_size: Size,  // What comes after this offset is from a later run.
+}
+
+type Entry = began(Beginning) | sample(Sample) | ended(Ending)
+
+Entry is Json {
+  is_saved = true
+  tag = :member("entry")
+}
+
+pub data Journal {
+  beginning: Beginning,
+  trail: Trail,
+  ending: Ending? = none,  // none if the watcher didn't outlive the importer
+  damaged_lines: Int = 0,
+}
+
+pub data Unreadable {}
+
+// Fails with `exists` if there's a journal already.
+pub fn begin(path: Path, beginning: Beginning) { io.save_new(path, line_of(:began(beginning))) }
+
+// The sample survives a kill at once, and a power cut after the next `sync`.
+pub fn add_sample(path: Path, sample: Sample) {
+  file_details.append(path, line_of(:sample(sample)), 0o666)
+}
+
+pub fn sync(path: Path) { io.sync(path) }
+
+pub fn end(path: Path, ending: Ending) { io.append_lines(path, line_of(:ended(ending))) }
+
+// Damaged lines are counted and left out. That's safe, since no entry relies on another: with
+// fewer of them, less is known to be untouched.
+pub fn load(path: Path) -> Journal {
+  var lines = io.reader(path)
+  first = lines.read_line() else fail Unreadable {}
+  some(:began(beginning)) = entry_of(first) else fail Unreadable {}
+  var journal = Journal { beginning, trail: Trail.new() }
+  lines.each_line(line => match entry_of(line) {
+    some(:sample(sample)) => journal.trail.add(sample)
+    some(:ended(ending)) => journal.ending = ending
+    some(:began(_)) => fail Unreadable {}
+    none => journal.damaged_lines += 1
+  })
+
+  journal
+}
+
+fn line_of(entry: Entry) -> Text {
+  body = json.encode(entry)
+  "{checksum(body)} {body}\n"
+}
+
+fn entry_of(line: [u8]) -> Entry? {
+  (stated, some(body)) = line.cut(' ') else return none
+  if stated != checksum(body).bytes { return none }
+  json.try_decode<Entry>(try body.utf8())
+}
+
+fn checksum(body: [u8]) -> Text { crc.crc32(0, body).hex(8) }
