@@ -1,0 +1,57 @@
+import io
+import system { FakeDisk }
+
+with Fs, Disk, FileInfo, FileControl = FakeDisk.new()
+
+// The input has a record for each of the letters, which is its key. Each record takes 4 bytes.
+fn findings_for(letters: Str, output: Str, windows: [Window], reach: Int?) -> Findings {
+  io.save("in", letters.char_list().map(letter => "{letter},1\n").join(""))
+  io.save("out", output)
+  (input_file, output_file) = (io.open("in"), io.open("out"))
+  patterns = Patterns { input: Pattern.parse(`{id},*`), output: Pattern.parse(`+{id}`) }
+  run(patterns, Lines.of(input_file), Lines.of(output_file), windows, reach)
+}
+
+// Returns the first letter of each record's group.
+fn groups(letters: Str, output: Str, reach: Int?, windows: [Window] = []) -> Text {
+  findings = findings_for(letters, output, windows, reach)
+  List.filled_by(letters.size, at => findings.group_of(at, at * 4).name[..1]).join("")
+}
+
+test "records that were read and have no output are doubtful" {
+  expect groups("abcde", "+a\n+b\n", reach: 16) == "ffddu"
+}
+
+test "a record is doubtful if even its first byte was read" {
+  expect groups("abc", "", reach: 4) == "duu"
+  expect groups("abc", "", reach: 5) == "ddu"
+}
+
+test "a torn output finishes nothing, even if its key is whole" {
+  expect groups("abc", "+a\n+b", reach: 8) == "fdu"
+}
+
+test "a record that was dropped long before the tail is found" {
+  windows = [Window { output_end: 3, input_end: 12 }, Window { output_end: 9, input_end: 20 }]
+  expect groups("abcdef", "+a\n+c\n+d\n+e\n", 20, windows) == "fdfffu"
+}
+
+test "the offsets tell apart records that share a key" {
+  expect groups("aba", "+a\n+b\n", reach: 12) == "dfd"
+  expect groups("aba", "+a\n+b\n", reach: 8) == "ffu"
+  expect groups("aba", "+a\n+b\n", 12, [Window { output_end: 3, input_end: 8 }]) == "ffd"
+}
+
+test "with no reach, nothing is untouched" { expect groups("abc", "+b\n", reach: none) == "dfd" }
+
+test "an output that the offsets can't explain leaves nothing untouched" {
+  expect groups("abcd", "+a\n+c\n", reach: 4) == "fddd"
+  expect groups("abcd", "+a\n+b\n", 12, [Window { output_end: 6, input_end: 4 }]) == "fddd"
+}
+
+test "other lines in the output are counted, and change nothing" {
+  output = "starting\n+a\n+a\n+z\n+b"
+  expect groups("abc", output, reach: 8) == "fdu"
+  expect findings_for("abc", output, [], 8).unused
+    == Unused { incomplete: 1, without_key: 1, without_record: 2 }
+}
