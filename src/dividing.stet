@@ -1,0 +1,118 @@
+// Divides the records of an import that has ended, by its journal.
+import error
+import io
+import system
+import ./fingerprint
+import ./journal { Journal }
+import ./keys { Pattern }
+import ./lines { Lines }
+import ./results { Basis, Counts }
+import ./search { Findings, Patterns }
+
+// What the operator may add to the journal, or correct in it.
+pub data Choices { margin: Size? = none, input_key: Text? = none, output_key: Text? = none }
+
+pub data Report { counts: Counts, remarks: List<Text> }
+
+// The operator asked for something that can't be done, and nothing has been changed.
+pub data Refusal { message: Text }
+
+pub fn parse_patterns(input_key: Str, output_key: Str) -> Patterns {
+  input = Pattern.parse(input_key) catch e { fail Refusal { message: "--input-key: {e.message}" } }
+  output = Pattern.parse(output_key) catch e {
+    fail Refusal { message: "--output-key: {e.message}" }
+  }
+
+  if input.names != output.names {
+    fail Refusal { message: "--input-key and --output-key have to name the same parts" }
+  }
+
+  Patterns { input, output }
+}
+
+// Makes the folder `to`. The caller has to hold the job's lock.
+pub fn divide(journal_path: Path, to: Path, choices: Choices) -> Report {
+  if io.exists(to) {
+    fail Refusal { message: "{to.display()} exists already, so name a new folder with --out" }
+  }
+
+  history = journal.load(journal_path) catch journal.Unreadable(_) {
+    fail error.other("the journal's first line is damaged or repeated")
+  }
+
+  beginning = history.beginning
+  patterns = parse_patterns(
+    choices.input_key else beginning.input_key,
+    choices.output_key else beginning.output_key,
+  )
+  input = io.open(system.any_path(beginning.input))
+  fingerprint.check_stat(input, beginning.fingerprint)
+  output = open_output(history)
+
+  var records = Lines.of(input)
+  _ = records.take_header(beginning.header_lines)
+  outputs =
+    Lines.of(output, beginning.output_start, history.ending?.output_size else system.no_limit)
+  reach = history.trail.reach(history.ending?.total_read, choices.margin)
+  findings = search.run(patterns, records, outputs, history.trail.windows(), reach)
+
+  remarks = [describe_ending(history), describe_reach(history, findings, choices.margin)]
+    + describe_losses(history, findings.unused, output.size())
+  basis = Basis { input, beginning, input_key: patterns.input, findings }
+  Report { counts: results.save(to, basis, remarks), remarks }
+}
+
+// An importer may die before it makes its output. But if there was one, it has been moved.
+fn open_output(history: Journal) -> io.File {
+  io.open(system.any_path(history.beginning.output)) catch e {
+    if e.reason is not :missing or output_seen(history) > 0 { fail e }
+    io.open("/dev/null")
+  }
+}
+
+// The size that the output is known to have reached.
+fn output_seen(history: Journal) -> Int {
+  sampled = history.trail.samples.last()?.output else 0
+  max(history.ending?.output_size else sampled, history.beginning.output_start)
+}
+
+fn describe_ending(history: Journal) -> Text {
+  match history.ending?.fate {
+    some(:exited(code)) => "The importer exited with code {code}."
+    some(:killed(signal)) => "The importer was killed by signal {signal}."
+    none => "The journal doesn't say how the importer ended."
+  }
+}
+
+fn describe_reach(history: Journal, findings: Findings, margin: Size?) -> Text {
+  size = history.beginning.fingerprint.size
+  seen = "It was seen at input offset {history.trail.furthest} of {size}"
+  if findings.is_contradicted {
+    cause = if margin is none { "" } else { " The margin may be too small." }
+    return "{seen}, but it wrote records that it seemed not to have read. So none is called untouched.{cause}"
+  }
+
+  if findings.reach is some(reach) {
+    grounds = if margin is some(bytes) { "with a margin of {bytes} it" } else { "it" }
+    return "{seen}, and {grounds} read no further than {min(reach, size)}."
+  }
+
+  if history.trail.furthest == 0 {
+    return "It was never seen to move through the input, so no record is called untouched."
+  }
+
+  "{seen}, but it may have read on, so no record is called untouched. To say how far, divide again "
+    + "with --margin. Its longest step between two samples was {history.trail.longest_step()} bytes."
+}
+
+fn describe_losses(history: Journal, unused: search.Unused, output_size: Int) -> List<Text> {
+  losses = [
+    ("Output lines that are incomplete", unused.incomplete),
+    ("Output lines that don't fit the pattern", unused.without_key),
+    ("Output lines that no record was waiting for", unused.without_record),
+    ("Bytes that the output has lost since they were written", output_seen(history) - output_size),
+    ("Journal lines that are damaged", history.damaged_lines),
+  ]
+
+  losses.filter_map(((label, count)) => if count > 0 { "{label}: {count}" } else { none })
+}
