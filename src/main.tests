@@ -1,7 +1,8 @@
 // These tests run the real main on a simulated machine.
 import io
 import server/scenarios {
-  CommandResult, main_host, read_file, remove_file, run_command, write_file,
+  CommandResult, check_all_or_nothing, check_concurrent, main_host, read_file, remove_file,
+  run_command, write_file,
 }
 import ./fingerprint
 import ./journal { Beginning, Ending }
@@ -129,5 +130,113 @@ test "a bad request is refused, and earlier results are kept" with scenarios {
     options = each("--out kept", "--margin lots", "--input-key *", `--output-key {other}`)
     expect run_command("divide job {options}").exit_code == 2
     expect read_file("kept/review.tsv") == "my notes" and read_file("job/result/remaining") is none
+  })
+}
+
+test "whatever fails, the results are whole or missing" with scenarios {
+  on_machine(() => {
+    if each(true, false) {
+      leave_crash()
+    } else {
+      leave_import("id,kwh\na,1\n", "ok a\n", [], none)
+    }
+
+    check_all_or_nothing("divide job")
+  })
+}
+
+test "two divisions at once act as if one ran after the other" with scenarios {
+  on_machine(() => {
+    leave_crash()
+    second = each("divide job --margin 4", "divide job --out other")
+    check_concurrent("divide job", second, busy: ["is in use"])
+  })
+}
+
+// With so few, generated records often share a key.
+type Meter = a | b | c | d | e | f | g | h
+
+type Step =
+  | read_input(u8)  // reads some bytes
+  | commit(u8)      // imports one of the records that it has read, and buffers a line for it
+  | drop(u8)        // discards one without a word
+  | flush(u8)       // writes some of its buffer
+  | sample
+
+// An importer that knows what really became of each record.
+type Importer {
+  meters: List<Meter>,
+  offset: Size = header.size,
+  handled: Set<Int> = Set(),
+  line_ends: Map<Int, Int> = Map(),  // for each imported record, where its output line ends
+  output: Text = "",
+  flushed: Size = 0,
+  samples: List<Sample> = [],
+}
+
+const header = "id,n\n"
+const record_size = 9
+
+fn Importer.record(self, index: Int) -> Text { "{@meters[index].name},{index.zero_pad(6)}\n" }
+
+fn Importer.pick(edit self, choice: u8) -> Int? {
+  whole_records = (@offset - header.size) / record_size
+  ready = List.filled_by(whole_records, index => index).filter(index => not @handled.has(index))
+  if ready.is_empty() { return none }
+  index = ready[Int(choice) % ready.size]
+  @handled.add(index)
+  index
+}
+
+fn Importer.step(edit self, step: Step) {
+  match step {
+    :read_input(size) => {
+      @offset = min(@offset + Int(size) % 32, header.size + @meters.size * record_size)
+    }
+    :commit(choice) => if @pick(choice) is some(index) {
+      @output.add("ok {@meters[index].name}\n")
+      @line_ends[index] = @output.size
+    }
+    :drop(choice) => _ = @pick(choice)
+    :flush(size) => @flushed = min(@flushed + Int(size), @output.size)
+    :sample => @samples.push(Sample { bytes_read: @offset + 100, output: @flushed, input: @offset })
+  }
+}
+
+test "however an import dies, no record is lost or imported twice" (
+  meters: List<Meter>,
+  steps: List<Step>,
+) with scenarios {
+  var importer = Importer { meters }
+  start: List<Step> = [:sample, :read_input(20), :sample]
+  for step in start + steps { importer.step(step) }
+  records = List.filled_by(meters.size, index => importer.record(index))
+  total_read = importer.offset + 100
+  ending = Ending { fate: :killed(9), total_read, output_size: importer.flushed }
+  on_machine(() => {
+    output = importer.output[..importer.flushed]
+    leave_import(header + records.join(""), output, importer.samples, ending)
+    result = run_command("divide job")
+    review = read_file("job/result/review.tsv") else panic("there's no review list")
+    var remaining = copy header, finished = 0, doubtful = 0
+    for index, record in records {
+      is_listed = review.contains(record)
+      has_output = importer.line_ends.get(index) is some(end) and end <= importer.flushed
+      if header.size + index * record_size >= importer.offset {
+        expect not is_listed
+        remaining.add(record)
+      } else if is_listed {
+        expect not has_output or meters.count(meter => meter == meters[index]) > 1
+        doubtful += 1
+      } else {
+        expect has_output
+        finished += 1
+      }
+    }
+
+    expect read_file("job/result/remaining") == remaining and review.count("\n") == doubtful
+    untouched = records.size - finished - doubtful
+    expect result.stderr.contains("{finished} finished, {doubtful} doubtful, {untouched} untouched")
+    expect result.exit_code == if finished == records.size { 0 } else { 1 }
   })
 }
