@@ -5,4 +5,6 @@ limits src/main.stet
   // The journal names the input and the output, which are only ever read.
   may read anything
   may edit args
+  may run anything
+  only src/importer may use exec.any_program
   only src/dividing may use system.any_path

@@ -73,7 +73,7 @@ fn open_output(history: Journal) -> io.File {
 // The size that the output is known to have reached.
 fn output_seen(history: Journal) -> Int {
   sampled = history.trail.samples.last()?.output else 0
-  max(history.ending?.output_size else sampled, history.beginning.output_start)
+  max(max(history.ending?.output_size else 0, sampled), history.beginning.output_start)
 }
 
 fn describe_ending(history: Journal) -> Text {

@@ -22,7 +22,8 @@ pub type Fate = exited(Int) | killed(Int)
 pub data Ending {
   fate: Fate,
   total_read: Size?,  // the final count for `Sample.bytes_read`, if Linux gave one
-  output_size: Size,  // What comes after this offset is from a later run.
+  // What comes after this offset is from a later run. It's none if the file was missing.
+  output_size: Size?,
 }
 
 type Entry = began(Beginning) | sample(Sample) | ended(Ending)

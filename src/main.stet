@@ -1,20 +1,51 @@
-// resume-import divide JOB
+// resume-import watch --job FOLDER [OPTION...] IMPORTER [ARGUMENT...]
+// resume-import divide FOLDER [OPTION...]
 //
-// Divides the records of an import that died into finished, doubtful and untouched.
+// Follows an importer's offsets, and when it ends, divides its records into finished, doubtful and
+// untouched.
 import cli
 import error
 import io
 import settings
+import sockets
 import system
 import ./dividing { Choices, Refusal }
 import ./fingerprint { InputChanged }
+import ./importer { CannotStart, Importer }
+import ./journal { Beginning }
+import ./proc
 import ./results
+import ./watching { Watched }
 
 // Finds where to resume an import that died.
 type Command =
+  // run an import, and divide its records when it ends
+  | watch(importer: cli.Setting, arguments: cli.Rest, Watch)
   | divide(job: cli.File, Divide)  // divide the records of an import that has ended
 
 Command is cli.Cli
+
+data Watch {
+  job: cli.File,  // a folder for this run's journal and results
+  input: cli.File,  // the file that the importer reads
+  input_key: Text,  // where an input line has its key, such as '{meter},{time},*'
+  header_lines: Size = 0,  // how many lines come before the first record
+  output: cli.File,  // the file where the importer writes a line for each record that's done
+  output_key: Text,  // where such a line has the key, such as 'OK {meter} {time}'
+  append: Bool,  // the importer adds to an output that has earlier runs' lines
+  interval: Interval = 100ms,  // the time between samples
+}
+
+type Interval = Duration where it >= 1ms, "has to be at least 1ms"
+
+Watch is cli.Cli {
+  job as "--job FOLDER"
+  input as "--input FILE"
+  input_key as "--input-key PATTERN"
+  output as "--output FILE"
+  output_key as "--output-key PATTERN"
+  interval as "--interval DURATION"
+}
 
 data Divide {
   out: cli.File?,     // the new folder for the results, in place of JOB/result
@@ -36,6 +67,71 @@ table Exit      | code: u8 {
   refused       | 2
   input_changed | 3
   failed        | 4
+}
+
+fn watch(job: Path, program: cli.Setting, arguments: cli.Rest, options: Watch) -> u8 {
+  check_request(job, options)
+  io.make_folders(job)
+  held = lock(job)
+  journal_path: Path = "{job}/journal"
+  input = io.open(options.input.path())
+  journal.begin(journal_path, describe_beginning(input, options))
+  watched = Watched {
+    journal: journal_path,
+    input: proc.id_of(input),
+    output: options.output.path(),
+    interval: options.interval,
+  }
+
+  sockets.receive_signals([:int, :term, :hup], signals => {
+    running = Importer.start(program, arguments, held) catch CannotStart(failure) {
+      io.remove(journal_path)  // Nothing was imported, so the job's folder can be used again.
+      fail Refusal { message: "can't run {program.text()}: {failure.reason}" }
+    }
+
+    watching.follow(running, watched, signals)
+  })
+
+  divide_and_report(job, "{job}/result", Choices {})
+}
+
+// Finds the mistakes that would otherwise only show when the import was over.
+fn check_request(job: Path, options: Watch) {
+  _ = dividing.parse_patterns(options.input_key, options.output_key)
+  (input, output) = (options.input.path(), options.output.path())
+  if io.stat(input)?.kind != :file { refuse("--input has to be a regular file") }
+  if io.is_same_file(input, output) { refuse("--input and --output are the same file") }
+  if io.stat(output) is some(stat) {
+    if stat.kind is not :file { refuse("--output has to be a regular file") }
+    if stat.size > 0 and not options.append {
+      refuse(
+        "{options.output.text()} isn't empty: move it away, or pass --append if the importer adds to it"
+      )
+    }
+  }
+
+  if io.exists("{job}/journal") or io.exists("{job}/result") {
+    refuse("{job.display()} has been used already, and each run needs its own --job")
+  }
+}
+
+fn refuse(message: Str) { fail Refusal { message } }
+
+fn describe_beginning(input: io.File, options: Watch) -> Beginning {
+  Beginning {
+    input: absolute(options.input),
+    input_key: options.input_key,
+    header_lines: options.header_lines,
+    fingerprint: fingerprint.of(input),
+    output: absolute(options.output),
+    output_key: options.output_key,
+    output_start: watching.size_of(options.output.path()) else 0,
+  }
+}
+
+// Links are left as they are, so that one that's pointed at a new input counts as a change.
+fn absolute(file: cli.File) -> Text {
+  if file.text().starts_with("/") { file.text() } else { "{io.real_path(".")}/{file.text()}" }
 }
 
 fn divide(job: Path, out: Path?, options: Divide) -> u8 {
@@ -85,6 +181,7 @@ fn stop(exit: Exit, message: Str) -> u8 {
 fn main() -> u8 {
   command = cli.read<Command>("resume-import") catch e { return cli.report(e) }
   match command {
+    :watch(program, arguments, options) => watch(options.job.path(), program, arguments, options)
     :divide(job, options) => divide(job.path(), options.out?.path(), options)
   } catch e {
     match e {

@@ -1,8 +1,9 @@
 // These tests run the real main on a simulated machine.
+import exec { Script }
 import io
 import server/scenarios {
   CommandResult, check_all_or_nothing, check_concurrent, main_host, read_file, remove_file,
-  run_command, write_file,
+  run_command, start_command, wait, write_file,
 }
 import ./fingerprint
 import ./journal { Beginning, Ending }
@@ -164,7 +165,7 @@ type Step =
   | sample
 
 // An importer that knows what really became of each record.
-type Importer {
+type FakeImporter {
   meters: List<Meter>,
   offset: Size = header.size,
   handled: Set<Int> = Set(),
@@ -177,9 +178,9 @@ type Importer {
 const header = "id,n\n"
 const record_size = 9
 
-fn Importer.record(self, index: Int) -> Text { "{@meters[index].name},{index.zero_pad(6)}\n" }
+fn FakeImporter.record(self, index: Int) -> Text { "{@meters[index].name},{index.zero_pad(6)}\n" }
 
-fn Importer.pick(edit self, choice: u8) -> Int? {
+fn FakeImporter.pick(edit self, choice: u8) -> Int? {
   whole_records = (@offset - header.size) / record_size
   ready = List.filled_by(whole_records, index => index).filter(index => not @handled.has(index))
   if ready.is_empty() { return none }
@@ -188,7 +189,7 @@ fn Importer.pick(edit self, choice: u8) -> Int? {
   index
 }
 
-fn Importer.step(edit self, step: Step) {
+fn FakeImporter.step(edit self, step: Step) {
   match step {
     :read_input(size) => {
       @offset = min(@offset + Int(size) % 32, header.size + @meters.size * record_size)
@@ -207,7 +208,7 @@ test "however an import dies, no record is lost or imported twice" (
   meters: List<Meter>,
   steps: List<Step>,
 ) with scenarios {
-  var importer = Importer { meters }
+  var importer = FakeImporter { meters }
   start: List<Step> = [:sample, :read_input(20), :sample]
   for step in start + steps { importer.step(step) }
   records = List.filled_by(meters.size, index => importer.record(index))
@@ -238,5 +239,75 @@ test "however an import dies, no record is lost or imported twice" (
     untouched = records.size - finished - doubtful
     expect result.stderr.contains("{finished} finished, {doubtful} doubtful, {untouched} untouched")
     expect result.exit_code == if finished == records.size { 0 } else { 1 }
+  })
+}
+
+const watch_command =
+  `watch --job job --input in --input-key {id},* --output out --output-key +{id}`
+
+test "an importer that /proc says nothing about leaves nothing untouched" with scenarios {
+  on_machine(() => {
+    write_file("in", readings)
+    Exec.register("load", Script { steps: [:sleep(3s)], code: 7 })
+    process = start_command("{watch_command} --header-lines 1 load --fast in")
+    wait(1s)
+    write_file("out", "+a\n")
+    expect run_command("divide job").stderr.contains("still running")
+    expect run_command("{watch_command} --append load").exit_code == 2
+    expect process.wait_for_exit(1m) == 1
+    expect read_file("job/result/summary.txt") == """
+      5 records: 1 finished, 4 doubtful, 0 untouched
+      The importer exited with code 7.
+      It was never seen to move through the input, so no record is called untouched.
+
+      """
+    expect Exec.calls == [["load", "--fast", "in"]]
+  })
+}
+
+test "a mistake is refused before the importer starts" with scenarios {
+  on_machine(() => {
+    write_file("in", readings)
+    write_file("old", "+a\n")
+    options = each(
+      "--input absent",
+      "--input .",
+      "--output in --append",
+      "--output old",
+      "--output .",
+      `--output-key {other}`,
+      "--interval 0s",
+    )
+    expect run_command("{watch_command} {options} load").exit_code == 2
+    expect read_file("job/journal") is none and Exec.calls.is_empty()
+  })
+}
+
+test "an importer that can't start leaves the job free for another try" with scenarios {
+  on_machine(() => {
+    write_file("in", "")
+    Exec.only_scripts = true
+    Exec.register("load", Script {})
+    expect run_command("{watch_command} lode") == CommandResult {
+      exit_code: 2,
+      stderr: "resume-import: can't run lode: no such file or folder\n",
+    }
+
+    expect run_command("{watch_command} load").exit_code == 0
+  })
+}
+
+test "a full disk during the watch doesn't stop the import" with scenarios {
+  on_machine(() => {
+    write_file("in", "a,1\n")
+    Exec.register("load", Script { steps: [:sleep(5s)] })
+    process = start_command("{watch_command} load")
+    wait(1s)
+    write_file("out", "+a\n")
+    main_host().edit_disk(disk => disk.free_bytes = 0)
+    wait(1s)
+    main_host().edit_disk(disk => disk.free_bytes = 1 << 30)
+    expect process.wait_for_exit(1m) == 0
+    expect process.stderr().count("a sample was lost") == 1 and Exec.signals.is_empty()
   })
 }

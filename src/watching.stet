@@ -1,0 +1,76 @@
+// Journals the importer's offsets until it ends.
+import io
+import sockets
+import tasks
+import ./importer { Importer }
+import ./journal { Ending }
+import ./positions { Sample }
+import ./proc { FileId }
+
+// Samples start this close together, and slow down to the operator's interval, so that even an
+// importer that dies early has been seen.
+const first_pause = 1ms
+
+const sync_interval = 1s
+
+pub data Watched { journal: Path, input: FileId, output: Path, interval: Duration }
+
+type Watcher {
+  watched: Watched,
+  latest: Sample? = none,
+  is_latest_repeated: Bool = false,
+  unsynced_since: MonotonicTime? = none,
+  loses_counts: Bool = false,
+  warnings: Set<Text> = Set(),
+}
+
+// A signal from `signals` is passed on to the importer, and the watch goes on until that has ended.
+pub fn follow(take importer: Importer, watched: Watched, signals: sockets.SignalQueue) {
+  var watcher = Watcher { watched }, pause = first_pause
+  while not importer.has_ended() {
+    // Failing here would kill the import, and a missed sample only makes the reach less exact.
+    watcher.take_sample(importer.root) catch e { watcher.warn("a sample was lost: {e}") }
+    (_, signal) = tasks.race(() => importer.wait(pause), () => signals.next())
+    if signal is some(received) { importer.send(received) }
+    pause = min(pause * 2, watched.interval)
+  }
+
+  (fate, total_read) = importer.reap()
+  journal.end(watched.journal, Ending {
+    fate,
+    total_read: if watcher.loses_counts { none } else { total_read },
+    output_size: size_of(watched.output),
+  })
+}
+
+// Returns none if the file is missing.
+pub fn size_of(path: Path) -> Size? { Size.of((try io.stat(path)).size) }
+
+fn Watcher.take_sample(edit self, root: Int) {
+  observation = proc.observe(root, @watched.input, @watched.output)
+  if observation.loses_counts { @loses_counts = true }
+  if observation.is_stopped {
+    @warn("the importer is paused. If it wants a password, give it one without the terminal")
+  }
+
+  @record(observation.sample)
+  if @unsynced_since is some(since) and Clock.monotonic() - since >= sync_interval {
+    journal.sync(@watched.journal)
+    @unsynced_since = none
+  }
+}
+
+// An idle importer's sample is written just twice, since the reach is worked out from the last two.
+fn Watcher.record(edit self, sample: Sample) {
+  is_repeat = @latest == sample
+  if is_repeat and @is_latest_repeated { return }
+  journal.add_sample(@watched.journal, sample)
+  (@latest, @is_latest_repeated) = (sample, is_repeat)
+  if @unsynced_since is none { @unsynced_since = Clock.monotonic() }
+}
+
+fn Watcher.warn(edit self, message: Str) {
+  if @warnings.has(message) { return }
+  @warnings.add(message)
+  io.print_error("resume-import: {message}")
+}
