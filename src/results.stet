@@ -19,7 +19,7 @@ pub fn Counts.total(self) -> Int { @finished + @doubtful + @untouched }
 
 pub fn Counts.text(self) -> Text {
   totals = "{@finished} finished, {@doubtful} doubtful, {@untouched} untouched"
-  "{@total().with_noun("record", "records")}: {totals}"
+  "{@total()} {if @total() == 1 { "record" } else { "records" }}: {totals}"
 }
 
 table Doubt  | text: Str {

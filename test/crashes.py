@@ -1,0 +1,175 @@
+#!/usr/bin/env python3
+"""Runs the built program, $PROGRAM, on real importers, and kills them in different ways."""
+import json
+import os
+import shlex
+import signal
+import subprocess
+import sys
+import time
+from collections import Counter
+from pathlib import Path
+
+PROGRAM = os.environ["PROGRAM"]
+IMPORTER = [sys.executable, "-S", str(Path(__file__).resolve().with_name("importer.py"))]
+HEADER = b"meter,time,kwh\n"
+READINGS = [b"M%04d,T%03d,%d\n" % (n % 1000, n // 1000, n % 97) for n in range(100_000)]
+
+# The importer's two buffers hold about 450 readings. The rest allows for whatever else its
+# processes read near the end, which has to be taken for input.
+SHORT_LIST = 10_000
+
+
+def wait_until(condition):
+    deadline = time.monotonic() + 60
+    while not condition():
+        assert time.monotonic() < deadline, "waited too long"
+        time.sleep(0.01)
+
+
+def lines_of(name):
+    return Path(name).read_bytes().splitlines(keepends=True)
+
+
+def offsets_seen(job):
+    journal = Path(job, "journal")
+    whole_lines = journal.read_text().split("\n")[1:-1] if journal.exists() else []
+    entries = [json.loads(line.split(" ", 1)[1]) for line in whole_lines]
+    return [entry["input"] for entry in entries if entry.get("input")]
+
+
+def start(command, job="job", source="in", options=(), is_visible=True, is_held=False, **streams):
+    """Starts a watch, and lets the importer go on once its offset is in the journal."""
+    Path("go").unlink(missing_ok=True)
+    watcher = subprocess.Popen(
+        [PROGRAM, "watch", "--job", job, "--input", source, "--header-lines", "1"]
+        + ["--input-key", "{meter},{time},*", "--output", "out"]
+        + ["--output-key", "stored {time} of {meter}", *options, *command],
+        **streams,
+    )
+    if is_visible:
+        wait_until(lambda: len(offsets_seen(job)) >= 2)
+    if not is_held:
+        Path("go").touch()
+    return watcher
+
+
+def divide(*options):
+    return subprocess.run([PROGRAM, "divide", "job", *options]).returncode
+
+
+def check_groups(result="job/result", source="in"):
+    """Compares the groups with what the database really has. Returns the doubtful and untouched."""
+    header, *untouched = lines_of(f"{result}/remaining")
+    doubtful = [line.split(b"\t")[2] for line in lines_of(f"{result}/review.tsv")]
+    records = lines_of(source)[1:]
+    finished = set(records) - set(doubtful) - set(untouched)
+    stored = set(lines_of("database"))
+    logged = set(lines_of("out"))
+    assert header == HEADER
+    assert Counter([*finished, *doubtful, *untouched]) == Counter(records)
+    assert not stored & set(untouched), "a reading would be imported twice"
+    assert finished <= stored, "a reading would be lost"
+    assert finished == {
+        record for record in records if b"stored %s of %s\n" % (record[6:10], record[:5]) in logged
+    }
+    return doubtful, untouched
+
+
+def two_crashes_and_a_clean_finish():
+    source, reviewed = "in", []
+    for job, fault in [("first", ["die=30000"]), ("second", ["die=20001"]), ("third", [])]:
+        watcher = start([*IMPORTER, source, "out", *fault], job, source, ["--append"])
+        assert watcher.wait() == (1 if fault else 0)
+        doubtful, untouched = check_groups(f"{job}/result", source)
+        assert len(doubtful) < SHORT_LIST and bool(untouched) == bool(fault)
+        reviewed += doubtful
+        source = f"{job}/result/remaining"
+    stored = lines_of("database")
+    assert len(stored) == len(set(stored)) and set(stored) | set(reviewed) == set(READINGS)
+
+
+def reads_after_the_last_sample():
+    watcher = start([*IMPORTER, "in", "out", "die=60000"], is_held=True)
+    watcher.send_signal(signal.SIGSTOP)
+    Path("go").touch()
+    database, stored_bytes = Path("database"), len(b"".join(READINGS[:60000]))
+    wait_until(lambda: database.exists() and database.stat().st_size == stored_bytes)
+    time.sleep(0.5)
+    watcher.send_signal(signal.SIGCONT)
+    assert watcher.wait() == 1
+    doubtful, untouched = check_groups()
+    assert len(doubtful) < SHORT_LIST and untouched
+
+
+def a_signal_is_passed_on():
+    watcher = start([*IMPORTER, "in", "out", "hang=60000"])
+    wait_until(Path("hanging").exists)
+    watcher.send_signal(signal.SIGTERM)
+    assert watcher.wait() == 1
+    assert "killed by signal 15" in Path("job/result/summary.txt").read_text()
+    check_groups()
+
+
+def dropped_records_in_a_pipeline():
+    line = f"cat in | {shlex.join(IMPORTER)} - - drop=7000 die=50000"
+    with open("out", "wb") as output:
+        assert start(["sh", "-c", line], stdout=output).wait() == 1
+    doubtful, untouched = check_groups()
+    assert set(READINGS[6999:50000:7000]) <= set(doubtful) and untouched
+
+
+def a_wrapper_that_dies_first():
+    line = f"{shlex.join(IMPORTER)} in out hang=40000 & until [ -e hanging ]; do :; done"
+    assert start(["sh", "-c", line]).wait() == 1
+    doubtful, untouched = check_groups()
+    assert len(doubtful) < SHORT_LIST and untouched
+
+
+def a_mapped_input():
+    assert start([*IMPORTER, "in", "out", "mmap=1", "die=50000"], is_visible=False).wait() == 1
+    assert check_groups()[1] == []
+
+
+def the_watcher_is_killed():
+    watcher = start([*IMPORTER, "in", "out", "hang=40000"])
+    wait_until(Path("hanging").exists)
+    wait_until(lambda: offsets_seen("job")[-1] >= Path("database").stat().st_size)
+    assert divide() == 2
+    watcher.kill()
+    watcher.wait()
+    subprocess.run(["flock", "--wait", "20", "job", "true"], check=True)  # The importer has gone too.
+    assert divide() == 1
+    assert check_groups()[1] == []
+    assert divide("--margin", "8K", "--out", "again") == 1
+    doubtful, untouched = check_groups("again")
+    assert len(doubtful) < SHORT_LIST and untouched
+
+
+def the_input_is_edited_and_put_back():
+    watcher = start([*IMPORTER, "in", "out", "hang=1000"])
+    wait_until(Path("hanging").exists)
+    with open("in", "r+b", buffering=0) as source:
+        os.pwrite(source.fileno(), b"M", 0)
+        os.pwrite(source.fileno(), b"m", 0)
+    watcher.send_signal(signal.SIGINT)
+    assert watcher.wait() == 3 and divide() == 3
+    assert os.listdir("job") == ["journal"]
+
+
+top = Path.cwd()
+for case in [
+    two_crashes_and_a_clean_finish,
+    reads_after_the_last_sample,
+    a_signal_is_passed_on,
+    dropped_records_in_a_pipeline,
+    a_wrapper_that_dies_first,
+    a_mapped_input,
+    the_watcher_is_killed,
+    the_input_is_edited_and_put_back,
+]:
+    print("==", case.__name__, flush=True)
+    (top / case.__name__).mkdir()
+    os.chdir(top / case.__name__)
+    Path("in").write_bytes(HEADER + b"".join(READINGS))
+    case()

@@ -1,0 +1,41 @@
+"""A stand-in for the importer: importer.py INPUT OUTPUT [NAME=VALUE...]
+
+It stores each reading in the file "database" at once, and logs it to OUTPUT through a buffer.
+INPUT and OUTPUT may be - for the standard streams.
+
+  die=N   kills itself when it has stored N readings
+  hang=N  makes the file "hanging" and waits there instead
+  drop=N  silently discards every Nth reading
+  mmap=1  maps its input, so that its offset never moves
+"""
+import mmap
+import os
+import signal
+import sys
+import time
+
+input_name, output_name = sys.argv[1:3]
+options = {name: int(value) for name, value in (word.split("=") for word in sys.argv[3:])}
+source = open(0 if input_name == "-" else input_name, "rb", buffering=4096)
+log = open(1 if output_name == "-" else output_name, "ab", buffering=4096)
+database = open("database", "ab", buffering=0)
+if options.get("mmap"):
+    source = mmap.mmap(source.fileno(), 0, prot=mmap.PROT_READ)
+
+source.readline()
+for number, line in enumerate(iter(source.readline, b""), start=1):
+    if number == 1:
+        # Stay until the watcher has had a look, however busy the machine is.
+        while not options.get("mmap") and not os.path.exists("go"):
+            time.sleep(0.01)
+    if "drop" in options and number % options["drop"] == 0:
+        continue
+    meter, moment, _ = line.split(b",")
+    database.write(line)
+    log.write(b"stored %s of %s\n" % (moment, meter))
+    if number == options.get("die"):
+        os.kill(os.getpid(), signal.SIGKILL)
+    if number == options.get("hang"):
+        open("hanging", "w").close()
+        time.sleep(60)
+log.close()
