@@ -4,7 +4,7 @@ stet 55 sha384:26ddffcae810c9e652173bd82c143449b901fbec22662ef3d37be99e9c436ea6b
 limits src/main.stet
   // The journal names the input and the output, which are only ever read.
   may read anything
-  may edit args
+  may edit $--job, $--out
   may run anything
   only src/importer may use exec.any_program
   only src/dividing may use system.any_path

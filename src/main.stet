@@ -1,5 +1,5 @@
 // resume-import watch --job FOLDER [OPTION...] IMPORTER [ARGUMENT...]
-// resume-import divide FOLDER [OPTION...]
+// resume-import divide --job FOLDER [OPTION...]
 //
 // Follows an importer's offsets, and when it ends, divides its records into finished, doubtful and
 // untouched.
@@ -21,7 +21,7 @@ import ./watching { Watched }
 type Command =
   // run an import, and divide its records when it ends
   | watch(importer: cli.Setting, arguments: cli.Rest, Watch)
-  | divide(job: cli.File, Divide)  // divide the records of an import that has ended
+  | divide(Divide)  // divide the records of an import that has ended
 
 Command is cli.Cli
 
@@ -48,13 +48,15 @@ Watch is cli.Cli {
 }
 
 data Divide {
-  out: cli.File?,     // the new folder for the results, in place of JOB/result
+  job: cli.File,      // the folder that watch was given
+  out: cli.File?,     // the new folder for the results, in place of the job's result/
   margin: Text?,      // how far the importer may have read past what's known, such as 64M
   input_key: Text?,   // a pattern to use in place of the journal's
   output_key: Text?,  // a pattern to use in place of the journal's
 }
 
 Divide is cli.Cli {
+  job as "--job FOLDER"
   out as "--out FOLDER"
   margin as "--margin BYTES"
   input_key as "--input-key PATTERN"
@@ -182,7 +184,7 @@ fn main() -> u8 {
   command = cli.read<Command>("resume-import") catch e { return cli.report(e) }
   match command {
     :watch(program, arguments, options) => watch(options.job.path(), program, arguments, options)
-    :divide(job, options) => divide(job.path(), options.out?.path(), options)
+    :divide(options) => divide(options.job.path(), options.out?.path(), options)
   } catch e {
     match e {
       Refusal(refusal) => stop(:refused, refusal.message)

@@ -60,7 +60,7 @@ fn leave_crash() {
 test "a crashed import is divided" with scenarios {
   on_machine(() => {
     leave_crash()
-    expect run_command("divide job") == CommandResult {
+    expect run_command("divide --job job") == CommandResult {
       exit_code: 1,
       stderr: """
         5 records: 1 finished, 2 doubtful, 2 untouched
@@ -82,7 +82,7 @@ test "a changed input gets no resume file" with scenarios {
   on_machine(() => {
     leave_crash()
     write_file("in", each(readings + "f,6\n", readings.replace("5", "6"), ""))
-    expect run_command("divide job").exit_code == 3
+    expect run_command("divide --job job").exit_code == 3
     expect read_file("job/result/remaining") is none
   })
 }
@@ -90,11 +90,12 @@ test "a changed input gets no resume file" with scenarios {
 test "if the watcher died too, nothing is untouched until there's a margin" with scenarios {
   on_machine(() => {
     leave_import(readings, "ok a\nok b\nok c\n", two_samples, none)
-    expect run_command("divide job").stderr.contains("divide again with --margin")
+    expect run_command("divide --job job").stderr.contains("divide again with --margin")
     expect read_file("job/result/remaining") == "id,kwh\n"
-    expect run_command("divide job --margin 0 --out small").stderr.contains("may be too small")
+    expect run_command("divide --job job --margin 0 --out small").stderr
+      .contains("may be too small")
     expect read_file("small/remaining") == "id,kwh\n"
-    expect run_command("divide job --margin 8 --out enough").exit_code == 1
+    expect run_command("divide --job job --margin 8 --out enough").exit_code == 1
     expect read_file("enough/remaining") == "id,kwh\ne,5\n"
   })
 }
@@ -103,7 +104,8 @@ test "the output of earlier and later runs finishes nothing" with scenarios {
   on_machine(() => {
     ending = Ending { fate: :exited(1), total_read: 115, output_size: 14 }
     leave_import(readings, "ok b\nok a\nok b\nok e\n", two_samples, ending, output_start: 5)
-    expect run_command("divide job").stderr.starts_with("5 records: 1 finished, 1 doubtful, 3 un")
+    expect run_command("divide --job job").stderr
+      .starts_with("5 records: 1 finished, 1 doubtful, 3 un")
   })
 }
 
@@ -112,15 +114,15 @@ test "a missing output is only taken as empty if it was never seen" with scenari
     output_size = each(0, 5)
     leave_import(readings, "", [], Ending { fate: :exited(1), total_read: 0, output_size })
     remove_file("out")
-    expect run_command("divide job").exit_code == if output_size == 0 { 1 } else { 4 }
+    expect run_command("divide --job job").exit_code == if output_size == 0 { 1 } else { 4 }
   })
 }
 
 test "a pattern can be corrected afterward" with scenarios {
   on_machine(() => {
     leave_import("id,kwh\na,1\n", "done:a\n", [], none)
-    expect run_command("divide job").stderr.contains("don't fit the pattern: 1")
-    expect run_command(`divide job --out fixed --output-key done:{id}`).exit_code == 0
+    expect run_command("divide --job job").stderr.contains("don't fit the pattern: 1")
+    expect run_command(`divide --job job --out fixed --output-key done:{id}`).exit_code == 0
   })
 }
 
@@ -129,7 +131,7 @@ test "a bad request is refused, and earlier results are kept" with scenarios {
     leave_crash()
     write_file("kept/review.tsv", "my notes")
     options = each("--out kept", "--margin lots", "--input-key *", `--output-key {other}`)
-    expect run_command("divide job {options}").exit_code == 2
+    expect run_command("divide --job job {options}").exit_code == 2
     expect read_file("kept/review.tsv") == "my notes" and read_file("job/result/remaining") is none
   })
 }
@@ -142,15 +144,15 @@ test "whatever fails, the results are whole or missing" with scenarios {
       leave_import("id,kwh\na,1\n", "ok a\n", [], none)
     }
 
-    check_all_or_nothing("divide job")
+    check_all_or_nothing("divide --job job")
   })
 }
 
 test "two divisions at once act as if one ran after the other" with scenarios {
   on_machine(() => {
     leave_crash()
-    second = each("divide job --margin 4", "divide job --out other")
-    check_concurrent("divide job", second, busy: ["is in use"])
+    second = each("divide --job job --margin 4", "divide --job job --out other")
+    check_concurrent("divide --job job", second, busy: ["is in use"])
   })
 }
 
@@ -217,7 +219,7 @@ test "however an import dies, no record is lost or imported twice" (
   on_machine(() => {
     output = importer.output[..importer.flushed]
     leave_import(header + records.join(""), output, importer.samples, ending)
-    result = run_command("divide job")
+    result = run_command("divide --job job")
     review = read_file("job/result/review.tsv") else panic("there's no review list")
     var remaining = copy header, finished = 0, doubtful = 0
     for index, record in records {
@@ -252,7 +254,7 @@ test "an importer that /proc says nothing about leaves nothing untouched" with s
     process = start_command("{watch_command} --header-lines 1 load --fast in")
     wait(1s)
     write_file("out", "+a\n")
-    expect run_command("divide job").stderr.contains("still running")
+    expect run_command("divide --job job").stderr.contains("still running")
     expect run_command("{watch_command} --append load").exit_code == 2
     expect process.wait_for_exit(1m) == 1
     expect read_file("job/result/summary.txt") == """

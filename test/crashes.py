@@ -55,7 +55,7 @@ def start(command, job="job", source="in", options=(), is_visible=True, is_held=
 
 
 def divide(*options):
-    return subprocess.run([PROGRAM, "divide", "job", *options]).returncode
+    return subprocess.run([PROGRAM, "divide", "--job", "job", *options]).returncode
 
 
 def check_groups(result="job/result", source="in"):
