@@ -1,0 +1,24 @@
+#!/bin/sh
+# Imports 3 million readings with awk, which drops one early on and is killed at two million.
+set -eu
+
+awk 'BEGIN {
+  print "meter,time,kwh"
+  for (n = 1; n <= 3000000; n++) printf "M%06d,T%d,%d.5\n", n % 100000, n / 100000, n % 977
+}' > in
+
+code=0
+"$PROGRAM" watch --job job --input in --header-lines 1 --input-key '{meter},{time},*' \
+  --output out --output-key 'ok {meter} {time}' \
+  awk -F, 'NR > 1 && NR != 50 { print "ok", $1, $2 > "out" }
+    NR == 2000001 { fflush("out"); system("sleep 1; kill -9 $PPID") }' in || code=$?
+test "$code" = 1
+
+grep -q '^3000000 records: 1999999 finished' job/result/summary.txt
+test "$(head -n 1 job/result/review.tsv | cut -f 1)" = 50
+test "$(wc -l < job/result/review.tsv)" -lt 50000
+
+# The rest of the review list, and then the resume file, are the input from the crash on.
+tail -n +2 job/result/review.tsv | cut -f 3- > unfinished
+tail -n +2 job/result/remaining >> unfinished
+tail -n +2000002 in | cmp - unfinished
