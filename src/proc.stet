@@ -126,8 +126,12 @@ fn size_field(contents: [u8], name: Str) -> Size? {
   Size.of(try (try field(contents, name)).to_int())
 }
 
-// A process can end at any moment, and one that has gained privileges is hidden.
-fn is_out_of_sight(failure: io.Error) -> Bool { failure.reason is :missing | :denied }
+// A process can end at any moment, even in the middle of a read, and one that has gained privileges
+// is hidden.
+fn is_out_of_sight(failure: io.Error) -> Bool {
+  failure.reason is :missing | :denied
+    or (FileInfo.take_cause(failure.reason) is some(cause) and cause.name() == "ESRCH")
+}
 
 fn read_if_visible(path: Path) -> List<u8>? {
   io.read(path) catch e {

@@ -126,6 +126,16 @@ def a_wrapper_that_dies_first():
     assert len(doubtful) < SHORT_LIST and untouched
 
 
+def processes_that_end_as_they_are_sampled():
+    Path("in").write_bytes(HEADER + b"".join(READINGS[:1500]))
+    line = "while IFS=, read meter time _; do echo stored $time of $meter | cat >> out; done < in"
+    watcher = start(
+        ["sh", "-c", line], options=["--interval", "1ms"], is_visible=False, stderr=subprocess.PIPE
+    )
+    messages = watcher.communicate()[1].decode()
+    assert watcher.returncode == 0 and "lost" not in messages, messages
+
+
 def a_mapped_input():
     assert start([*IMPORTER, "in", "out", "mmap=1", "die=50000"], is_visible=False).wait() == 1
     assert check_groups()[1] == []
@@ -164,6 +174,7 @@ for case in [
     a_signal_is_passed_on,
     dropped_records_in_a_pipeline,
     a_wrapper_that_dies_first,
+    processes_that_end_as_they_are_sampled,
     a_mapped_input,
     the_watcher_is_killed,
     the_input_is_edited_and_put_back,
