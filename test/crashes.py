@@ -115,8 +115,19 @@ def dropped_records_in_a_pipeline():
     line = f"cat in | {shlex.join(IMPORTER)} - - drop=7000 die=50000"
     with open("out", "wb") as output:
         assert start(["sh", "-c", line], stdout=output).wait() == 1
-    doubtful, untouched = check_groups()
-    assert set(READINGS[6999:50000:7000]) <= set(doubtful) and untouched
+    # A pipeline reads each byte twice, so with no recent sample the reach may cover the whole file.
+    doubtful, _ = check_groups()
+    assert set(READINGS[6999:50000:7000]) <= set(doubtful)
+
+
+def a_pipeline_that_stalls():
+    line = f"cat in | {shlex.join(IMPORTER)} - out hang=30000"
+    watcher = start(["sh", "-c", line])
+    wait_until(Path("hanging").exists)
+    wait_until(lambda: offsets_seen("job")[-2] >= Path("database").stat().st_size)
+    watcher.send_signal(signal.SIGTERM)
+    assert watcher.wait() == 1
+    assert check_groups()[1]
 
 
 def a_wrapper_that_dies_first():
@@ -173,6 +184,7 @@ for case in [
     reads_after_the_last_sample,
     a_signal_is_passed_on,
     dropped_records_in_a_pipeline,
+    a_pipeline_that_stalls,
     a_wrapper_that_dies_first,
     processes_that_end_as_they_are_sampled,
     a_mapped_input,
