@@ -2,8 +2,8 @@
 import exec { Script }
 import io
 import server/scenarios {
-  CommandResult, check_all_or_nothing, check_concurrent, main_host, read_file, remove_file,
-  run_command, start_command, wait, write_file,
+  CommandResult, check_all_or_nothing, check_concurrent, main_host, power_loss, read_file,
+  remove_file, run_command, start_command, wait, write_file,
 }
 import ./fingerprint
 import ./journal { Beginning, Ending }
@@ -311,5 +311,22 @@ test "a full disk during the watch doesn't stop the import" with scenarios {
     main_host().edit_disk(disk => disk.free_bytes = 1 << 30)
     expect process.wait_for_exit(1m) == 0
     expect process.stderr().count("a sample was lost") == 1 and Exec.signals.is_empty()
+  })
+}
+
+test "the journal can be divided after a power cut in the middle of the import" with scenarios {
+  on_machine(() => {
+    write_file("in", readings)
+    Exec.register("load", Script { steps: [:sleep(1h)] })
+    _ = start_command("{watch_command} --header-lines 1 load")
+    wait(1s)
+    write_file("out", "+a\n+b\n")
+    wait(2s)
+    power_loss()
+    expect read_file("job/journal") is some(saved) and saved.contains(`"output":6`)
+    write_file("out", "+a\n+\u{0}\n")
+    expect run_command("divide --job job --margin 15").exit_code == 1
+    expect read_file("job/result/review.tsv") == "3\tno output\tb,2\n"
+    expect read_file("job/result/remaining") == "id,kwh\nc,3\nd,4\ne,5\n"
   })
 }
