@@ -12,3 +12,19 @@
 3. If the input has changed since the journal began, no resume file is produced.
 4. No reading is imported twice: a record that the importer may have read is never in the resume file.
 5. The resume file and the review list appear together and whole, or not at all, and never replace earlier ones.
+
+## Other rules
+- Every line after the header is a record, even a blank one or a trailer. One that has no key, or an empty part in it, is doubtful once it has been read. A quoted field can't span lines.
+- Keys are compared byte for byte.
+- Output records may come in any order.
+- If several records with one key had been read and fewer outputs have that key, all of them are doubtful, since nothing says which was dropped.
+- An output that isn't empty is refused without `--append`. What it held before the run, or gains after it, finishes nothing. Nor does a line that continues an earlier run's torn one.
+- An output that has gone missing is an error, unless it was never seen to hold anything.
+- A margin is added to the measured reach if there is one, and otherwise to the furthest offset that was seen.
+- The reach isn't measured if one of the importer's processes has children and ignores SIGCHLD, since Linux then drops their counts.
+- A job's folder is for one run, and can't be divided while its importer is running.
+- Results are private to the user, since they copy the input's records. They include summary.txt, and the summary also goes to standard error.
+- The importer gets the watcher's streams, apart from a terminal as its input, and can't ask for a password there.
+- SIGINT, SIGTERM and SIGHUP are passed on to the importer, and its records are then divided. If the watcher is killed, so is the importer, and anything that the importer leaves running is killed when it ends.
+- A sample that can't be taken or saved is reported, and the import goes on.
+- The exit code depends on the records, and not on the importer's own code.
