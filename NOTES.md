@@ -20,6 +20,7 @@
 - If several records with one key had been read and fewer outputs have that key, all of them are doubtful, since nothing says which was dropped.
 - An output that isn't empty is refused without `--append`. What it held before the run, or gains after it, finishes nothing. Nor does a line that continues an earlier run's torn one.
 - An output that has gone missing is an error, unless it was never seen to hold anything.
+- With no margin, nothing is untouched unless the importer is known to have gone on from the first offset among the records at which it was seen: a later sample has to show that, or a finished record from past it. `--margin 0` vouches for the measured reach instead.
 - A margin is added to the measured reach if there is one, and otherwise to the furthest offset that was seen.
 - The reach isn't measured if one of the importer's processes has children and ignores SIGCHLD, since Linux then drops their counts.
 - A job's folder is for one run, and can't be divided while its importer is running.

@@ -54,7 +54,12 @@ pub fn divide(journal_path: Path, to: Path, choices: Choices) -> Report {
   outputs =
     Lines.of(output, beginning.output_start, history.ending?.output_size else system.no_limit)
   reach = history.trail.reach(history.ending?.total_read, choices.margin)
-  findings = search.run(patterns, records, outputs, history.trail.windows(), reach)
+
+  // Linux doesn't count every way of reading. So unless the operator vouches for the reach, either
+  // the offsets or the output have to show that the importer got records by reads that it counts.
+  needs_confirming = choices.margin is none and not history.trail.shows_progress(records.start())
+  findings =
+    search.run(patterns, records, outputs, history.trail.windows(), reach, needs_confirming)
 
   remarks = [describe_ending(history), describe_reach(history, findings, choices.margin)]
     + describe_losses(history, findings.unused, output.size())
@@ -93,6 +98,11 @@ fn describe_reach(history: Journal, findings: Findings, margin: Size?) -> Text {
   }
 
   if findings.reach is some(reach) {
+    if findings.is_unconfirmed and reach < size {
+      return "{seen}, but nothing shows how it read on from there, so no record is called untouched. "
+        + "If it only uses plain reads, divide again with --margin 0."
+    }
+
     grounds = if margin is some(bytes) { "with a margin of {bytes} it" } else { "it" }
     return "{seen}, and {grounds} read no further than {min(reach, size)}."
   }

@@ -100,6 +100,30 @@ test "if the watcher died too, nothing is untouched until there's a margin" with
   })
 }
 
+test "an importer that was only seen at its first read leaves nothing untouched" with scenarios {
+  on_machine(() => {
+    // It stopped after the header, got there in two steps, or took in a record with it.
+    (first, second, output) = each((7, 7, ""), (3, 7, ""), (11, 11, ""), (11, 11, "ok a\n"))
+    samples = [first, second, second].map(input => Sample { bytes_read: input, output: 0, input })
+    ending = Ending { fate: :killed(9), total_read: 15, output_size: output.size }
+    leave_import(readings, output, samples, ending)
+    expect run_command("divide --job job").stderr.contains("divide again with --margin 0")
+    expect read_file("job/result/remaining") == "id,kwh\n"
+    expect run_command("divide --job job --margin 0 --out vouched").exit_code == 1
+    expect read_file("vouched/remaining") == "id,kwh\nc,3\nd,4\ne,5\n"
+  })
+}
+
+test "an output from past the only offset that was seen confirms the reach" with scenarios {
+  on_machine(() => {
+    sample = Sample { bytes_read: 11, output: 0, input: 11 }
+    ending = Ending { fate: :killed(9), total_read: 19, output_size: 5 }
+    leave_import(readings, "ok b\n", [sample, sample], ending)
+    expect run_command("divide --job job").exit_code == 1
+    expect read_file("job/result/remaining") == "id,kwh\nd,4\ne,5\n"
+  })
+}
+
 test "the output of earlier and later runs finishes nothing" with scenarios {
   on_machine(() => {
     ending = Ending { fate: :exited(1), total_read: 115, output_size: 14 }

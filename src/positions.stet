@@ -34,6 +34,12 @@ pub fn Trail.windows(self) -> List<Window> {
   @samples.map(sample => Window { output_end: sample.output, input_end: sample.input })
 }
 
+// Whether the importer was seen at two places among the records, which begin at `header_end`. One
+// place isn't enough: it may have read just the header there, and got its records some other way.
+pub fn Trail.shows_progress(self, header_end: Int) -> Bool {
+  @samples.any(sample => header_end <= sample.input < @furthest)
+}
+
 // Returns the importer's reach, which is an offset that it can't have read past, or none if that
 // isn't known. `total_read` is its final count of bytes read, if the watcher saw it end. `margin`
 // is how much further the operator says that it may have gone.

@@ -20,6 +20,8 @@ pub data Findings {
   // The output has a record that, by the offsets, the importer couldn't yet have read. So it reads
   // in a way that they don't show, or the margin is too small.
   is_contradicted: Bool,
+  // The reach had to be confirmed by an output for a record past all of the windows, and wasn't.
+  is_unconfirmed: Bool,
 }
 
 // `record` is the record's number, and `start` is its offset in the input.
@@ -28,15 +30,17 @@ pub fn Findings.group_of(self, record: Size, start: Int) -> Group {
 
   // A record is only imported again if the importer can't have seen even its first byte.
   claim if result is :untouched {
-    not @is_contradicted and @reach is some(end) and end <= start
+    not @is_contradicted and not @is_unconfirmed and @reach is some(end) and end <= start
   }
 
   // And the review list has no record that's known to be safe.
-  claim if result is :doubtful and @reach is some(end) { start < end or @is_contradicted }
+  claim if result is :doubtful and @reach is some(end) {
+    start < end or @is_contradicted or @is_unconfirmed
+  }
 
   if @matcher.finished.get(record) == true { return :finished }
   is_beyond_reach = @reach is some(end) and start >= end
-  if is_beyond_reach and not @is_contradicted { :untouched } else { :doubtful }
+  if is_beyond_reach and not (@is_contradicted or @is_unconfirmed) { :untouched } else { :doubtful }
 }
 
 type Search {
@@ -56,15 +60,21 @@ pub fn run(
   take outputs: Lines,
   windows: [Window],
   reach: Int?,
+  needs_confirming: Bool = false,
 ) -> Findings {
   claim if succeeds { result.reach == reach }
+  claim if succeeds and needs_confirming and not result.matcher.finished.has(true) {
+    result.is_unconfirmed
+  }
 
   var search = Search { patterns, records, outputs }
   for window in windows { search.match_window(window) }
+  windowed = search.matcher.finished.size
   search.match_tail(reach)
   search.look_beyond_reach()
   Search { matcher, unused, is_contradicted, .. } = take search
-  Findings { matcher, unused, reach, is_contradicted }
+  is_unconfirmed = needs_confirming and not matcher.finished[windowed..].has(true)
+  Findings { matcher, unused, reach, is_contradicted, is_unconfirmed }
 }
 
 fn Search.match_window(edit self, window: Window) {

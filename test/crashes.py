@@ -8,10 +8,12 @@ import subprocess
 import sys
 import time
 from collections import Counter
+from contextlib import contextmanager
 from pathlib import Path
 
 PROGRAM = os.environ["PROGRAM"]
 IMPORTER = [sys.executable, "-S", str(Path(__file__).resolve().with_name("importer.py"))]
+UNSEEN_IMPORTER = [*IMPORTER[:2], str(Path(IMPORTER[2]).with_name("unseen_importer.py"))]
 HEADER = b"meter,time,kwh\n"
 READINGS = [b"M%04d,T%03d,%d\n" % (n % 1000, n // 1000, n % 97) for n in range(100_000)]
 
@@ -54,6 +56,20 @@ def start(command, job="job", source="in", options=(), is_visible=True, is_held=
     return watcher
 
 
+@contextmanager
+def between_two_samples(watcher):
+    watcher.send_signal(signal.SIGSTOP)
+    try:
+        yield
+    finally:
+        watcher.send_signal(signal.SIGCONT)
+
+
+def has_stored(count):
+    database = Path("database")
+    return database.exists() and database.stat().st_size == len(b"".join(READINGS[:count]))
+
+
 def divide(*options):
     return subprocess.run([PROGRAM, "divide", "--job", "job", *options]).returncode
 
@@ -91,12 +107,10 @@ def two_crashes_and_a_clean_finish():
 
 def reads_after_the_last_sample():
     watcher = start([*IMPORTER, "in", "out", "die=60000"], is_held=True)
-    watcher.send_signal(signal.SIGSTOP)
-    Path("go").touch()
-    database, stored_bytes = Path("database"), len(b"".join(READINGS[:60000]))
-    wait_until(lambda: database.exists() and database.stat().st_size == stored_bytes)
-    time.sleep(0.5)
-    watcher.send_signal(signal.SIGCONT)
+    with between_two_samples(watcher):
+        Path("go").touch()
+        wait_until(lambda: has_stored(60000))
+        time.sleep(0.5)
     assert watcher.wait() == 1
     doubtful, untouched = check_groups()
     assert len(doubtful) < SHORT_LIST and untouched
@@ -152,6 +166,28 @@ def a_mapped_input():
     assert check_groups()[1] == []
 
 
+def dies_unseen(*words):
+    """The importer does all of its work between two samples, in a folder named for the words."""
+    folder = Path("-".join(words))
+    folder.mkdir()
+    os.link("in", folder / "in")
+    os.chdir(folder)
+    watcher = start([*UNSEEN_IMPORTER, *words], is_held=True)
+    with between_two_samples(watcher):
+        Path("go").touch()
+        wait_until(lambda: has_stored(3020 if "logged" in words else 3000))
+        time.sleep(0.2)
+    assert watcher.wait() == 1
+    check_groups()
+    os.chdir("..")
+
+
+def only_the_header_is_read_plainly():
+    for way in ["nocldwait", "map"]:
+        for words in [[], ["buffered"], ["buffered", "logged"]]:
+            dies_unseen(way, *words)
+
+
 def the_watcher_is_killed():
     watcher = start([*IMPORTER, "in", "out", "hang=40000"])
     wait_until(Path("hanging").exists)
@@ -188,6 +224,7 @@ for case in [
     a_wrapper_that_dies_first,
     processes_that_end_as_they_are_sampled,
     a_mapped_input,
+    only_the_header_is_read_plainly,
     the_watcher_is_killed,
     the_input_is_edited_and_put_back,
 ]:

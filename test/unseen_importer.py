@@ -1,0 +1,82 @@
+"""An importer that reads the header of "in" plainly, and its records in a way that's hard to see.
+
+unseen_importer.py WAY [WORD...]
+
+It waits for the file "go", stores 3,000 readings in "database", and is killed with its output
+still in its buffer. WAY is one of:
+
+  map       maps the input
+  nocldwait forks a worker under SA_NOCLDWAIT, so that Linux drops the worker's count
+
+and the words are:
+
+  buffered  reads the header through a buffer, which takes in the first records too
+  logged    first imports 20 readings plainly, and logs them
+"""
+import ctypes
+import mmap
+import os
+import signal
+import sys
+import time
+
+SA_NOCLDWAIT = 2
+
+
+class SignalAction(ctypes.Structure):
+    _fields_ = [
+        ("handler", ctypes.c_void_p),
+        ("mask", ctypes.c_ubyte * 128),
+        ("flags", ctypes.c_int),
+        ("restorer", ctypes.c_void_p),
+    ]
+
+
+def wait_for(name):
+    while not os.path.exists(name):
+        time.sleep(0.01)
+
+
+def store(line):
+    meter, moment, _ = line.split(b",")
+    database.write(line)
+    log.write(b"stored %s of %s\n" % (moment, meter))
+
+
+def die():
+    os.kill(os.getpid(), signal.SIGKILL)
+
+
+def store_and_die(read_line):
+    for _ in range(3000):
+        store(read_line())
+    die()
+
+
+way, *words = sys.argv[1:]
+if way == "nocldwait":
+    action = SignalAction(flags=SA_NOCLDWAIT)
+    assert ctypes.CDLL(None).sigaction(signal.SIGCHLD, ctypes.byref(action), None) == 0
+
+source = open("in", "rb", buffering=4096 if "buffered" in words else 0)
+log = open("out", "ab", buffering=1 << 20)
+database = open("database", "ab", buffering=0)
+source.readline()
+wait_for("go")
+if "logged" in words:
+    for _ in range(20):
+        store(source.readline())
+    log.flush()
+
+if way == "map":
+    mapped = mmap.mmap(source.fileno(), 0, prot=mmap.PROT_READ)
+    mapped.seek(source.tell())
+    store_and_die(mapped.readline)
+
+if os.fork() == 0:
+    store_and_die(source.readline)
+try:
+    os.wait()
+except ChildProcessError:
+    pass  # The worker has gone, and Linux has kept nothing of it.
+die()
