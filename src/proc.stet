@@ -13,8 +13,10 @@ pub fn id_of(file: io.File) -> FileId {
 
 pub data Observation {
   sample: Sample,
-  is_stopped: Bool,    // One of the processes is paused, as when it wants the terminal.
-  loses_counts: Bool,  // One ignores SIGCHLD, so Linux drops its children's counts as they end.
+  is_stopped: Bool,  // One of the processes is paused, as when it wants the terminal.
+  // One can read without being counted. It has mapped the input, or it ignores SIGCHLD, so that
+  // Linux drops its children's counts as they end. A child may come and go between two samples.
+  loses_counts: Bool,
 }
 
 // Looks at the process `root` and its descendants.
@@ -36,7 +38,9 @@ pub fn observe(root: Int, input: FileId, output_path: Path) -> Observation {
   Observation {
     sample: Sample { bytes_read, output, input: input_offset },
     is_stopped: processes.any(process => process.is_stopped),
-    loses_counts: processes.any(process => process.loses_counts),
+    loses_counts: processes.any(
+      process => process.ignores_children or has_mapped(process.pid, input)
+    ),
   }
 }
 
@@ -51,7 +55,7 @@ fn output_offset(path: Path, descriptors: [Descriptor]) -> Size {
 // The bytes that this process has read. Linux adds a child's count to it when the child is reaped.
 pub fn own_bytes_read() -> Size? { size_field(try read_if_visible("/proc/self/io"), "rchar") }
 
-data Member { pid: Int, bytes_read: Size, is_stopped: Bool, loses_counts: Bool }
+data Member { pid: Int, bytes_read: Size, is_stopped: Bool, ignores_children: Bool }
 
 // Parents are read before their children. So a child that's reaped meanwhile may be missed, which
 // only widens the reach, but it's never counted both by itself and in its parent.
@@ -60,15 +64,14 @@ fn family_of(root: Int) -> List<Member> {
   while pids.get(members.size) is some(pid) {
     counts = read_if_visible("/proc/{pid}/io") else []
     status = read_if_visible("/proc/{pid}/status") else []
-    children = children_of(pid)
     members.push(Member {
       pid,
       bytes_read: size_field(counts, "rchar") else 0,
       is_stopped: field(status, "State") is some(state) and state.starts_with("T"),
-      loses_counts: not children.is_empty() and ignores_children(status),
+      ignores_children: ignores_children(status),
     })
 
-    for child in children { pids.push_unique(child) }
+    for child in children_of(pid) { pids.push_unique(child) }
   }
 
   members
@@ -78,6 +81,14 @@ fn ignores_children(status: [u8]) -> Bool {
   mask = field(status, "SigIgn") else return false
   bits = mask.last_items(8).parse_digits(16) else return false
   ((bits >> (unix.SignalKind.chld.number - 1)) & 1) == 1
+}
+
+// A mapping's fifth word is its inode. Its device isn't compared, since some file systems give
+// another one there, and taking some other file for the input only lengthens the review list.
+fn has_mapped(pid: Int, file: FileId) -> Bool {
+  mappings = read_if_visible("/proc/{pid}/maps") else return false
+  inode = "{u64.wrap(file.inode)}"
+  mappings.split('\n').any(mapping => mapping.words().get(4) == inode.bytes)
 }
 
 fn children_of(pid: Int) -> List<Int> {

@@ -61,11 +61,26 @@ test "a file with the same inode on another mount isn't the input" {
   expect not found.is_for(FileId { mount: 3, inode: 7 })
 }
 
-test "a paused process is noticed, and so is a parent that ignores its children" {
+test "a paused process is noticed, and so is one that ignores its children, if any" {
   make_files()
   status = "State:\tT (stopped)\nSigIgn:\t8000000000010000\n"
   add_process(10, 0, status: status)
-  expect look().is_stopped and not look().loses_counts
+  expect look().is_stopped and look().loses_counts
   add_process(10, 0, "11 ", status)
   expect look().loses_counts
+  add_process(10, 0, "11 ", "SigIgn:\tfffffffffffeffff\n")
+  expect not look().loses_counts
+}
+
+test "a mapping of the input is noticed in any descendant" {
+  make_files()
+  add_process(10, 0, children: "11 ")
+  add_process(11, 0)
+  name = each("in", "other")
+  Fs.files["/proc/11/maps"] = """
+    55d0c0a00000-55d0c0a21000 rw-p 00000000 00:00 0                  [heap]
+    7f10e4000000-7f10e4044000 r--s 00000000 fe:00 {id_of(io.open("./{name}")).inode}     /a file
+
+    """.bytes
+  expect look().loses_counts == (name == "in")
 }

@@ -33,11 +33,15 @@ def lines_of(name):
     return Path(name).read_bytes().splitlines(keepends=True)
 
 
-def offsets_seen(job):
+def samples_in(job):
     journal = Path(job, "journal")
     whole_lines = journal.read_text().split("\n")[1:-1] if journal.exists() else []
     entries = [json.loads(line.split(" ", 1)[1]) for line in whole_lines]
-    return [entry["input"] for entry in entries if entry.get("input")]
+    return [entry for entry in entries if entry["entry"] == "sample"]
+
+
+def offsets_seen(job):
+    return [sample["input"] for sample in samples_in(job) if sample["input"]]
 
 
 def start(command, job="job", source="in", options=(), is_visible=True, is_held=False, **streams):
@@ -68,6 +72,12 @@ def between_two_samples(watcher):
 def has_stored(count):
     database = Path("database")
     return database.exists() and database.stat().st_size == len(b"".join(READINGS[:count]))
+
+
+def has_settled(job):
+    """Whether the last two samples agree, and were taken after some output."""
+    earlier, latest = samples_in(job)[-2:]
+    return earlier == latest and latest["output"] > 0
 
 
 def divide(*options):
@@ -167,14 +177,20 @@ def a_mapped_input():
 
 
 def dies_unseen(*words):
-    """The importer does all of its work between two samples, in a folder named for the words."""
+    """The importer works only between samples. It runs in a folder that's named for the words."""
     folder = Path("-".join(words))
     folder.mkdir()
     os.link("in", folder / "in")
     os.chdir(folder)
     watcher = start([*UNSEEN_IMPORTER, *words], is_held=True)
+    if "pause" in words:
+        with between_two_samples(watcher):
+            Path("go").touch()
+            wait_until(Path("paused").exists)
+        wait_until(lambda: has_settled("job"))
     with between_two_samples(watcher):
         Path("go").touch()
+        Path("go-on").touch()
         wait_until(lambda: has_stored(3020 if "logged" in words else 3000))
         time.sleep(0.2)
     assert watcher.wait() == 1
@@ -186,6 +202,11 @@ def only_the_header_is_read_plainly():
     for way in ["nocldwait", "map"]:
         for words in [[], ["buffered"], ["buffered", "logged"]]:
             dies_unseen(way, *words)
+
+
+def plain_reads_give_way_to_uncounted_ones():
+    dies_unseen("ignore", "logged")
+    dies_unseen("map", "logged", "pause")
 
 
 def the_watcher_is_killed():
@@ -225,6 +246,7 @@ for case in [
     processes_that_end_as_they_are_sampled,
     a_mapped_input,
     only_the_header_is_read_plainly,
+    plain_reads_give_way_to_uncounted_ones,
     the_watcher_is_killed,
     the_input_is_edited_and_put_back,
 ]:

@@ -7,11 +7,13 @@ still in its buffer. WAY is one of:
 
   map       maps the input
   nocldwait forks a worker under SA_NOCLDWAIT, so that Linux drops the worker's count
+  ignore    the same, by ignoring SIGCHLD
 
 and the words are:
 
   buffered  reads the header through a buffer, which takes in the first records too
   logged    first imports 20 readings plainly, and logs them
+  pause     after 1,000 readings, makes the file "paused" and waits for "go-on"
 """
 import ctypes
 import mmap
@@ -37,6 +39,11 @@ def wait_for(name):
         time.sleep(0.01)
 
 
+def pause():
+    open("paused", "w").close()
+    wait_for("go-on")
+
+
 def store(line):
     meter, moment, _ = line.split(b",")
     database.write(line)
@@ -48,8 +55,10 @@ def die():
 
 
 def store_and_die(read_line):
-    for _ in range(3000):
+    for number in range(1, 3001):
         store(read_line())
+        if number == 1000 and "pause" in words:
+            pause()
     die()
 
 
@@ -57,6 +66,8 @@ way, *words = sys.argv[1:]
 if way == "nocldwait":
     action = SignalAction(flags=SA_NOCLDWAIT)
     assert ctypes.CDLL(None).sigaction(signal.SIGCHLD, ctypes.byref(action), None) == 0
+if way == "ignore":
+    signal.signal(signal.SIGCHLD, signal.SIG_IGN)
 
 source = open("in", "rb", buffering=4096 if "buffered" in words else 0)
 log = open("out", "ab", buffering=1 << 20)
