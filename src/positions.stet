@@ -17,6 +17,7 @@ pub type Trail {
   pub readonly furthest: Size = 0,
 }
   claim every sample in @samples { sample.input <= @furthest }
+  claim every at in 1..@samples.size { @samples[at - 1].input <= @samples[at].input }
   claim if @samples.last() is some(sample) { sample.input == @furthest }
 
 pub fn Trail.new() -> Trail { Trail {} }
@@ -55,24 +56,51 @@ pub fn Trail.reach(self, total_read: Size?, margin: Size?) -> Int? {
     @samples.last() is some(sample) and reach >= sample.input + total - sample.bytes_read
   }
 
+  // So may a second reader that was never seen, at any time since the offset last moved.
+  claim if result is some(reach) and margin is none and total_read is some(total) {
+    every at, sample in @samples {
+      if sample.input == @furthest or @samples.get(at + 1)?.input == @furthest {
+        reach >= sample.input + total - sample.bytes_read
+      }
+    }
+  }
+
   measured = if total_read is some(total) { @measured_reach(total) } else { none }
   extra = margin else return measured
   (measured else @furthest) + extra
 }
 
 // Linux counts a read just before it moves the offset, so a sample that falls between the two
-// comes up a buffer short. Using the last two samples covers that.
+// comes up a buffer short. And while the offset rests, a worker can read ahead by a descriptor of
+// its own, and end unseen. Using every sample from just before the last move covers both.
 fn Trail.measured_reach(self, total_read: Size) -> Int? {
-  if @samples.size < 2 { return none }
-  earlier = try reach_after(@samples[@samples.size - 2], total_read)
-  latest = try reach_after(@samples[@samples.size - 1], total_read)
-  max(earlier, latest)
+  if @samples.size < 2 or not @is_explained_by(total_read) { return none }
+  var reach: Int = @furthest
+  for at, sample in @samples {
+    if at + 1 == @samples.size or @samples[at + 1].input == @furthest {
+      reach = max(reach, reach_after(sample, total_read))
+    }
+  }
+
+  reach
 }
 
-// A total that's below the sample's count has missed a process, so it limits nothing.
-fn reach_after(sample: Sample, total_read: Size) -> Int? {
-  if total_read < sample.bytes_read { return none }
-  sample.input + (total_read - sample.bytes_read)
+// Whether the final count covers all that was seen. If it doesn't, Linux has dropped a process's
+// count or left out some kind of read, and may have done so again after the last sample.
+fn Trail.is_explained_by(self, total_read: Size) -> Bool {
+  var previous: Int = @furthest
+  for sample in @samples {
+    // One sample may come up short, as above, but not two in a row.
+    current = reach_after(sample, total_read)
+    if total_read < sample.bytes_read or max(previous, current) < @furthest { return false }
+    previous = current
+  }
+
+  true
+}
+
+fn reach_after(sample: Sample, total_read: Size) -> Int {
+  sample.input + total_read - sample.bytes_read
 }
 
 // The most that the input offset grew from one sample to the next, as a guide to a margin.

@@ -36,6 +36,21 @@ test "a lower offset, as when the leading reader has finished, doesn't cut the r
   expect trail.windows().map(window => window.input_end) == [600, 700]
 }
 
+test "a worker that read ahead and ended unseen counts toward the reach" {
+  expect trail_of([(1100, 100), (6100, 100), (6100, 100)]).reach(6100, none) == 5100
+  expect trail_of([(1100, 100), (6200, 200), (6200, 200)]).reach(6200, none) == 5200
+}
+
+test "what was read before the offset's last move but one doesn't lengthen the reach" {
+  expect trail_of([(1100, 100), (6200, 200), (6300, 300), (6300, 300)]).reach(6300, none) == 300
+}
+
+test "a final count is no use if it doesn't explain an earlier move, or an earlier count" {
+  expect trail_of([(1100, 100), (1100, 100), (1100, 900), (1200, 1000)]).reach(1200, none) is none
+  expect trail_of([(1900, 100), (1100, 200), (1200, 300)]).reach(1200, none) is none
+  expect trail_of([(1200, 100), (1200, 200), (1300, 300)]).reach(1300, none) == 300
+}
+
 type Event = read_input(u8) | read_other(u8) | rewind | sample
 
 test "an importer never gets past its reach, whenever it's sampled" (events: List<Event>) {
@@ -56,4 +71,7 @@ test "an importer never gets past its reach, whenever it's sampled" (events: Lis
   }
 
   if trail.reach(total, none) is some(reach) { expect reach >= furthest }
+
+  // All of its reads are counted, so there's no reason to give up on it.
+  expect trail.reach(total, none) is not none or trail.samples.size < 2
 }

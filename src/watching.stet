@@ -60,7 +60,7 @@ fn Watcher.take_sample(edit self, root: Int) {
   }
 }
 
-// An idle importer's sample is written just twice, since the reach is worked out from the last two.
+// An idle importer's sample is written just twice, since a reach needs two, and more add nothing.
 fn Watcher.record(edit self, sample: Sample) {
   is_repeat = @latest == sample
   if is_repeat and @is_latest_repeated { return }

@@ -183,7 +183,7 @@ def dies_unseen(*words):
     os.link("in", folder / "in")
     os.chdir(folder)
     watcher = start([*UNSEEN_IMPORTER, *words], is_held=True)
-    if "pause" in words:
+    if {"pause", "linger", "batches"} & set(words):
         with between_two_samples(watcher):
             Path("go").touch()
             wait_until(Path("paused").exists)
@@ -207,6 +207,11 @@ def only_the_header_is_read_plainly():
 def plain_reads_give_way_to_uncounted_ones():
     dies_unseen("ignore", "logged")
     dies_unseen("map", "logged", "pause")
+
+
+def workers_that_are_never_seen():
+    dies_unseen("worker", "logged", "linger")
+    dies_unseen("nocldwait", "logged", "batches")
 
 
 def the_watcher_is_killed():
@@ -247,6 +252,7 @@ for case in [
     a_mapped_input,
     only_the_header_is_read_plainly,
     plain_reads_give_way_to_uncounted_ones,
+    workers_that_are_never_seen,
     the_watcher_is_killed,
     the_input_is_edited_and_put_back,
 ]:

@@ -8,12 +8,15 @@ still in its buffer. WAY is one of:
   map       maps the input
   nocldwait forks a worker under SA_NOCLDWAIT, so that Linux drops the worker's count
   ignore    the same, by ignoring SIGCHLD
+  worker    forks a worker that opens the input for itself, and reaps it
 
 and the words are:
 
   buffered  reads the header through a buffer, which takes in the first records too
   logged    first imports 20 readings plainly, and logs them
   pause     after 1,000 readings, makes the file "paused" and waits for "go-on"
+  linger    does that once the worker has gone
+  batches   does that between two workers, of which the first stores 1,000 readings
 """
 import ctypes
 import mmap
@@ -54,12 +57,25 @@ def die():
     os.kill(os.getpid(), signal.SIGKILL)
 
 
-def store_and_die(read_line):
-    for number in range(1, 3001):
+def store_and_die(read_line, count=3000):
+    for number in range(1, count + 1):
         store(read_line())
         if number == 1000 and "pause" in words:
             pause()
     die()
+
+
+def run_worker(count):
+    if os.fork() == 0:
+        own = source
+        if way == "worker":
+            own = open("in", "rb", buffering=4096)
+            own.seek(source.tell())
+        store_and_die(own.readline, count)
+    try:
+        os.wait()
+    except ChildProcessError:
+        pass  # The worker has gone, and Linux has kept nothing of it.
 
 
 way, *words = sys.argv[1:]
@@ -84,10 +100,10 @@ if way == "map":
     mapped.seek(source.tell())
     store_and_die(mapped.readline)
 
-if os.fork() == 0:
-    store_and_die(source.readline)
-try:
-    os.wait()
-except ChildProcessError:
-    pass  # The worker has gone, and Linux has kept nothing of it.
+if "batches" in words:
+    run_worker(1000)
+    pause()
+run_worker(2000 if "batches" in words else 3000)
+if "linger" in words:
+    pause()
 die()
