@@ -18,7 +18,7 @@
 - Keys are compared byte for byte.
 - Output records may come in any order.
 - If several records with one key had been read and fewer outputs have that key, all of them are doubtful, since nothing says which was dropped.
-- An output that isn't empty is refused without `--append`. What it held before the run, or gains after it, finishes nothing. Nor does a line that continues an earlier run's torn one.
+- An output that isn't empty is refused without `--append`. What it held before the run, or gains after it, finishes nothing. Nor does a line that continues an earlier run's torn one. If the watcher died too, the run's end isn't known, so all of the later lines count.
 - An output that has gone missing is an error, unless it was never seen to hold anything.
 - With no margin, nothing is untouched unless the importer is known to have gone on from the first offset among the records at which it was seen: a later sample has to show that, or a finished record from past it. `--margin 0` vouches for the measured reach instead.
 - A margin is added to the measured reach if there is one, and otherwise to the furthest offset that was seen.

@@ -51,8 +51,7 @@ pub fn divide(journal_path: Path, to: Path, choices: Choices) -> Report {
 
   var records = Lines.of(input)
   _ = records.take_header(beginning.header_lines)
-  outputs =
-    Lines.of(output, beginning.output_start, history.ending?.output_size else system.no_limit)
+  outputs = Lines.of(output, beginning.output_start, output_end(history))
   reach = history.trail.reach(history.ending?.total_read, choices.margin)
 
   // Linux doesn't count every way of reading. So unless the operator vouches for the reach, either
@@ -75,8 +74,14 @@ fn open_output(history: Journal) -> io.File {
   }
 }
 
+// What comes after this offset isn't from this run.
+fn output_end(history: Journal) -> Size {
+  ending = history.ending else return system.no_limit
+  ending.output_size else output_seen(history)
+}
+
 // The size that the output is known to have reached.
-fn output_seen(history: Journal) -> Int {
+fn output_seen(history: Journal) -> Size {
   sampled = history.trail.samples.last()?.output else 0
   max(max(history.ending?.output_size else 0, sampled), history.beginning.output_start)
 }

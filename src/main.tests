@@ -133,6 +133,14 @@ test "the output of earlier and later runs finishes nothing" with scenarios {
   })
 }
 
+test "an output that a later run made finishes nothing" with scenarios {
+  on_machine(() => {
+    ending = Ending { fate: :exited(1), total_read: 0, output_size: none }
+    leave_import(readings, "ok a\nok b\n", [], ending)
+    expect run_command("divide --job job").stderr.starts_with("5 records: 0 finished, 5 doubtful")
+  })
+}
+
 test "a missing output is only taken as empty if it was never seen" with scenarios {
   on_machine(() => {
     output_size = each(0, 5)
