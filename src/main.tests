@@ -191,32 +191,77 @@ test "two divisions at once act as if one ran after the other" with scenarios {
 // With so few, generated records often share a key.
 type Meter = a | b | c | d | e | f | g | h
 
+table Newline | text: Str {
+  lf          | "\n"
+  cr_lf       | "\r\n"
+}
+
+type Record = reading(Meter, Newline) | keyless(Newline) | blank(Newline)
+
 type Step =
-  | read_input(u8)  // reads some bytes
-  | commit(u8)      // imports one of the records that it has read, and buffers a line for it
-  | drop(u8)        // discards one without a word
-  | flush(u8)       // writes some of its buffer
+  | read_input(u8)       // reads some bytes
+  | commit(u8, Newline)  // imports one of the records that it has read, and buffers a line for it
+  | drop(u8)             // discards one without a word
+  | chat(Meter)          // buffers a line that has no key
+  | flush(u8)            // writes some of its buffer
   | sample
 
-// An importer that knows what really became of each record.
-type FakeImporter {
-  meters: List<Meter>,
-  offset: Size = header.size,
-  handled: Set<Int> = Set(),
-  line_ends: Map<Int, Int> = Map(),  // for each imported record, where its output line ends
-  output: Text = "",
-  flushed: Size = 0,
-  samples: List<Sample> = [],
+// How much the watcher learned of the importer's end.
+type Witness = counted | uncounted | lost
+
+data Circumstances {
+  witness: Witness,
+  spare_margin: u8?,  // The operator gives the least margin that's true, and some more.
+  lacks_last_newline: Bool,
+  earlier_run: List<Meter>,
+  is_earlier_run_torn: Bool,
+  later_run: List<Meter>,
 }
 
 const header = "id,n\n"
-const record_size = 9
 
-fn FakeImporter.record(self, index: Int) -> Text { "{@meters[index].name},{index.zero_pad(6)}\n" }
+fn Record.meter(self) -> Meter? {
+  if self is :reading(meter, _) { meter } else { none }
+}
+
+fn input_lines(records: [Record], lacks_last_newline: Bool) -> List<Text> {
+  List.filled_by(records.size, index => {
+    (body, newline) = match records[index] {
+      :reading(meter, newline) => ("{meter.name},{index}", newline)
+      :keyless(newline) => ("total {index}", newline)
+      :blank(newline) => return copy newline.text
+    }
+
+    if lacks_last_newline and index == records.size - 1 { body } else { body + newline.text }
+  })
+}
+
+fn output_of(meters: [Meter]) -> Text { meters.map(meter => "ok {meter.name}\n").join("") }
+
+// An importer that knows what really became of each record.
+type FakeImporter {
+  records: List<Record>,
+  lines: List<Text>,
+  output: Text,
+  flushed: Size,
+  offset: Size = header.size,
+  handled: Set<Int> = Set(),
+  line_ends: Map<Int, Int> = Map(),  // for each record with an output line of its own, its end
+  samples: List<Sample> = [],
+}
+
+fn FakeImporter.start_of(self, index: Int) -> Int {
+  header.size + @lines[..index].sum(line => line.size)
+}
+
+fn FakeImporter.has_output(self, index: Int) -> Bool {
+  @line_ends.get(index) is some(end) and end <= @flushed
+}
 
 fn FakeImporter.pick(edit self, choice: u8) -> Int? {
-  whole_records = (@offset - header.size) / record_size
-  ready = List.filled_by(whole_records, index => index).filter(index => not @handled.has(index))
+  ready = List
+    .filled_by(@lines.size, index => index)
+    .filter(index => @start_of(index + 1) <= @offset and not @handled.has(index))
   if ready.is_empty() { return none }
   index = ready[Int(choice) % ready.size]
   @handled.add(index)
@@ -225,54 +270,88 @@ fn FakeImporter.pick(edit self, choice: u8) -> Int? {
 
 fn FakeImporter.step(edit self, step: Step) {
   match step {
-    :read_input(size) => {
-      @offset = min(@offset + Int(size) % 32, header.size + @meters.size * record_size)
-    }
-    :commit(choice) => if @pick(choice) is some(index) {
-      @output.add("ok {@meters[index].name}\n")
-      @line_ends[index] = @output.size
+    :read_input(size) => @offset = min(@offset + Int(size) % 32, @start_of(@lines.size))
+    :commit(choice, newline) => {
+      if @pick(choice) is some(index) and @records[index].meter() is some(meter) {
+        starts_line = @output.is_empty() or @output.ends_with("\n")
+        @output.add("ok {meter.name}{newline.text}")
+        if starts_line { @line_ends[index] = @output.size }
+      }
     }
     :drop(choice) => _ = @pick(choice)
+    :chat(meter) => @output.add("not ok {meter.name}\n")
     :flush(size) => @flushed = min(@flushed + Int(size), @output.size)
     :sample => @samples.push(Sample { bytes_read: @offset + 100, output: @flushed, input: @offset })
   }
 }
 
+// Compares the results with what really happened. No record that starts before `reach` is
+// untouched.
+fn FakeImporter.check_results(self, result: CommandResult, reach: Int?) {
+  review = read_file("job/result/review.tsv") else panic("there's no review list")
+  var rows = review[..], remaining = copy header, finished = 0, doubtful = 0
+  for index, line in @lines {
+    meter = @records[index].meter()
+    if reach is some(end) and @start_of(index) >= end {
+      expect @start_of(index) >= @offset
+      remaining.add(line)
+    } else if rows.strip_prefix("{index + 2}\t") is some(row) {
+      (reason, some(rest)) = row.cut('\t') else panic("a row has no record")
+      rows = rest.strip_prefix(line.trim_suffix("\n") + "\n") else panic("a row has another record")
+      expect (reason == "no key") == (meter is none)
+      if @has_output(index) {
+        expect reason == "shared key"
+        expect List
+          .filled_by(@lines.size, other => other)
+          .any(other => @records[other].meter() == meter and not @has_output(other))
+      }
+
+      doubtful += 1
+    } else {
+      expect @has_output(index)
+      finished += 1
+    }
+  }
+
+  expect rows == "" and read_file("job/result/remaining") == remaining
+  untouched = @lines.size - finished - doubtful
+  counts = ": {finished} finished, {doubtful} doubtful, {untouched} untouched\n"
+  expect result.stderr.contains(counts)
+  expect read_file("job/result/summary.txt") is some(summary) and summary.contains(counts)
+  expect result.exit_code == if finished == @lines.size { 0 } else { 1 }
+}
+
 test "however an import dies, no record is lost or imported twice" (
-  meters: List<Meter>,
+  records: List<Record>,
   steps: List<Step>,
+  given: Circumstances,
 ) with scenarios {
-  var importer = FakeImporter { meters }
+  lines = input_lines(records, given.lacks_last_newline)
+  earlier = output_of(given.earlier_run) + if given.is_earlier_run_torn { "ok" } else { "" }
+  var importer = FakeImporter { records, lines, output: earlier, flushed: earlier.size }
   start: List<Step> = [:sample, :read_input(20), :sample]
   for step in start + steps { importer.step(step) }
-  records = List.filled_by(meters.size, index => importer.record(index))
-  total_read = importer.offset + 100
-  ending = Ending { fate: :killed(9), total_read, output_size: importer.flushed }
-  on_machine(() => {
-    output = importer.output[..importer.flushed]
-    leave_import(header + records.join(""), output, importer.samples, ending)
-    result = run_command("divide --job job")
-    review = read_file("job/result/review.tsv") else panic("there's no review list")
-    var remaining = copy header, finished = 0, doubtful = 0
-    for index, record in records {
-      is_listed = review.contains(record)
-      has_output = importer.line_ends.get(index) is some(end) and end <= importer.flushed
-      if header.size + index * record_size >= importer.offset {
-        expect not is_listed
-        remaining.add(record)
-      } else if is_listed {
-        expect not has_output or meters.count(meter => meter == meters[index]) > 1
-        doubtful += 1
-      } else {
-        expect has_output
-        finished += 1
-      }
-    }
 
-    expect read_file("job/result/remaining") == remaining and review.count("\n") == doubtful
-    untouched = records.size - finished - doubtful
-    expect result.stderr.contains("{finished} finished, {doubtful} doubtful, {untouched} untouched")
-    expect result.exit_code == if finished == records.size { 0 } else { 1 }
+  // With no ending in the journal, a later run's lines can't be told from this one's.
+  later = if given.witness is :lost { "" } else { output_of(given.later_run) }
+  total_read: Size? = if given.witness is :counted { importer.offset + 100 } else { none }
+  ending = Ending { fate: :killed(9), total_read, output_size: importer.flushed }
+  var command = "divide --job job", reach = total_read.map(_ => Int(importer.offset))
+  if given.spare_margin is some(drawn) {
+    known = reach else importer.samples.last()?.input else 0
+    reach = importer.offset + Int(drawn) % 16
+    command.add(" --margin {importer.offset + Int(drawn) % 16 - known}")
+  }
+
+  on_machine(() => {
+    leave_import(
+      header + lines.join(""),
+      importer.output[..importer.flushed] + later,
+      importer.samples,
+      if given.witness is :lost { none } else { ending },
+      output_start: earlier.size,
+    )
+    importer.check_results(run_command(command), reach)
   })
 }
 
