@@ -119,6 +119,8 @@ fn Search.has_record_before(self, offset: Int?) -> Bool {
 
 // Returns the next record's key, and notes if its output has come already.
 fn Search.next_record(edit self) -> Key? {
+  proved require not @records.is_done()
+
   key = @patterns.input.key_of(@records.line())
   if key is some(known) and @stray_keys.has(known) { @is_contradicted = true }
   @records.advance()
@@ -126,6 +128,8 @@ fn Search.next_record(edit self) -> Key? {
 }
 
 fn Search.next_output(edit self) -> Key? {
+  proved require not @outputs.is_done()
+
   key = matching.key_of_output(@patterns.output, @outputs.line())
   if key is none {
     if matching.is_complete(@outputs.line()) {
