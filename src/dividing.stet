@@ -49,21 +49,57 @@ pub fn divide(journal_path: Path, to: Path, choices: Choices) -> Report {
   fingerprint.check_stat(input, beginning.fingerprint)
   output = open_output(history)
 
-  var records = Lines.of(input)
-  _ = records.take_header(beginning.header_lines)
-  outputs = Lines.of(output, beginning.output_start, output_end(history))
-  reach = history.trail.reach(history.ending?.total_read, choices.margin)
-
-  // Linux doesn't count every way of reading. So unless the operator vouches for the reach, either
-  // the offsets or the output have to show that the importer got records by reads that it counts.
-  needs_confirming = choices.margin is none and not history.trail.shows_progress(records.start())
-  findings =
-    search.run(patterns, records, outputs, history.trail.windows(), reach, needs_confirming)
-
+  findings = find(input, output, history, patterns, choices.margin)
   remarks = [describe_ending(history), describe_reach(history, findings, choices.margin)]
     + describe_losses(history, findings.unused, output.size())
   basis = Basis { input, beginning, input_key: patterns.input, findings }
   Report { counts: results.save(to, basis, remarks), remarks }
+}
+
+fn find(
+  input: io.File,
+  output: io.File,
+  history: Journal,
+  patterns: Patterns,
+  margin: Size?,
+) -> Findings {
+  claim never uses files except [files.read]
+
+  // Each finished record has a complete line of its own, in this run's part of the output.
+  claim every input_bytes: List<u8>, output_bytes: List<u8> {
+    if succeeds and io.holds(input.name, input_bytes) and io.holds(output.name, output_bytes) {
+      end = match history.ending {
+        some(ending) => ending.output_size else output_seen(history)
+        none => output_bytes.size
+      }
+
+      result.is_backed(
+        patterns,
+        lines.records_in(input_bytes, history.beginning.header_lines),
+        lines.lines_between(output_bytes, history.beginning.output_start, end),
+      )
+    }
+  }
+
+  // An importer that was only seen at one offset, and finished nothing, isn't taken to have
+  // stopped.
+  claim if succeeds and margin is none and not result.matcher.finished.has(true) {
+    result.is_unconfirmed
+      or history.trail.samples.any(sample => sample.input != history.trail.furthest)
+  }
+
+  claim if succeeds {
+    result.reach == history.trail.reach(history.ending?.total_read, margin)
+  }
+
+  (_, records) = lines.split_header(input, history.beginning.header_lines)
+  outputs = Lines.of(output, history.beginning.output_start, output_end(history))
+  reach = history.trail.reach(history.ending?.total_read, margin)
+
+  // Linux doesn't count every way of reading. So unless the operator vouches for the reach, either
+  // the offsets or the output have to show that the importer got records by reads that it counts.
+  needs_confirming = margin is none and not history.trail.shows_progress(records.start())
+  search.run(patterns, records, outputs, history.trail.windows(), reach, needs_confirming)
 }
 
 // An importer may die before it makes its output. But if there was one, it has been moved.

@@ -59,6 +59,20 @@ pub spec fn Lines.all(self, contents: [u8]) -> List<List<u8>> {
   lines_between(contents, @from, @to)
 }
 
+// Those that it has yet to move past.
+pub spec fn Lines.ahead(self, contents: [u8]) -> List<List<u8>> {
+  without_first(@all(contents), @passed.size)
+}
+
+spec fn without_first(lines: [List<u8>], count: Int) -> List<List<u8>> {
+  if 0 <= count <= lines.size { lines[count..] } else { [] }
+}
+
+// An input's records, numbered from 0. The search's claims and the results' are both about these.
+pub spec fn records_in(contents: [u8], header_lines: Int) -> List<List<u8>> {
+  without_first(lines_of(contents), header_lines)
+}
+
 // It has moved past the first of those lines, and is at the next.
 pub spec fn Lines.follows(self, contents: [u8]) -> Bool {
   opaque
@@ -128,6 +142,38 @@ pub fn Lines.advance(edit self) {
   @reader.skip(@size)
   @size = 0
   @size = buffer_line(edit @reader)
+}
+
+// Returns the file's header, and its other lines.
+pub fn split_header(file: io.File, header_lines: Size) -> (List<u8>, Lines) {
+  claim if succeeds {
+    (header, records) = result
+    records.name() == file.name
+      and records.from == 0
+      and records.passed.size <= header_lines
+      and header == records.passed.flat_map(line => line)
+  }
+
+  claim every contents: List<u8> {
+    if succeeds and io.holds(file.name, contents) {
+      result.1.follows(contents)
+        and result.1.all(contents) == lines_of(contents)
+        and result.1.passed.size == min(header_lines, lines_of(contents).size)
+        and result.1.ahead(contents) == records_in(contents, header_lines)
+    }
+  }
+
+  var lines = Lines.of(file)
+  header = lines.take_header(header_lines)
+  prove every contents: List<u8> {
+    if lines.follows(contents) {
+      lines.passed.size == min(header_lines, lines.all(contents).size)
+    }
+  } by {
+    position_of(lines, contents)
+  }
+
+  (header, lines)
 }
 
 // Reads until a whole line is buffered, and returns its size.

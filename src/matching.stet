@@ -1,6 +1,16 @@
 // Pairs output records with the input records that had been read when they were written.
 import ./keys { Key, Pattern }
 
+// A proof's lines can be longer than any that code could hold.
+pub spec fn key_in(pattern: Pattern, line: [u8]) -> Key? {
+  if line.size <= 1 << 48 { pattern.key_of(line) } else { none }
+}
+
+// How many of the lines are complete and have the key.
+pub spec fn outputs_with(key: Key, pattern: Pattern, lines: [List<u8>]) -> Int {
+  lines.count(line => line.last() == '\n' and not line.has(0) and key_in(pattern, line) == key)
+}
+
 // Returns the key of an output line, if the line is complete. A crash can cut the last line short,
 // and a power cut can leave zeros that join the start of one line to the end of another.
 pub fn key_of_output(pattern: Pattern, line: [u8]) -> Key? {
@@ -19,10 +29,13 @@ pub type Matcher {
   pub readonly finished: List<Bool> = [],
   waiting: Map<Key, Waiting> = Map(),
   // For the proof: each record's key, and each accepted output's key and the record that it's for.
-  record_keys: ProofOnly<List<Key?>> = proof_only([]),
+  pub readonly record_keys: ProofOnly<List<Key?>> = proof_only([]),
   output_keys: ProofOnly<List<Key>> = proof_only([]),
   credited: ProofOnly<List<Size>> = proof_only([]),
+  // each output's key, even if refused
+  pub readonly offered: ProofOnly<List<Key>> = proof_only([]),
 }
+  claim every key: Key { @output_keys.count_of(key) <= @offered.count_of(key) }
   claim @record_keys.size == @finished.size and @credited.size == @output_keys.size
 
   // Each output record counts for one input record, which has the same key.
@@ -44,7 +57,7 @@ pub type Matcher {
   }
 
 pub fn Matcher.new() -> Matcher {
-  claim result.finished.is_empty() and result.output_keys.is_empty()
+  claim result.finished.is_empty() and result.output_keys.is_empty() and result.offered.is_empty()
 
   Matcher {}
 }
@@ -54,6 +67,7 @@ pub fn Matcher.add_record(edit self, take key: Key?) {
   // Being read doesn't finish a record.
   claim @finished == old @finished + [false]
   claim @record_keys == old @record_keys + [old key] and @output_keys == old @output_keys
+  claim @offered == old @offered
 
   record = @finished.size
   @finished.push(false)
@@ -69,8 +83,9 @@ pub fn Matcher.add_record(edit self, take key: Key?) {
 // dropped the first. So none of them is finished until there's an output for each.
 pub fn Matcher.add_output(edit self, key: Key) -> Bool {
   claim @output_keys == if result { old @output_keys + [key] } else { old @output_keys }
-  claim @record_keys == old @record_keys
+  claim @record_keys == old @record_keys and @offered == old @offered + [key]
 
+  @offered = proof_only(@offered + [key])
   edit group = @waiting.get(key) else return false
   @output_keys = proof_only(@output_keys + [key])
   @credited = proof_only(@credited + [group.records[group.outputs]])
@@ -86,4 +101,32 @@ pub fn Matcher.add_output(edit self, key: Key) -> Bool {
 // Whether some of the unfinished records with this key were imported, but not all.
 pub fn Matcher.is_ambiguous(self, key: Key) -> Bool {
   @waiting.get(key) is some(group) and group.outputs > 0
+}
+
+// How many of the records that were added with the key are finished.
+pub spec fn Matcher.finished_with(self, key: Key) -> Int {
+  range_list(0, @finished.size).count(record => @finished[record] and @record_keys[record] == key)
+}
+
+// No more records are finished than there were outputs with their key.
+pub proof fn finishes_no_more_than_offered(matcher: Matcher, key: Key) {
+  claim matcher.finished_with(key) <= matcher.offered.count_of(key)
+
+  credits_cover(matcher.record_keys, matcher.credited, matcher.output_keys, key)
+}
+
+proof fn credits_cover(record_keys: [Key?], credited: [Size], output_keys: [Key], key: Key) {
+  require credited.size == output_keys.size
+  require every output, record in credited {
+    record < record_keys.size and record_keys[record] == some(output_keys[output])
+  }
+
+  claim range_list(0, record_keys.size)
+      .count(record => credited.any(each => each == record) and record_keys[record] == key)
+    <= output_keys.count_of(key)
+
+  if credited.size > 0 {
+    last = credited.size - 1
+    credits_cover(record_keys, credited[..last], output_keys[..last], key)
+  }
 }

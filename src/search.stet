@@ -1,9 +1,10 @@
 // Matches the output against the input, a window at a time, and then the output's tail against
 // the records up to the importer's reach. Only the records that are waiting for an output are held
 // in memory, with a byte for each of the others.
+import io
 import ./keys { Key, Pattern }
-import ./lines { Lines }
-import ./matching { Matcher }
+import ./lines { Lines, position_of }
+import ./matching { Matcher, key_in, outputs_with }
 import ./positions { Window }
 
 pub data Patterns { input: Pattern, output: Pattern }
@@ -43,14 +44,90 @@ pub fn Findings.group_of(self, record: Size, start: Int) -> Group {
   if is_beyond_reach and not (@is_contradicted or @is_unconfirmed) { :untouched } else { :doubtful }
 }
 
+// The matcher was given the records in order from the first, each with its own key or with none.
+spec fn has_keys_of(matcher: Matcher, pattern: Pattern, records: [List<u8>]) -> Bool {
+  matcher.record_keys.size <= records.size and every record, key in matcher.record_keys {
+    key is none or key == key_in(pattern, records[record])
+  }
+}
+
+// The matcher was given the key of each complete line once, and no other.
+spec fn has_outputs_of(matcher: Matcher, pattern: Pattern, outputs: [List<u8>]) -> Bool {
+  every key: Key {
+    matcher.offered.count_of(key) == outputs_with(key, pattern, outputs)
+  }
+}
+
+// Each finished record has a key, and a complete output line with that key to itself.
+pub spec fn Findings.is_backed(
+  self,
+  patterns: Patterns,
+  records: [List<u8>],
+  outputs: [List<u8>],
+) -> Bool {
+  finished = @matcher.finished
+  finished.size <= records.size
+    and (every record, is_finished in finished {
+      if is_finished { key_in(patterns.input, records[record]) is not none }
+    })
+    and (every key: Key {
+      range_list(0, finished.size)
+          .count(record => finished[record] and key_in(patterns.input, records[record]) == key)
+        <= outputs_with(key, patterns.output, outputs)
+    })
+}
+
+proof fn backing(findings: Findings, patterns: Patterns, records: [List<u8>], outputs: [List<u8>]) {
+  require has_keys_of(findings.matcher, patterns.input, records)
+  require has_outputs_of(findings.matcher, patterns.output, outputs)
+  claim findings.is_backed(patterns, records, outputs)
+
+  matcher = findings.matcher
+  prove every record, is_finished in matcher.finished {
+    if is_finished { matcher.record_keys[record] is not none }
+  }
+
+  prove every record, is_finished in matcher.finished {
+    if is_finished { key_in(patterns.input, records[record]) is not none }
+  }
+
+  prove every key: Key {
+    range_list(0, matcher.finished.size).count(
+      record => matcher.finished[record] and key_in(patterns.input, records[record]) == key
+    ) <= outputs_with(key, patterns.output, outputs)
+  } by {
+    matching.finishes_no_more_than_offered(matcher, key)
+  }
+}
+
 type Search {
   patterns: Patterns,
   records: Lines,
   outputs: Lines,
+  header_lines: ProofOnly<Size>,
   matcher: Matcher = Matcher.new(),
   unused: Unused = Unused {},
   stray_keys: Set<Key> = Set(),  // of the outputs that no record was waiting for
   is_contradicted: Bool = false,
+}
+
+spec fn Search.continues(self, earlier: Search) -> Bool {
+  @records.continues(earlier.records)
+    and @outputs.continues(earlier.outputs)
+    and identical(@patterns, earlier.patterns)
+    and @header_lines == earlier.header_lines
+}
+
+// The matcher has each record that has been passed.
+spec fn Search.has_added_records(self) -> Bool {
+  @records.passed.size == @header_lines + @matcher.record_keys.size
+    and every record, key in @matcher.record_keys {
+      key is none or key == key_in(@patterns.input, @records.passed[@header_lines + record])
+    }
+}
+
+spec fn Search.has_added_outputs(self) -> Bool {
+  has_outputs_of(@matcher, @patterns.output, @outputs.passed)
 }
 
 // `records` has to be past the input's header.
@@ -62,28 +139,85 @@ pub fn run(
   reach: Int?,
   needs_confirming: Bool = false,
 ) -> Findings {
+  proved require outputs.passed == [] and records.passed.size <= Size.largest()
+  claim never uses files except [files.read]
   claim if succeeds { result.reach == reach }
   claim if succeeds and needs_confirming and not result.matcher.finished.has(true) {
     result.is_unconfirmed
   }
 
-  var search = Search { patterns, records, outputs }
-  for window in windows { search.match_window(window) }
+  claim every input: List<u8>, output: List<u8> {
+    if succeeds
+        and io.holds((old records).name(), input)
+        and (old records).follows(input)
+        and io.holds((old outputs).name(), output)
+        and (old outputs).follows(output) {
+      ahead = (old records).ahead(input)
+      has_keys_of(result.matcher, (old patterns).input, ahead)
+        and has_outputs_of(result.matcher, (old patterns).output, (old outputs).all(output))
+        and result.is_backed(old patterns, ahead, (old outputs).all(output))
+    }
+  }
+
+  header_lines: ProofOnly<Size> = proof_only(records.passed.size)
+  var search = Search { patterns, records, outputs, header_lines }
+  spec first = search
+  for window in windows {
+    invariant search.continues(first) and search.has_added_records() and search.has_added_outputs()
+
+    search.match_window(window)
+  }
+
   windowed = search.matcher.finished.size
   search.match_tail(reach)
   search.look_beyond_reach()
+  prove search.continues(first)
+  prove every input: List<u8> {
+    if search.records.follows(input) {
+      search.records.passed.is_prefix_of(search.records.all(input))
+    }
+  } by {
+    position_of(search.records, input)
+  }
+
+  prove every output: List<u8> {
+    if search.outputs.follows(output) { search.outputs.passed == search.outputs.all(output) }
+  } by {
+    position_of(search.outputs, output)
+  }
+
   Search { matcher, unused, is_contradicted, .. } = take search
   is_unconfirmed = needs_confirming and not matcher.finished[windowed..].has(true)
-  Findings { matcher, unused, reach, is_contradicted, is_unconfirmed }
+  findings = Findings { matcher, unused, reach, is_contradicted, is_unconfirmed }
+  prove every input: List<u8>, output: List<u8> {
+    ahead = first.records.ahead(input)
+    if has_keys_of(findings.matcher, first.patterns.input, ahead)
+        and has_outputs_of(findings.matcher, first.patterns.output, first.outputs.all(output)) {
+      findings.is_backed(first.patterns, ahead, first.outputs.all(output))
+    }
+  } by {
+    backing(findings, first.patterns, first.records.ahead(input), first.outputs.all(output))
+  }
+
+  findings
 }
 
 fn Search.match_window(edit self, window: Window) {
+  proved require @has_added_records() and @has_added_outputs()
+  claim if succeeds {
+    @continues(old self) and @has_added_records() and @has_added_outputs()
+  }
+
   while @has_record_before(window.input_end) {
+    invariant @continues(old self) and @has_added_records() and @has_added_outputs()
+
     key = @next_record()
     @matcher.add_record(key)
   }
 
   while not @outputs.is_done() and @outputs.end() <= window.output_end {
+    invariant @continues(old self) and @has_added_records() and @has_added_outputs()
+
     if @next_output() is some(key) { @add_output(key) }
   }
 }
@@ -91,24 +225,69 @@ fn Search.match_window(edit self, window: Window) {
 // With no reach this covers the rest of the input, so it only holds the records that the tail
 // names.
 fn Search.match_tail(edit self, reach: Int?) {
+  proved require @has_added_records() and @has_added_outputs()
+  claim if succeeds {
+    @continues(old self) and @has_added_records() and @has_added_outputs()
+  }
+
+  claim if succeeds { @outputs.is_done() }
+
   var tail = Map<Key, Int>()
   while not @outputs.is_done() {
-    if @next_output() is some(key) { tail.increment(key) }
+    invariant @continues(old self) and @has_added_records()
+    invariant every _, count in tail { count >= 0 }
+    invariant every key: Key { @owed(key) == (tail.get(key) else 0) }
+
+    spec (earlier, counted) = (self, tail)
+    found = @next_output()
+    if found is some(key) { tail.get_or_insert(key, 0) += 1 }
+    prove every key: Key { @owed(key) == (tail.get(key) else 0) } by {
+      prove earlier.owed(key) == (counted.get(key) else 0)
+      prove @owed(key) == earlier.owed(key) + if found == key { 1 } else { 0 }
+      prove (tail.get(key) else 0) == (counted.get(key) else 0) + if found == key { 1 } else { 0 }
+    }
   }
 
   while @has_record_before(reach) {
+    invariant @continues(old self) and @has_added_records() and @outputs.is_done()
+    invariant every key: Key { @owed(key) == (tail.get(key) else 0) }
+
     key = @next_record()
     @matcher.add_record(if key is some(known) and tail.has(known) { key } else { none })
   }
 
   for key, count in tail {
-    for _ in 0..count { @add_output(key) }
+    invariant @continues(old self) and @has_added_records() and @outputs.is_done()
+    invariant every other: Key {
+      @owed(other) == if _rest.has(other) { tail.get(other) else 0 } else { 0 }
+    }
+
+    spec before = self
+    for added in 0..count {
+      invariant @continues(old self) and @has_added_records() and @outputs.is_done()
+      invariant every other: Key {
+        @owed(other) == before.owed(other) - if other == key { added } else { 0 }
+      }
+
+      @add_output(key)
+    }
   }
+}
+
+// How many of the output lines with this key have been passed, and not yet given to the matcher.
+spec fn Search.owed(self, key: Key) -> Int {
+  outputs_with(key, @patterns.output, @outputs.passed) - @matcher.offered.count_of(key)
 }
 
 // A stray output may be for a record that's about to be called untouched.
 fn Search.look_beyond_reach(edit self) {
+  claim if succeeds {
+    @continues(old self) and (old @records).passed.is_prefix_of(@records.passed)
+  }
+
   while not (@stray_keys.is_empty() or @is_contradicted or @records.is_done()) {
+    invariant @continues(old self) and (old @records).passed.is_prefix_of(@records.passed)
+
     _ = @next_record()
   }
 }
@@ -120,6 +299,12 @@ fn Search.has_record_before(self, offset: Int?) -> Bool {
 // Returns the next record's key, and notes if its output has come already.
 fn Search.next_record(edit self) -> Key? {
   proved require not @records.is_done()
+  claim if succeeds {
+    line = (old @records).line()
+    @continues(old self)
+      and @records.passed == (old @records).passed + [line]
+      and result == key_in(@patterns.input, line)
+  }
 
   key = @patterns.input.key_of(@records.line())
   if key is some(known) and @stray_keys.has(known) { @is_contradicted = true }
@@ -129,6 +314,12 @@ fn Search.next_record(edit self) -> Key? {
 
 fn Search.next_output(edit self) -> Key? {
   proved require not @outputs.is_done()
+  claim if succeeds { @continues(old self) }
+  claim every key: Key {
+    if succeeds {
+      @owed(key) == (old self).owed(key) + if result == key { 1 } else { 0 }
+    }
+  }
 
   key = matching.key_of_output(@patterns.output, @outputs.line())
   if key is none {
