@@ -96,6 +96,7 @@ pub proof fn position_of(lines: Lines, contents: [u8]) {
   require lines.follows(contents)
   claim lines.passed.is_prefix_of(lines.all(contents))
   claim lines.is_done() == (lines.passed.size == lines.all(contents).size)
+  claim if lines.is_done() { lines.passed == lines.all(contents) }
   claim if not lines.is_done() { lines.line() == lines.all(contents)[lines.passed.size] }
 }
 
@@ -151,6 +152,7 @@ pub fn split_header(file: io.File, header_lines: Size) -> (List<u8>, Lines) {
     records.name() == file.name
       and records.from == 0
       and records.passed.size <= header_lines
+      and (records.passed.size == header_lines or records.is_done())
       and header == records.passed.flat_map(line => line)
   }
 
@@ -202,7 +204,7 @@ fn buffer_line(edit reader: io.Reader) -> Size {
 }
 
 // Moves past up to `count` lines, and returns them.
-pub fn Lines.take_header(edit self, count: Size) -> List<u8> {
+fn Lines.take_header(edit self, count: Size) -> List<u8> {
   proved require @passed == []
   claim if succeeds {
     @continues(old self) and result == @passed.flat_map(line => line)

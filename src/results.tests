@@ -26,8 +26,7 @@ fn divide(
   }
 
   patterns = Patterns { input: Pattern.parse(`{id},*`), output: Pattern.parse(`{id}`) }
-  var records = Lines.of(input)
-  _ = records.take_header(1)
+  (_, records) = lines.split_header(input, 1)
   findings = search.run(patterns, records, Lines.of(output), [], reach)
   meanwhile()
   save("result", Basis { input, beginning, input_key: patterns.input, findings }, ["a remark"])

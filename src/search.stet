@@ -44,6 +44,11 @@ pub fn Findings.group_of(self, record: Size, start: Int) -> Group {
   if is_beyond_reach and not (@is_contradicted or @is_unconfirmed) { :untouched } else { :doubtful }
 }
 
+// The same for a proof's numbers, which have no limit.
+pub spec fn Findings.group_at(self, record: Int, start: Int) -> Group {
+  @group_of(record.clamp(0, Size.largest()), start.clamp(0, Int.max_value()))
+}
+
 // The matcher was given the records in order from the first, each with its own key or with none.
 spec fn has_keys_of(matcher: Matcher, pattern: Pattern, records: [List<u8>]) -> Bool {
   matcher.record_keys.size <= records.size and every record, key in matcher.record_keys {
