@@ -32,6 +32,26 @@ pub fn parse_patterns(input_key: Str, output_key: Str) -> Patterns {
 
 // Makes the folder `to`. The caller has to hold the job's lock.
 pub fn divide(journal_path: Path, to: Path, choices: Choices) -> Report {
+  // The results come from the search's own findings, for the same input, header and pattern.
+  claim before results.save(_, basis, _) {
+    any find(input, _, history, patterns, margin) returned findings {
+      identical(basis.findings, findings)
+        and basis.input.name == input.name
+        and basis.beginning == history.beginning
+        and identical(basis.input_key, patterns.input)
+        and margin == choices.margin
+    }
+  }
+
+  // Those are the journal's, so the input is compared with the fingerprint from when it began.
+  claim before find(_, _, history, _, _) {
+    last journal.load(journal_path) returned loaded and identical(history, loaded)
+  }
+
+  claim if succeeds {
+    last results.save returned counts and counts == result.counts
+  }
+
   if io.exists(to) {
     fail Refusal { message: "{to.display()} exists already, so name a new folder with --out" }
   }

@@ -116,6 +116,9 @@ spec fn Tally.outcome(self) -> Outcome {
 
 // Makes the folder `to`, whole or not at all. `remarks` are lines for the summary.
 pub fn save(to: Path, basis: Basis, remarks: [Text]) -> Counts {
+  claim before fill(_, given, _) { identical(given, basis) }
+  claim if succeeds { last fill returned counts and counts == result }
+
   var counts = Counts {}
   options = system.TreeOptions { max_total_bytes: system.no_limit }
   file_trees.save_tree_with(to, options, (edit tree) => {
@@ -133,6 +136,7 @@ fn fill(edit tree: TreeWriter, basis: Basis, remarks: [Text]) -> Counts {
   claim if succeeds { fingerprint.check_contents returned _ }
 
   // The counts are those of the two files.
+  claim before write_lists(_, given) { identical(given, basis) }
   claim if succeeds { last write_lists returned tally and tally.counts == result }
 
   counts = write_lists(edit tree, basis).counts

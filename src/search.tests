@@ -55,3 +55,29 @@ test "other lines in the output are counted, and change nothing" {
   expect findings_for("abc", output, [], 8).unused
     == Unused { incomplete: 1, without_key: 1, without_record: 2 }
 }
+
+type Letter = a | b | c | d | e
+
+// The offsets here may be anything, as they are for an importer whose reads can't be seen.
+test "a record that the output names is never untouched, whatever the offsets say" (
+  records: List<Letter>,
+  outputs: List<Letter>,
+  steps: List<(u8, u8)>,
+  further: u8,
+) {
+  var windows = List<Window>(), output_end: Size = 0, input_end: Size = 0
+  for (written, read_input) in steps {
+    (output_end, input_end) = (output_end + Int(written) % 8, input_end + Int(read_input) % 8)
+    windows.push(Window { output_end, input_end })
+  }
+
+  letters = records.map(letter => letter.name).join("")
+  output = outputs.map(letter => "+{letter.name}\n").join("")
+  found = groups(letters, output, input_end + Int(further) % 8, windows)
+  first_untouched = found.find('u') else return
+
+  // Unless the line can be for a record with the same key that was read.
+  for letter in records[first_untouched..] {
+    expect not outputs.has(letter) or records[..first_untouched].has(letter)
+  }
+}
