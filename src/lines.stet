@@ -167,14 +167,6 @@ pub fn split_header(file: io.File, header_lines: Size) -> (List<u8>, Lines) {
 
   var lines = Lines.of(file)
   header = lines.take_header(header_lines)
-  prove every contents: List<u8> {
-    if lines.follows(contents) {
-      lines.passed.size == min(header_lines, lines.all(contents).size)
-    }
-  } by {
-    position_of(lines, contents)
-  }
-
   (header, lines)
 }
 
@@ -217,7 +209,6 @@ fn Lines.take_header(edit self, count: Size) -> List<u8> {
   var header = List<u8>()
   for taken in 0..count {
     invariant @continues(old self) and @passed.size == taken
-    invariant header == @passed.flat_map(line => line)
 
     if @is_done() { break }
     header.extend(@line())

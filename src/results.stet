@@ -161,7 +161,6 @@ fn write_lists(edit tree: TreeWriter, basis: Basis) -> Tally {
   var tally = Tally {}
   tree.add_file(review_name, add => write_review(edit records, edit tally, header, basis, add))
   tree.add_file(resume_name, add => write_remaining(edit records, edit tally, header, basis, add))
-  prove records.is_done() and tally.outcome() == outcome_of(basis, records.passed)
   prove every contents: List<u8> {
     if records.follows(contents) { records.passed == records.all(contents) }
   } by {

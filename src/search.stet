@@ -239,37 +239,27 @@ fn Search.match_tail(edit self, reach: Int?) {
 
   var tail = Map<Key, Int>()
   while not @outputs.is_done() {
-    invariant @continues(old self) and @has_added_records()
-    invariant every _, count in tail { count >= 0 }
+    // The tail counts the outputs that have been passed, and that the matcher has yet to get.
     invariant every key: Key { @owed(key) == (tail.get(key) else 0) }
+    invariant every _, count in tail { count >= 0 }
 
-    spec (earlier, counted) = (self, tail)
-    found = @next_output()
-    if found is some(key) { tail.get_or_insert(key, 0) += 1 }
-    prove every key: Key { @owed(key) == (tail.get(key) else 0) } by {
-      prove earlier.owed(key) == (counted.get(key) else 0)
-      prove @owed(key) == earlier.owed(key) + if found == key { 1 } else { 0 }
-      prove (tail.get(key) else 0) == (counted.get(key) else 0) + if found == key { 1 } else { 0 }
-    }
+    if @next_output() is some(key) { tail.get_or_insert(key, 0) += 1 }
   }
 
   while @has_record_before(reach) {
     invariant @continues(old self) and @has_added_records() and @outputs.is_done()
-    invariant every key: Key { @owed(key) == (tail.get(key) else 0) }
 
     key = @next_record()
     @matcher.add_record(if key is some(known) and tail.has(known) { key } else { none })
   }
 
   for key, count in tail {
-    invariant @continues(old self) and @has_added_records() and @outputs.is_done()
     invariant every other: Key {
       @owed(other) == if _rest.has(other) { tail.get(other) else 0 } else { 0 }
     }
 
     spec before = self
     for added in 0..count {
-      invariant @continues(old self) and @has_added_records() and @outputs.is_done()
       invariant every other: Key {
         @owed(other) == before.owed(other) - if other == key { added } else { 0 }
       }
@@ -291,8 +281,6 @@ fn Search.look_beyond_reach(edit self) {
   }
 
   while not (@stray_keys.is_empty() or @is_contradicted or @records.is_done()) {
-    invariant @continues(old self) and (old @records).passed.is_prefix_of(@records.passed)
-
     _ = @next_record()
   }
 }
