@@ -146,7 +146,11 @@ def dropped_records_in_a_pipeline():
 
 def a_pipeline_that_stalls():
     line = f"cat in | {shlex.join(IMPORTER)} - out hang=30000"
-    watcher = start(["sh", "-c", line])
+    watcher = start(["sh", "-c", line], is_held=True)
+    # Let a sample see that Python has loaded, or its own files might be taken for input.
+    wait_until(Path("database").exists)
+    time.sleep(0.3)
+    Path("go").touch()
     wait_until(Path("hanging").exists)
     wait_until(lambda: offsets_seen("job")[-2] >= Path("database").stat().st_size)
     watcher.send_signal(signal.SIGTERM)
