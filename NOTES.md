@@ -1,6 +1,7 @@
 # Notes
 
 ## Open questions about the spec
+- **How far may rule 4 rely on the importer?** /proc can't show a seek, a mapping or an uncounted worker that comes and goes between two samples. Every sign of one that can be seen leaves nothing untouched. But an importer that has got records by plain reads is trusted to go on that way, and one that then switches and dies with no more output still breaks the rule. Closing that would take tracing its system calls, or a margin on every run.
 - **Is only the output's tail to be matched?** The spec says so, but it also says that no record is finished without a matching output record, and an importer can drop a record anywhere. So all of the output is matched, and the positions narrow the search for each stretch of it.
 - **What is untouched, if nobody saw the importer's end?** A sampled offset only says how far it had read at least. When the watcher dies too, no record is called untouched until the operator gives a `--margin`.
 - **Should it attach to an importer that's already running?** It doesn't. Only the process that starts the importer can learn how much it read after the last sample, and can take the input's fingerprint before it begins.
