@@ -21,9 +21,7 @@
 - If several records with one key had been read and fewer outputs have that key, all of them are doubtful, since nothing says which was dropped.
 - An output that isn't empty is refused without `--append`. What it held before the run, or gains after it, finishes nothing. Nor does a line that continues an earlier run's torn one. If the watcher died too, the run's end isn't known, so all of the later lines count.
 - An output that has gone missing is an error, unless it was never seen to hold anything.
-- With no margin, nothing is untouched unless the importer is known to have gone on from the first offset among the records at which it was seen: a later sample has to show that, or a finished record from past it. `--margin 0` vouches for the measured reach instead.
 - A margin is added to the measured reach if there is one, and otherwise to the furthest offset that was seen.
-- The reach isn't measured if one of the importer's processes is seen to have mapped the input, or to ignore SIGCHLD, since Linux then drops its children's counts. Nor is it if the final count is too small to explain an earlier count, or how far the offset moved, as after a seek forward.
 - A job's folder is for one run, and can't be divided while its importer is running.
 - Results are private to the user, since they copy the input's records. They include summary.txt, and the summary also goes to standard error.
 - The importer gets the watcher's streams, apart from a terminal as its input, and can't ask for a password there.
