@@ -114,6 +114,17 @@ test "an importer that was only seen at its first read leaves nothing untouched"
   })
 }
 
+test "a margin of 0 covers the reads of an importer that was seen once or never" with scenarios {
+  on_machine(() => {
+    // It read a, b and c, and died with their lines in its buffer.
+    ending = Ending { fate: :killed(9), total_read: 19, output_size: 0 }
+    samples = [Sample { bytes_read: 11, output: 0, input: 11 }]
+    leave_import(readings, "", samples[..each(1, 0)], ending)
+    expect run_command("divide --job job --margin 0").exit_code == 1
+    expect read_file("job/result/remaining") == "id,kwh\nd,4\ne,5\n"
+  })
+}
+
 test "an output from past the only offset that was seen confirms the reach" with scenarios {
   on_machine(() => {
     sample = Sample { bytes_read: 11, output: 0, input: 11 }
