@@ -51,16 +51,22 @@ pub fn Trail.reach(self, total_read: Size?, margin: Size?) -> Int? {
   // The last offset that was seen is never taken for the last that it got to.
   claim if total_read is none and margin is none { result is none }
 
-  // It may have spent all of its later reads on the input.
-  claim if result is some(reach) and margin is none and total_read is some(total) {
-    @samples.last() is some(sample) and reach >= sample.input + total - sample.bytes_read
+  // It may have spent all of its later reads on the input, and a margin only adds to that.
+  claim if result is some(reach) and total_read is some(total) {
+    reach - (margin else 0) >= match @samples.last() {
+      some(sample) => sample.input + total - sample.bytes_read
+      none => total
+    }
   }
 
+  // A count alone is never trusted.
+  claim if margin is none and @samples.size < 2 { result is none }
+
   // So may a second reader that was never seen, at any time since the offset last moved.
-  claim if result is some(reach) and margin is none and total_read is some(total) {
+  claim if result is some(reach) and total_read is some(total) {
     every at, sample in @samples {
       if sample.input == @furthest or @samples.get(at + 1)?.input == @furthest {
-        reach >= sample.input + total - sample.bytes_read
+        reach - (margin else 0) >= sample.input + total - sample.bytes_read
       }
     }
   }

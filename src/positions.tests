@@ -71,6 +71,7 @@ test "an importer never gets past its reach, whenever it's sampled" (events: Lis
   }
 
   if trail.reach(total, none) is some(reach) { expect reach >= furthest }
+  expect trail.reach(total, 0) is some(vouched) and vouched >= furthest
 
   // All of its reads are counted, so there's no reason to give up on it.
   expect trail.reach(total, none) is not none or trail.samples.size < 2
