@@ -18,7 +18,7 @@ pub type Trail {
 }
   claim every sample in @samples { sample.input <= @furthest }
   claim every at in 1..@samples.size { @samples[at - 1].input <= @samples[at].input }
-  claim if @samples.last() is some(sample) { sample.input == @furthest }
+  claim @furthest == (@samples.last()?.input else 0)
 
 pub fn Trail.new() -> Trail { Trail {} }
 
@@ -71,19 +71,23 @@ pub fn Trail.reach(self, total_read: Size?, margin: Size?) -> Int? {
     }
   }
 
-  measured = if total_read is some(total) { @measured_reach(total) } else { none }
-  extra = margin else return measured
-  (measured else @furthest) + extra
+  total = total_read else return @furthest + try margin
+  counted = counted_reach(@samples, total)
+  if margin is some(extra) { return counted + extra }
+  if @samples.size >= 2 and @is_explained_by(total) { counted } else { none }
 }
 
+// How far an importer that reads in order can have got, once it has read `total_read` bytes.
+//
 // Linux counts a read just before it moves the offset, so a sample that falls between the two
 // comes up a buffer short. And while the offset rests, a worker can read ahead by a descriptor of
-// its own, and end unseen. Using every sample from just before the last move covers both.
-fn Trail.measured_reach(self, total_read: Size) -> Int? {
-  if @samples.size < 2 or not @is_explained_by(total_read) { return none }
-  var reach: Int = @furthest
-  for at, sample in @samples {
-    if at + 1 == @samples.size or @samples[at + 1].input == @furthest {
+// its own, and end unseen. Using every sample from just before the last move covers both. With
+// fewer than two, the importer's start stands in for the earlier one.
+fn counted_reach(samples: [Sample], total_read: Size) -> Int {
+  furthest = samples.last()?.input else 0
+  var reach: Int = if samples.size < 2 { max(furthest, total_read) } else { furthest }
+  for at, sample in samples {
+    if at + 1 == samples.size or samples[at + 1].input == furthest {
       reach = max(reach, reach_after(sample, total_read))
     }
   }
