@@ -14,6 +14,7 @@ from pathlib import Path
 PROGRAM = os.environ["PROGRAM"]
 IMPORTER = [sys.executable, "-S", str(Path(__file__).resolve().with_name("importer.py"))]
 UNSEEN_IMPORTER = [*IMPORTER[:2], str(Path(IMPORTER[2]).with_name("unseen_importer.py"))]
+SEEKING_IMPORTER = [*IMPORTER[:2], str(Path(IMPORTER[2]).with_name("seeking_importer.py"))]
 HEADER = b"meter,time,kwh\n"
 READINGS = [b"M%04d,T%03d,%d\n" % (n % 1000, n // 1000, n % 97) for n in range(100_000)]
 
@@ -218,6 +219,11 @@ def workers_that_are_never_seen():
     dies_unseen("nocldwait", "logged", "batches")
 
 
+def an_importer_that_was_seen_to_seek():
+    assert start(SEEKING_IMPORTER, options=["--interval", "10ms"], is_visible=False).wait() == 1
+    assert check_groups()[1] == []
+
+
 def the_watcher_is_killed():
     watcher = start([*IMPORTER, "in", "out", "hang=40000"])
     wait_until(Path("hanging").exists)
@@ -257,6 +263,7 @@ for case in [
     only_the_header_is_read_plainly,
     plain_reads_give_way_to_uncounted_ones,
     workers_that_are_never_seen,
+    an_importer_that_was_seen_to_seek,
     the_watcher_is_killed,
     the_input_is_edited_and_put_back,
 ]:
