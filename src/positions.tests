@@ -51,7 +51,36 @@ test "a final count is no use if it doesn't explain an earlier move, or an earli
   expect trail_of([(1200, 100), (1200, 200), (1300, 300)]).reach(1300, none) == 300
 }
 
-type Event = read_input(u8) | read_other(u8) | rewind | sample
+// What the importer reads between two samples, from the input and from anything else.
+data Interval { input: u8, other: u8 }
+
+test "an importer that's seen to jump isn't trusted, however much it reads at other times" (
+  before: List<Interval>,
+  after: List<Interval>,
+  at_startup: u16,
+  at_the_end: u16,
+) {
+  quiet = List.filled(3, Interval { input: 0, other: 0 })
+  var trail = Trail.new(), offset = 0, total: Int = at_startup
+  for at, interval in quiet + before + after + quiet {
+    offset += Int(interval.input) + 1
+    total += Int(interval.input) + 1 + Int(interval.other)
+
+    // This is more than it can read in four intervals.
+    if at == quiet.size + before.size { offset += 2048 }
+    trail.add(Sample { bytes_read: total, output: 0, input: offset })
+  }
+
+  expect trail.reach(total + Int(at_the_end), none) is none
+}
+
+type Event =
+  | read_input(u8)
+  | read_other(u8)
+  | rewind
+  | sample
+  | sample_in_read(u8)  // A read has been counted, and has yet to move the offset.
+  | sample_in_reaping   // A worker's count is missed, on its way to its parent's.
 
 test "an importer never gets past its reach, whenever it's sampled" (events: List<Event>) {
   var trail = Trail.new(), offset = 0, furthest = 0, total = 0
@@ -65,6 +94,15 @@ test "an importer never gets past its reach, whenever it's sampled" (events: Lis
         offset = 0
       }
       :sample => trail.add(Sample { bytes_read: total, output: 0, input: offset })
+      :sample_in_read(size) => {
+        trail.add(Sample { bytes_read: total + size, output: 0, input: offset })
+        (offset, total) = (offset + size, total + size)
+        trail.add(Sample { bytes_read: total, output: 0, input: offset })
+      }
+      :sample_in_reaping => {
+        trail.add(Sample { bytes_read: 0, output: 0, input: offset })
+        trail.add(Sample { bytes_read: total, output: 0, input: offset })
+      }
     }
 
     furthest = max(furthest, offset)
