@@ -74,7 +74,8 @@ pub fn Trail.reach(self, total_read: Size?, margin: Size?) -> Int? {
   total = total_read else return @furthest + try margin
   counted = counted_reach(@samples, total)
   if margin is some(extra) { return counted + extra }
-  if @samples.size >= 2 and @is_explained_by(total) { counted } else { none }
+  is_trusted = @samples.size >= 2 and @is_explained_by(total) and @has_no_jump(total)
+  if is_trusted { counted } else { none }
 }
 
 // How far an importer that reads in order can have got, once it has read `total_read` bytes.
@@ -104,6 +105,28 @@ fn Trail.is_explained_by(self, total_read: Size) -> Bool {
     current = reach_after(sample, total_read)
     if total_read < sample.bytes_read or max(previous, current) < @furthest { return false }
     previous = current
+  }
+
+  true
+}
+
+// Whether each offset was within the reach that the samples before it gave. The final count can't
+// tell, since a long run's other reads would make up for any jump.
+fn Trail.has_no_jump(self, total_read: Size) -> Bool {
+  var before_last_move: Size = 0
+  for at, sample in @samples {
+    if at > 0 and sample.input == @samples[at - 1].input { continue }
+
+    // A sample's count is older than its offset, and the next may miss a worker that's being
+    // reaped.
+    read_by_then = if at + 2 < @samples.size {
+      max(@samples[at + 1].bytes_read, @samples[at + 2].bytes_read)
+    } else {
+      total_read
+    }
+
+    if sample.input > counted_reach(@samples[before_last_move..at], read_by_then) { return false }
+    before_last_move = max(at - 1, 0)
   }
 
   true
