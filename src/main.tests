@@ -1,10 +1,12 @@
 // These tests run the real main on a simulated machine.
 import exec { Script }
+import file_details
 import io
 import server/scenarios {
   CommandResult, check_all_or_nothing, check_concurrent, main_host, power_loss, read_file,
   remove_file, run_command, start_command, wait, write_file,
 }
+import system { FileTime }
 import ./fingerprint
 import ./journal { Beginning, Ending }
 import ./positions { Sample }
@@ -450,5 +452,25 @@ test "the journal can be divided after a power cut in the middle of the import" 
     expect run_command("divide --job job --margin 15").exit_code == 1
     expect read_file("job/result/review.tsv") == "3\tno output\tb,2\n"
     expect read_file("job/result/remaining") == "id,kwh\nc,3\nd,4\ne,5\n"
+  })
+}
+
+// Writes the input with a time of its own, as `cp -p` does.
+fn copy_input(contents: Str, time: FileTime = FileTime.from_nanos(7)) {
+  write_file("in", contents)
+  main_host().run_function(() => file_details.set_times("in", time, time) catch e { panic("{e}") })
+}
+
+test "an input that changed during the run stays changed, though it's restored" with scenarios {
+  on_machine(() => {
+    copy_input(readings)
+    Exec.register("load", Script { steps: [:sleep(3s)] })
+    process = start_command("{watch_command} load")
+    wait(1s)
+    write_file("in", readings.replace("b,2\n", ""))
+    expect process.wait_for_exit(1m) == 3
+    copy_input(readings)
+    expect run_command("divide --job job --margin 0").exit_code == 3
+    expect read_file("job/result/remaining") is none
   })
 }
