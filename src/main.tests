@@ -474,3 +474,40 @@ test "an input that changed during the run stays changed, though it's restored" 
     expect read_file("job/result/remaining") is none
   })
 }
+
+type Restoring = during_the_run | after_the_run | after_the_watcher_is_killed
+
+test "no change to the input during the run is forgotten" (
+  kept: u8,
+  added: Text,
+  keeps_time: Bool,
+  start: u8,
+  restoring: Restoring,
+) with scenarios {
+  edited = readings.first_bytes(kept) + added
+
+  // An edit that keeps the size and the time only shows in the hash, when the run ends.
+  is_noticeable = not keeps_time
+    or edited.size != readings.size
+    or (edited != readings and restoring is :after_the_run)
+  on_machine(() => {
+    copy_input(readings)
+    Exec.register("load", Script { steps: [:sleep(3s)] })
+    process = start_command("{watch_command} --interval 500ms load")
+    wait(1s + 4ms * Int(start))
+    copy_input(edited, FileTime.from_nanos(if keeps_time { 7 } else { 8 }))
+    wait(700ms)
+    match restoring {
+      :during_the_run => copy_input(readings)
+      :after_the_run => {}
+      :after_the_watcher_is_killed => process.signal(:kill)
+    }
+
+    expect process.wait_for_exit(1m) is not none
+    copy_input(readings)
+    if is_noticeable {
+      expect run_command("divide --job job --margin 0 --out again").exit_code == 3
+      expect read_file("job/result/remaining") is none and read_file("again/remaining") is none
+    }
+  })
+}
