@@ -5,7 +5,7 @@
 - **Is only the output's tail to be matched?** The spec says so, but it also says that no record is finished without a matching output record, and an importer can drop a record anywhere. So all of the output is matched, and the positions narrow the search for each stretch of it.
 - **What is untouched, if nobody saw the importer's end?** A sampled offset only says how far it had read at least. When the watcher dies too, no record is called untouched until the operator gives a `--margin`.
 - **Should it attach to an importer that's already running?** It doesn't. Only the process that starts the importer can learn how much it read after the last sample, and can take the input's fingerprint before it begins.
-- **Is an input that was only touched "changed"?** Yes. It may have been edited and put back while the importer read it.
+- **Is an input that was only touched "changed"?** Yes. It may have been edited and put back while the importer read it. For the same reason, once `watch` has found a change, restoring the input doesn't bring back a resume file. An edit isn't noticed if it's undone, time and all, before the next sample, or if it keeps the size and time and is undone before the run ends. Comparing ctime would catch those, but would also refuse an input that was only moved or had its mode changed.
 
 ## Rules that must always hold
 1. Every input record lands in exactly one group: finished, doubtful or untouched.

@@ -2,7 +2,7 @@
 import error
 import io
 import system
-import ./fingerprint
+import ./fingerprint { InputChanged }
 import ./journal { Journal }
 import ./keys { Pattern }
 import ./lines { Lines }
@@ -48,6 +48,11 @@ pub fn divide(journal_path: Path, to: Path, choices: Choices) -> Report {
     last journal.load(journal_path) returned loaded and identical(history, loaded)
   }
 
+  // An input that the journal says has changed gets no results, whatever it holds now.
+  claim before results.save(_, _, _) {
+    last journal.load(journal_path) returned loaded and not loaded.has_input_changed
+  }
+
   claim if succeeds {
     last results.save returned counts and counts == result.counts
   }
@@ -65,8 +70,9 @@ pub fn divide(journal_path: Path, to: Path, choices: Choices) -> Report {
     choices.input_key else beginning.input_key,
     choices.output_key else beginning.output_key,
   )
+  if history.has_input_changed { fail InputChanged {} }
   input = io.open(system.any_path(beginning.input))
-  fingerprint.check_stat(input, beginning.fingerprint)
+  if not beginning.fingerprint.fits(input.stat()) { fail InputChanged {} }
   output = open_output(history)
 
   findings = find(input, output, history, patterns, choices.margin)

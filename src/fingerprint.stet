@@ -19,10 +19,9 @@ pub fn of(file: io.File) -> Fingerprint {
   Fingerprint { size: hash.size(), modified: stat.modified, sha256: codec.hex(hash.digest()) }
 }
 
-// Fails if the size or the time shows a change. It reads nothing, so it's quick.
-pub fn check_stat(file: io.File, original: Fingerprint) {
-  stat = file.stat()
-  if stat.size != original.size or stat.modified != original.modified { fail InputChanged {} }
+// Whether the size and the time show no change. That takes no reading, so it's quick.
+pub fn Fingerprint.fits(self, stat: system.Stat) -> Bool {
+  stat.size == @size and stat.modified == @modified
 }
 
 pub fn check_contents(file: io.File, original: Fingerprint) {

@@ -10,7 +10,7 @@ fn saved_input() -> Fingerprint {
 
 test "an input that's left alone passes" {
   original = saved_input()
-  check_stat(io.open("in"), original)
+  expect original.fits(io.open("in").stat())
   check_contents(io.open("in"), original)
 }
 
@@ -18,7 +18,7 @@ test "a change is found even if the size and the time are kept" {
   original = saved_input()
   io.save("in", "M1,18\n")
   file_details.set_times("in", original.modified, original.modified)
-  check_stat(io.open("in"), original)
+  expect original.fits(io.open("in").stat())
   expect check_contents(io.open("in"), original) fails InputChanged {}
 }
 
@@ -26,6 +26,6 @@ test "a change is found even if the bytes were put back" {
   original = saved_input()
   later = system.FileTime.from_seconds(original.modified.seconds + 1)
   file_details.set_times("in", later, later)
-  expect check_stat(io.open("in"), original) fails InputChanged {}
+  expect not original.fits(io.open("in").stat())
   expect check_contents(io.open("in"), original) fails InputChanged {}
 }

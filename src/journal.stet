@@ -26,7 +26,7 @@ pub data Ending {
   output_size: Size?,
 }
 
-type Entry = began(Beginning) | sample(Sample) | ended(Ending)
+type Entry = began(Beginning) | sample(Sample) | input_changed | ended(Ending)
 
 Entry is Json {
   is_saved = true
@@ -36,7 +36,8 @@ Entry is Json {
 pub data Journal {
   beginning: Beginning,
   trail: Trail,
-  ending: Ending? = none,  // none if the watcher didn't outlive the importer
+  ending: Ending? = none,           // none if the watcher didn't outlive the importer
+  has_input_changed: Bool = false,  // It may have been put back since.
   damaged_lines: Int = 0,
 }
 
@@ -52,10 +53,11 @@ pub fn add_sample(path: Path, sample: Sample) {
 
 pub fn sync(path: Path) { io.sync(path) }
 
+pub fn add_input_change(path: Path) { io.append_lines(path, line_of(:input_changed)) }
+
 pub fn end(path: Path, ending: Ending) { io.append_lines(path, line_of(:ended(ending))) }
 
-// Damaged lines are counted and left out. That's safe, since no entry relies on another: with
-// fewer of them, less is known to be untouched.
+// Damaged lines are counted and left out, as if the watcher had missed what they said.
 pub fn load(path: Path) -> Journal {
   var lines = io.reader(path)
   first = lines.read_line() else fail Unreadable {}
@@ -63,6 +65,7 @@ pub fn load(path: Path) -> Journal {
   var journal = Journal { beginning, trail: Trail.new() }
   lines.each_line(line => match entry_of(line) {
     some(:sample(sample)) => journal.trail.add(sample)
+    some(:input_changed) => journal.has_input_changed = true
     some(:ended(ending)) => journal.ending = ending
     some(:began(_)) => fail Unreadable {}
     none => journal.damaged_lines += 1

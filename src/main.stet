@@ -77,10 +77,13 @@ fn watch(job: Path, program: cli.Setting, arguments: cli.Rest, options: Watch) -
   held = lock(job)
   journal_path: Path = "{job}/journal"
   input = io.open(options.input.path())
-  journal.begin(journal_path, describe_beginning(input, options))
+  beginning = describe_beginning(input, options)
+  journal.begin(journal_path, beginning)
   watched = Watched {
     journal: journal_path,
-    input: proc.id_of(input),
+    input: options.input.path(),
+    input_id: proc.id_of(input),
+    fingerprint: beginning.fingerprint,
     output: options.output.path(),
     interval: options.interval,
   }
@@ -94,7 +97,11 @@ fn watch(job: Path, program: cli.Setting, arguments: cli.Rest, options: Watch) -
     watching.follow(running, watched, signals)
   })
 
-  divide_and_report(job, "{job}/result", Choices {})
+  divide_and_report(job, "{job}/result", Choices {}) catch InputChanged(change) {
+    // The samples miss a change at the last moment, and one that only the hash shows.
+    journal.add_input_change(journal_path)
+    fail change
+  }
 }
 
 // Finds the mistakes that would otherwise only show when the import was over.

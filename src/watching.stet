@@ -2,6 +2,7 @@
 import io
 import sockets
 import tasks
+import ./fingerprint { Fingerprint }
 import ./importer { Importer }
 import ./journal { Ending }
 import ./positions { Sample }
@@ -13,7 +14,14 @@ const first_pause = 1ms
 
 const sync_interval = 1s
 
-pub data Watched { journal: Path, input: FileId, output: Path, interval: Duration }
+pub data Watched {
+  journal: Path,
+  input: Path,
+  input_id: FileId,
+  fingerprint: Fingerprint,
+  output: Path,
+  interval: Duration,
+}
 
 type Watcher {
   watched: Watched,
@@ -21,6 +29,7 @@ type Watcher {
   is_latest_repeated: Bool = false,
   unsynced_since: MonotonicTime? = none,
   loses_counts: Bool = false,
+  has_input_changed: Bool = false,
   warnings: Set<Text> = Set(),
 }
 
@@ -30,6 +39,7 @@ pub fn follow(take importer: Importer, watched: Watched, signals: sockets.Signal
   while not importer.has_ended() {
     // Failing here would kill the import, and a missed sample only makes the reach less exact.
     watcher.take_sample(importer.root) catch e { watcher.warn("a sample was lost: {e}") }
+    watcher.check_input() catch e { watcher.warn("a check of the input was lost: {e}") }
     (_, signal) = tasks.race(() => importer.wait(pause), () => signals.next())
     if signal is some(received) { importer.send(received) }
     pause = min(pause * 2, watched.interval)
@@ -47,7 +57,7 @@ pub fn follow(take importer: Importer, watched: Watched, signals: sockets.Signal
 pub fn size_of(path: Path) -> Size? { Size.of((try io.stat(path)).size) }
 
 fn Watcher.take_sample(edit self, root: Int) {
-  observation = proc.observe(root, @watched.input, @watched.output)
+  observation = proc.observe(root, @watched.input_id, @watched.output)
   if observation.loses_counts { @loses_counts = true }
   if observation.is_stopped {
     @warn("the importer is paused. If it wants a password, give it one without the terminal")
@@ -57,6 +67,16 @@ fn Watcher.take_sample(edit self, root: Int) {
   if @unsynced_since is some(since) and Clock.monotonic() - since >= sync_interval {
     journal.sync(@watched.journal)
     @unsynced_since = none
+  }
+}
+
+// The importer may read a change that's undone before the records are divided.
+fn Watcher.check_input(edit self) {
+  if @has_input_changed { return }
+  if io.stat(@watched.input) is some(stat) and not @watched.fingerprint.fits(stat) {
+    @warn("the input has changed, so this run will get no resume file")
+    journal.add_input_change(@watched.journal)
+    @has_input_changed = true
   }
 }
 
