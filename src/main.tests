@@ -511,3 +511,23 @@ test "no change to the input during the run is forgotten" (
     }
   })
 }
+
+// Watches "load", which has to take over a second, and leaves `output`. Returns the summary.
+fn watch_import_with(output: Str) -> Text? {
+  write_file("in", readings)
+  process = start_command("{watch_command} --header-lines 1 load")
+  wait(1s)
+  write_file("out", output)
+  expect process.wait_for_exit(1m) == 1
+  read_file("job/result/summary.txt")
+}
+
+test "a later run's output in place of this one's finishes nothing" with scenarios {
+  on_machine(() => {
+    Exec.register("load", Script { steps: [:sleep(2s)], code: 1 })
+    _ = watch_import_with("+a\nconnection refused\n")
+    write_file("out", "+a\n+b\n+c\n+d\n+e\n")
+    expect run_command("divide --job job --out again").exit_code == 4
+    expect read_file("again/summary.txt") is none
+  })
+}
