@@ -531,3 +531,41 @@ test "a later run's output in place of this one's finishes nothing" with scenari
     expect read_file("again/summary.txt") is none
   })
 }
+
+test "whatever becomes of the output, dividing again gives the same results or none" (
+  logged: List<Meter>,
+  lost_bytes: u8,
+  later: List<Meter>,
+) with scenarios {
+  output = logged.filter(meter => meter is not :e).map(meter => "+{meter.name}\n").join("")
+  now = output.first_bytes(max(output.size - Int(lost_bytes) % 16, 0))
+    + later.map(meter => "+{meter.name}\n").join("")
+  on_machine(() => {
+    Exec.register("load", Script { steps: [:sleep(2s)], code: 1 })
+    summary = watch_import_with(output)
+    write_file("out", now)
+    result = run_command("divide --job job --out again")
+    if now.starts_with(output) {
+      expect result.exit_code == 1 and read_file("again/summary.txt") == summary
+      expect read_file("again/review.tsv") == read_file("job/result/review.tsv")
+    } else {
+      expect result.exit_code == 4 and read_file("again/summary.txt") is none
+    }
+  })
+}
+
+test "a power cut just after the import's end leaves it fit to divide" with scenarios {
+  on_machine(() => {
+    write_file("in", readings)
+    Exec.register("load", Script { steps: [:sleep(2s)], code: 1 })
+    process = start_command("{watch_command} --header-lines 1 load")
+    wait(1s)
+    main_host().run_function(() => {
+      io.open_to_write("out").add("+a\n") catch e { panic("{e}") }  // The importer doesn't sync it.
+    })
+
+    expect process.wait_for_exit(1m) == 1
+    power_loss()
+    expect run_command("divide --job job --out again").stderr.starts_with("5 records: 1 finished")
+  })
+}
