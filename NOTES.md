@@ -20,7 +20,7 @@
 - Output records may come in any order.
 - If several records with one key had been read and fewer outputs have that key, all of them are doubtful, since nothing says which was dropped.
 - An output that isn't empty is refused without `--append`. What it held before the run, or gains after it, finishes nothing. Nor does a line that continues an earlier run's torn one. If the watcher died too, the run's end isn't known, so all of the later lines count.
-- An output that has gone missing is an error, unless it was never seen to hold anything.
+- An output that has gone missing is an error, unless it was never seen to hold anything. So is one that no longer has what the run wrote, until that's put back. The watcher syncs and hashes that part when the importer ends, and warns if it can't.
 - A margin is added to the reach that the final count gives, even if that isn't trusted alone. If the watcher died, or saw a mapping or an ignored SIGCHLD, there's no count, and it's added to the furthest offset that was seen.
 - A job's folder is for one run, and can't be divided while its importer is running.
 - Results are private to the user, since they copy the input's records. They include summary.txt, and the summary also goes to standard error.

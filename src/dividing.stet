@@ -76,6 +76,7 @@ pub fn divide(journal_path: Path, to: Path, choices: Choices) -> Report {
   output = open_output(history)
 
   findings = find(input, output, history, patterns, choices.margin)
+  check_output(output, history)
   remarks = [describe_ending(history), describe_reach(history, findings, choices.margin)]
     + describe_losses(history, findings.unused, output.size())
   basis = Basis { input, beginning, input_key: patterns.input, findings }
@@ -133,6 +134,15 @@ fn open_output(history: Journal) -> io.File {
   io.open(system.any_path(history.beginning.output)) catch e {
     if e.reason is not :missing or output_seen(history) > 0 { fail e }
     io.open("/dev/null")
+  }
+}
+
+// Another run's output may have taken its name. This comes after the search, to cover that too.
+fn check_output(output: io.File, history: Journal) {
+  original = history.ending?.output_sha256 else return
+  now = fingerprint.sha256_between(output, history.beginning.output_start, output_end(history))
+  if now != original {
+    fail error.other("{history.beginning.output} no longer holds what this run wrote")
   }
 }
 

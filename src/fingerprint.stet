@@ -1,4 +1,4 @@
-// Tells whether the input has changed.
+// Tells whether the input, or a run's part of the output, has changed.
 import codec
 import io
 import sha256
@@ -28,4 +28,11 @@ pub fn check_contents(file: io.File, original: Fingerprint) {
   claim if succeeds { last of returned now and now == original }
 
   if of(file) != original { fail InputChanged {} }
+}
+
+// Covers as much as the file has between the two offsets.
+pub fn sha256_between(file: io.File, from: Size, to: Size) -> Text {
+  var hash = sha256.Sha256.new()
+  file.read_with(from, max(to - from, 0), chunk => hash.add(chunk))
+  codec.hex(hash.digest())
 }

@@ -24,6 +24,7 @@ pub data Ending {
   total_read: Size?,  // the final count for `Sample.bytes_read`, if Linux gave one
   // What comes after this offset is from a later run. It's none if the file was missing.
   output_size: Size?,
+  output_sha256: Text? = none,  // of this run's part of the output, if that was safely on disk
 }
 
 type Entry = began(Beginning) | sample(Sample) | input_changed | ended(Ending)

@@ -85,6 +85,7 @@ fn watch(job: Path, program: cli.Setting, arguments: cli.Rest, options: Watch) -
     input_id: proc.id_of(input),
     fingerprint: beginning.fingerprint,
     output: options.output.path(),
+    output_start: beginning.output_start,
     interval: options.interval,
   }
 

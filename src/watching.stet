@@ -20,6 +20,7 @@ pub data Watched {
   input_id: FileId,
   fingerprint: Fingerprint,
   output: Path,
+  output_start: Size,
   interval: Duration,
 }
 
@@ -46,10 +47,12 @@ pub fn follow(take importer: Importer, watched: Watched, signals: sockets.Signal
   }
 
   (fate, total_read) = importer.reap()
+  output_size = size_of(watched.output)
   journal.end(watched.journal, Ending {
     fate,
     total_read: if watcher.loses_counts { none } else { total_read },
-    output_size: size_of(watched.output),
+    output_size,
+    output_sha256: if output_size is some(end) { watcher.hash_output(end) } else { none },
   })
 }
 
@@ -87,6 +90,17 @@ fn Watcher.record(edit self, sample: Sample) {
   journal.add_sample(@watched.journal, sample)
   (@latest, @is_latest_repeated) = (sample, is_repeat)
   if @unsynced_since is none { @unsynced_since = Clock.monotonic() }
+}
+
+// The output is synced first, or a power cut could make it look like another run's.
+fn Watcher.hash_output(edit self, end: Size) -> Text? {
+  {
+    io.sync(@watched.output)
+    fingerprint.sha256_between(io.open(@watched.output), @watched.output_start, end)
+  } catch e {
+    @warn("a later change to the output won't be noticed: {e}")
+    none
+  }
 }
 
 fn Watcher.warn(edit self, message: Str) {
