@@ -569,3 +569,30 @@ test "a power cut just after the import's end leaves it fit to divide" with scen
     expect run_command("divide --job job --out again").stderr.starts_with("5 records: 1 finished")
   })
 }
+
+test "an input whose lines end in a carriage return alone is refused" with scenarios {
+  on_machine(() => {
+    (header_lines, input) = each(
+      (1, "meter,time,kwh\rM1,08:00,1.5\rM2,08:00,2.5\rM3,08:00,3.5\r"),
+      (0, "M1,08:00,1.5\rM2,08:00,2.5\rM3,08:00,3.5\r"),
+      (1, "meter,time,kwh\nM1,08:00,1.5\rM2,08:00,2.5\r\n"),
+    )
+    write_file("in", input)
+    Exec.register("load", Script { code: 1 })
+    command = "{watch_command} --header-lines {header_lines} load"
+    result = run_command(command)
+    expect result.exit_code == 2 and result.stderr.contains("carriage return")
+    expect Exec.calls.is_empty()
+
+    write_file("in", input.replace("\r", "\n"))
+    expect run_command(command).exit_code == 1
+  })
+}
+
+test "a carriage return is allowed at a line's end, and in later records" with scenarios {
+  on_machine(() => {
+    input = "meter,time,kwh\r\r\nM1,08:00,1.5\r\nM2,08:00,2.5,a\rb\nM3,08:00,3.5\r"
+    leave_import(input, "ok M1\nok M2\nok M3\n", [], none)
+    expect run_command("divide --job job").exit_code == 0
+  })
+}
