@@ -23,20 +23,21 @@ fn leave_import(
   samples: [Sample],
   ending: Ending?,
   output_start: Size = 0,
+  header_lines: Size = 1,
 ) {
   write_file("in", input)
   write_file("out", output)
   main_host().run_function(() => {
-    write_journal(samples, ending, output_start) catch e { panic("{e}") }
+    write_journal(samples, ending, output_start, header_lines) catch e { panic("{e}") }
   })
 }
 
-fn write_journal(samples: [Sample], ending: Ending?, output_start: Size) {
+fn write_journal(samples: [Sample], ending: Ending?, output_start: Size, header_lines: Size) {
   io.make_folders("job")
   journal.begin("job/journal", Beginning {
     input: "/here/in",
     input_key: `{id},*`,
-    header_lines: 1,
+    header_lines,
     fingerprint: fingerprint.of(io.open("in")),
     output: "/here/out",
     output_key: `ok {id}`,
@@ -461,6 +462,14 @@ fn copy_input(contents: Str, time: FileTime = FileTime.from_nanos(7)) {
   main_host().run_function(() => file_details.set_times("in", time, time) catch e { panic("{e}") })
 }
 
+fn modified(path: Path) -> FileTime {
+  stat = main_host().run_function(() => io.stat(path) catch e { panic("{e}") })
+  stat?.modified else panic("the file is missing")
+}
+
+// If the size stays the same too, only the hash shows this.
+fn edit_input_in_secret(contents: Str) { copy_input(contents, modified("in")) }
+
 test "an input that changed during the run stays changed, though it's restored" with scenarios {
   on_machine(() => {
     copy_input(readings)
@@ -594,5 +603,48 @@ test "a carriage return is allowed at a line's end, and in later records" with s
     input = "meter,time,kwh\r\r\nM1,08:00,1.5\r\nM2,08:00,2.5,a\rb\nM3,08:00,3.5\r"
     leave_import(input, "ok M1\nok M2\nok M3\n", [], none)
     expect run_command("divide --job job").exit_code == 0
+  })
+}
+
+table Piece | text: Str {
+  reading   | "a,1"
+  cr        | "\r"
+  lf        | "\n"
+}
+
+test "any mix of line ends is either refused, or counted by its line feeds" (
+  pieces: List<Piece>,
+  drawn_header: u8,
+  is_watched: Bool,
+) with scenarios {
+  input = pieces.map(piece => piece.text).join("")
+  header_lines = Int(drawn_header) % 3
+  lines = input.lines()
+  hides_a_line = lines.first_items(header_lines + 1).any(line => line.contains("\ra"))
+  on_machine(() => {
+    result = if is_watched {
+      write_file("in", input)
+      Exec.register("load", Script { code: 1 })
+      run_command("{watch_command} --header-lines {header_lines} load")
+    } else {
+      leave_import(input, "", [], none, header_lines: header_lines)
+      run_command("divide --job job")
+    }
+
+    if hides_a_line {
+      expect result.exit_code == 2 and result.stderr.contains("carriage return")
+      expect Exec.calls.is_empty() and read_file("job/result/summary.txt") is none
+    } else {
+      records = max(lines.size - header_lines, 0)
+      expect result.stderr.starts_with("{records} record") and result.exit_code == min(records, 1)
+    }
+  })
+}
+
+test "a changed input is reported ahead of a carriage return" with scenarios {
+  on_machine(() => {
+    leave_import("id\ra,1\r", "", [], none)
+    edit_input_in_secret("id\rb,1\r")
+    expect run_command("divide --job job").exit_code == 3
   })
 }
