@@ -4,7 +4,6 @@
 - **How far may rule 4 rely on the importer?** /proc can't show `pread`, a short seek, or a seek, a mapping or an uncounted worker that comes and goes after the last sample. The signs that README.md lists leave nothing untouched. But an importer that has got records by plain reads is trusted to go on that way, and one that then switches and dies with no more output still breaks the rule. Closing that would take tracing its system calls, or a margin on every run.
 - **Whose output is it, if the watcher died too?** Nothing then marks the run's end, so any line at the output's name counts, even in a file that a later run made. That wrongly finishes records if the later input has the same keys, so divide before importing again. The same goes, as far as the last sampled offset, for an output that was missing when the run ended. The alternative is to finish nothing until the operator vouches for the output.
 - **Should the journal keep room for its last entry?** If the job's disk is full when the importer ends, the final count is lost, and it's as if the watcher had died. For now, put the job on another disk than the output.
-- **Is an input with no records a success?** It exits with 0, whatever became of the importer. That includes a file whose lines end in CR alone, which is all taken for the header.
 - **Is only the output's tail to be matched?** The spec says so, but it also says that no record is finished without a matching output record, and an importer can drop a record anywhere. So all of the output is matched, and the positions narrow the search for each stretch of it.
 - **What is untouched, if nobody saw the importer's end?** A sampled offset only says how far it had read at least. When the watcher dies too, no record is called untouched until the operator gives a `--margin`.
 - **Should it attach to an importer that's already running?** It doesn't. Only the process that starts the importer can learn how much it read after the last sample, and can take the input's fingerprint before it begins.
@@ -30,4 +29,5 @@
 - The importer gets the watcher's streams, apart from a terminal as its input, and can't ask for a password there.
 - SIGINT, SIGTERM and SIGHUP are passed on to the importer, and its records are then divided. If the watcher is killed, so is the importer, and anything that the importer leaves running is killed when it ends. That's done by a helper process, stet-exec. If it's killed itself, the importer's children run on, and `watch` divides the records as they stand, by a count that lacks their reads and so is normally rejected.
 - A sample that can't be taken or saved is reported, and the import goes on.
-- The exit code depends on the records, and not on the importer's own code.
+- The exit code depends on the records, and not on the importer's own code. So an input with no records is a success.
+- A carriage return that's the input's last byte is allowed. An input that's refused for its line ends leaves the job's folder usable, and a changed input is reported ahead of that refusal.

@@ -30,6 +30,20 @@ pub fn parse_patterns(input_key: Str, output_key: Str) -> Patterns {
   Patterns { input, output }
 }
 
+// Lines that end in a carriage return alone would all be taken for one.
+pub fn check_line_ends(input: io.File, header_lines: Size) {
+  claim if succeeds {
+    last lines.has_lone_return(input, header_lines) returned false
+  }
+
+  if lines.has_lone_return(input, header_lines) {
+    fail Refusal {
+      message: "{input.name} has a carriage return with no line feed after it, in its header or "
+        + "first record. Convert its line ends to LF or CR LF",
+    }
+  }
+}
+
 // Makes the folder `to`. The caller has to hold the job's lock.
 pub fn divide(journal_path: Path, to: Path, choices: Choices) -> Report {
   // The results come from the search's own findings, for the same input, header and pattern.
@@ -53,6 +67,12 @@ pub fn divide(journal_path: Path, to: Path, choices: Choices) -> Report {
     last journal.load(journal_path) returned loaded and not loaded.has_input_changed
   }
 
+  claim before results.save(_, basis, _) {
+    any check_line_ends(input, header_lines) returned _ {
+      input.name == basis.input.name and header_lines == basis.beginning.header_lines
+    }
+  }
+
   claim if succeeds {
     last results.save returned counts and counts == result.counts
   }
@@ -73,8 +93,12 @@ pub fn divide(journal_path: Path, to: Path, choices: Choices) -> Report {
   if history.has_input_changed { fail InputChanged {} }
   input = io.open(system.any_path(beginning.input))
   if not beginning.fingerprint.fits(input.stat()) { fail InputChanged {} }
-  output = open_output(history)
+  check_line_ends(input, beginning.header_lines) catch Refusal(refusal) {
+    fingerprint.check_contents(input, beginning.fingerprint)  // A change is reported first.
+    fail refusal
+  }
 
+  output = open_output(history)
   findings = find(input, output, history, patterns, choices.margin)
   check_output(output, history)
   remarks = [describe_ending(history), describe_reach(history, findings, choices.margin)]

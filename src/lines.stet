@@ -170,6 +170,47 @@ pub fn split_header(file: io.File, header_lines: Size) -> (List<u8>, Lines) {
   (header, lines)
 }
 
+// Whether the byte at `at` shows that a carriage return just before it isn't part of a CR LF.
+spec fn follows_lone_return(contents: [u8], at: Int) -> Bool {
+  0 < at < contents.size and contents[at - 1] == '\r' and contents[at] is not '\n' | '\r'
+}
+
+// Whether a header line or the first record has a carriage return in the middle. If the file's
+// lines end that way, all of it is one line, so this doesn't buffer lines.
+pub fn has_lone_return(file: io.File, header_lines: Size) -> Bool {
+  claim never uses files except [files.read]
+  claim every contents: List<u8> {
+    if succeeds and io.holds(file.name, contents) {
+      result == any at in 0..contents.size {
+        follows_lone_return(contents, at)
+          and contents[..at].count(byte => byte == '\n') <= header_lines
+      }
+    }
+  }
+
+  var reader = file.reader(), line_feeds = 0, is_after_return = false
+  while line_feeds <= header_lines and reader.fill(1) > 0 {
+    invariant reader.name == file.name and reader.end == system.no_limit
+    invariant every contents: List<u8> {
+      if io.holds(file.name, contents) {
+        done = reader.position()
+        done <= contents.size
+          and line_feeds == contents[..done].count(byte => byte == '\n')
+          and is_after_return == (done > 0 and contents[done - 1] == '\r')
+          and every at in 0..done { not follows_lone_return(contents, at) }
+      }
+    }
+
+    byte = reader.buffered()[0]
+    if is_after_return and byte is not '\n' | '\r' { return true }
+    if byte == '\n' { line_feeds += 1 }
+    is_after_return = byte == '\r'
+    reader.skip(1)
+  }
+
+  false
+}
+
 // Reads until a whole line is buffered, and returns its size.
 fn buffer_line(edit reader: io.Reader) -> Size {
   claim reader.name == old reader.name and reader.end == old reader.end

@@ -110,6 +110,7 @@ fn check_request(job: Path, options: Watch) {
   _ = dividing.parse_patterns(options.input_key, options.output_key)
   (input, output) = (options.input.path(), options.output.path())
   if io.stat(input)?.kind != :file { refuse("--input has to be a regular file") }
+  dividing.check_line_ends(io.open(input), options.header_lines)
   if io.is_same_file(input, output) { refuse("--input and --output are the same file") }
   if io.stat(output) is some(stat) {
     if stat.kind is not :file { refuse("--output has to be a regular file") }
