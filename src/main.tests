@@ -648,3 +648,20 @@ test "a changed input is reported ahead of a carriage return" with scenarios {
     expect run_command("divide --job job").exit_code == 3
   })
 }
+
+test "another day's output doesn't finish a job whose watcher was killed" with scenarios {
+  on_machine(() => {
+    write_file("in", readings)
+    Exec.register("load", Script { steps: [:sleep(1h)] })
+    process = start_command("{watch_command} --header-lines 1 load")
+    wait(1s)
+    write_file("out", "+a\n")
+    wait(1s)
+    process.signal(:kill)
+    wait(24h)
+    write_file("out", "+a\n+b\n+c\n+d\n+e\n")
+    result = run_command("divide --job job")
+    expect result.exit_code == 4 and read_file("job/result/summary.txt") is none
+    expect result.stderr.contains("/here/out") and result.stderr.contains("--trust-output")
+  })
+}
