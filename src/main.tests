@@ -459,7 +459,11 @@ test "the journal can be divided after a power cut in the middle of the import" 
 // Writes the input with a time of its own, as `cp -p` does.
 fn copy_input(contents: Str, time: FileTime = FileTime.from_nanos(7)) {
   write_file("in", contents)
-  main_host().run_function(() => file_details.set_times("in", time, time) catch e { panic("{e}") })
+  set_modified("in", time)
+}
+
+fn set_modified(path: Path, time: FileTime) {
+  main_host().run_function(() => file_details.set_times(path, time, time) catch e { panic("{e}") })
 }
 
 fn modified(path: Path) -> FileTime {
@@ -663,5 +667,121 @@ test "another day's output doesn't finish a job whose watcher was killed" with s
     result = run_command("divide --job job")
     expect result.exit_code == 4 and read_file("job/result/summary.txt") is none
     expect result.stderr.contains("/here/out") and result.stderr.contains("--trust-output")
+  })
+}
+
+type RunEnd = watcher_killed | power_cut | importer_exits | output_moved_and_importer_exits
+
+test "however a run ends, an output from well afterward finishes nothing" (
+  end: RunEnd,
+  logged: List<Meter>,
+  later: List<Meter>,
+  is_replaced: Bool,
+  delay: u8,
+) with scenarios {
+  output = logged.map(meter => "+{meter.name}\n").join("")
+  added = later.map(meter => "+{meter.name}\n").join("")
+  stored = [Meter.a, :b, :c, :d, :e].count(meter => logged.has(meter))
+  on_machine(() => {
+    write_file("in", readings)
+    Exec.register("load", Script { steps: [:sleep(3s)], code: 1 })
+    process = start_command("{watch_command} --header-lines 1 load")
+    wait(1s)
+    write_file("out", output)
+    wait(1s)
+    match end {
+      :watcher_killed => process.signal(:kill)
+      :power_cut => power_loss()
+      :importer_exits => {}
+      :output_moved_and_importer_exits => remove_file("out")
+    }
+
+    wait(12s + 1m * Int(delay))
+    write_file("out", if is_replaced { added } else { output + added })
+    result = run_command("divide --job job --out again")
+    if read_file("again/summary.txt") is some(summary) {
+      expect summary.words().get(2)?.to_int() is some(finished) and finished <= stored
+    } else {
+      expect result.exit_code == 4
+    }
+  })
+}
+
+// What a journal knows about the output, and whether that leaves its lines in doubt.
+table Knowledge         | is_in_doubt: Bool {
+  no_ending             | true
+  ended                 | false
+  never_seen            | false
+  seen_then_missing     | true
+  seen_early_on         | true
+  appended_then_missing | true
+}
+
+test "only an output that's in doubt, and over 10 s late, needs vouching for" with scenarios {
+  knowledge = each(Knowledge.all)
+  ten_seconds = 10_000_000_000
+  delay = each(-2 * ten_seconds, ten_seconds, ten_seconds + 1, 9000 * ten_seconds)
+  samples: List<Sample> = match knowledge {
+    :no_ending | :ended | :seen_then_missing => copy two_samples[..]
+    :seen_early_on => [Sample { bytes_read: 0, output: 5, input: 0 }, two_samples[0]]
+    :never_seen | :appended_then_missing => []
+  }
+
+  output_size: Size? = if knowledge is :ended { 5 } else { none }
+  ending = Ending { fate: :exited(1), total_read: 0, output_size }
+  on_machine(() => {
+    output_start = if knowledge is :appended_then_missing { 5 } else { 0 }
+    leave_import(
+      readings,
+      "ok a\n",
+      samples,
+      if knowledge is :no_ending { none } else { ending },
+      output_start,
+    )
+    written = 1_800_000_000_999_999_999
+    set_modified("job/journal", FileTime.from_nanos(written))
+    set_modified("out", FileTime.from_nanos(written))
+    expect run_command("divide --job job --out prompt").exit_code == 1
+    usual = read_file("prompt/summary.txt") else panic("there's no summary")
+
+    set_modified("out", FileTime.from_nanos(written + delay))
+    is_needed = knowledge.is_in_doubt and delay > ten_seconds
+    expect run_command("divide --job job").exit_code == if is_needed { 4 } else { 1 }
+    expect read_file("job/result/summary.txt") == if is_needed { none } else { usual }
+
+    expect run_command("divide --job job --out vouched --trust-output").exit_code == 1
+    remark = "The operator vouched for the output, which was modified well after the journal.\n"
+    expect read_file("vouched/summary.txt") == if is_needed { usual + remark } else { usual }
+    expect read_file("vouched/review.tsv") == read_file("prompt/review.tsv")
+  })
+}
+
+test "an output that was never made needs no vouching for" with scenarios {
+  on_machine(() => {
+    leave_import(readings, "", [], none)
+    remove_file("out")
+    set_modified("job/journal", FileTime.from_nanos(7))
+    expect run_command("divide --job job").exit_code == 1
+  })
+}
+
+test "a changed input is reported ahead of a late output, vouched for or not" with scenarios {
+  on_machine(() => {
+    leave_import(readings, "", two_samples, none)
+    wait(1h)
+    write_file("out", "ok a\n")
+    edit_input_in_secret(readings.replace("5", "6"))
+    expect run_command("divide --job job{each("", " --trust-output")}").exit_code == 3
+  })
+}
+
+test "vouching doesn't bring back an output that's known to be gone" with scenarios {
+  on_machine(() => {
+    Exec.register("load", Script { steps: [:sleep(2s)], code: 1 })
+    _ = watch_import_with("+a\n+b\n")
+    wait(1h)
+    if each(true, false) { write_file("out", "+b\n+a\n") } else { remove_file("out") }
+    result = run_command("divide --job job --out again --trust-output")
+    expect result.exit_code == 4 and result.stderr.contains("/here/out")
   })
 }
