@@ -2,7 +2,7 @@
 
 ## Open questions about the spec
 - **How far may rule 4 rely on the importer?** /proc can't show `pread`, a short seek, or a seek, a mapping or an uncounted worker that comes and goes after the last sample. The signs that README.md lists leave nothing untouched. But an importer that has got records by plain reads is trusted to go on that way, and one that then switches and dies with no more output still breaks the rule. Closing that would take tracing its system calls, or a margin on every run.
-- **Whose output is it, if the watcher died too?** Nothing then marks the run's end, so any line at the output's name counts, even in a file that a later run made. That wrongly finishes records if the later input has the same keys, so divide before importing again. The same goes, as far as the last sampled offset, for an output that was missing when the run ended. The alternative is to finish nothing until the operator vouches for the output.
+- **Should an ending with no hash of the output need vouching too?** An older build wrote none, and nor does a watcher that can't sync or read the output. The rule of 10 seconds doesn't name such a journal, so a later run's output in its place still counts, up to the size in the ending.
 - **Should the journal keep room for its last entry?** If the job's disk is full when the importer ends, the final count is lost, and it's as if the watcher had died. For now, put the job on another disk than the output.
 - **Is only the output's tail to be matched?** The spec says so, but it also says that no record is finished without a matching output record, and an importer can drop a record anywhere. So all of the output is matched, and the positions narrow the search for each stretch of it.
 - **What is untouched, if nobody saw the importer's end?** A sampled offset only says how far it had read at least. When the watcher dies too, no record is called untouched until the operator gives a `--margin`.
@@ -15,13 +15,15 @@
 3. If the input has changed since the journal began, no resume file is produced.
 4. No reading is imported twice: a record that the importer may have read is never in the resume file.
 5. The resume file and the review list appear together and whole, or not at all, and never replace earlier ones.
+6. An output written well after the watcher died finishes nothing, unless the operator vouches for it.
 
 ## Other rules
 - Every line after the header is a record, even a blank one or a trailer. One that has no key, or an empty part in it, is doubtful once it has been read. A quoted field can't span lines.
 - Keys are compared byte for byte.
 - Output records may come in any order.
 - If several records with one key had been read and fewer outputs have that key, all of them are doubtful, since nothing says which was dropped.
-- An output that isn't empty is refused without `--append`. What it held before the run, or gains after it, finishes nothing. Nor does a line that continues an earlier run's torn one. If the watcher died too, the run's end isn't known, so all of the later lines count.
+- An output that isn't empty is refused without `--append`. What it held before the run, or gains after it, finishes nothing. Nor does a line that continues an earlier run's torn one. If the watcher died too, the run's end isn't known, so all of the later lines count, once the output has passed the rule of 10 seconds or been vouched for.
+- That rule compares the two files' modification times, after the search. An output "had held something" if it did at the beginning or in any sample. A changed input is reported ahead of it, and the summary only mentions `--trust-output` where it was needed.
 - An output that has gone missing is an error, unless it was never seen to hold anything. So is one that no longer has what the run wrote, until that's put back. The watcher syncs and hashes that part when the importer ends, and warns if it can't.
 - A margin is added to the reach that the final count gives, even if that isn't trusted alone. If the watcher died, or saw a mapping or an ignored SIGCHLD, there's no count, and it's added to the furthest offset that was seen.
 - A job's folder is for one run, and can't be divided while its importer is running.

@@ -1,7 +1,7 @@
 // Divides the records of an import that has ended, by its journal.
 import error
 import io
-import system
+import system { FileTime }
 import ./fingerprint { InputChanged }
 import ./journal { Journal }
 import ./keys { Pattern }
@@ -10,7 +10,15 @@ import ./results { Basis, Counts }
 import ./search { Findings, Patterns }
 
 // What the operator may add to the journal, or correct in it.
-pub data Choices { margin: Size? = none, input_key: Text? = none, output_key: Text? = none }
+pub data Choices {
+  margin: Size? = none,
+  input_key: Text? = none,
+  output_key: Text? = none,
+  trusts_output: Bool = false,
+}
+
+// An output that's modified later than this after the journal may be another run's.
+const grace_seconds = 10
 
 pub data Report { counts: Counts, remarks: List<Text> }
 
@@ -73,6 +81,16 @@ pub fn divide(journal_path: Path, to: Path, choices: Choices) -> Report {
     }
   }
 
+  // With no ending, an output that was written well after the journal finishes nothing unless the
+  // operator vouches for it.
+  claim before results.save(_, _, _) {
+    last journal.load(journal_path) returned loaded and any needs_vouching(_, output) returned _ {
+      if loaded.ending is none and output.kind is :file and not choices.trusts_output {
+        nanos_of(output.modified) <= nanos_of(loaded.last_written) + 10_000_000_000
+      }
+    }
+  }
+
   claim if succeeds {
     last results.save returned counts and counts == result.counts
   }
@@ -101,8 +119,20 @@ pub fn divide(journal_path: Path, to: Path, choices: Choices) -> Report {
   output = open_output(history)
   findings = find(input, output, history, patterns, choices.margin)
   check_output(output, history)
-  remarks = [describe_ending(history), describe_reach(history, findings, choices.margin)]
+  is_late = needs_vouching(history, output.stat())
+  if is_late and not choices.trusts_output {
+    fingerprint.check_contents(input, beginning.fingerprint)  // A change is reported first.
+    fail error.other(
+      "{beginning.output} was modified more than {grace_seconds} seconds after the journal, so it may be another run's. If its lines are this run's, divide with --trust-output"
+    )
+  }
+
+  var remarks = [describe_ending(history), describe_reach(history, findings, choices.margin)]
     + describe_losses(history, findings.unused, output.size())
+  if is_late {
+    remarks.push("The operator vouched for the output, which was modified well after the journal.")
+  }
+
   basis = Basis { input, beginning, input_key: patterns.input, findings }
   Report { counts: results.save(to, basis, remarks), remarks }
 }
@@ -169,6 +199,20 @@ fn check_output(output: io.File, history: Journal) {
     fail error.other("{history.beginning.output} no longer holds what this run wrote")
   }
 }
+
+// If the journal doesn't mark the end of this run's lines, only the output's time can show that
+// they're another run's. /dev/null, which stands in for one that was never made, has none.
+fn needs_vouching(history: Journal, output: system.Stat) -> Bool {
+  is_in_doubt = match history.ending {
+    some(ending) => ending.output_size is none and history.has_seen_output
+    none => true
+  }
+
+  delay = nanos_of(output.modified) - nanos_of(history.last_written)
+  is_in_doubt and output.kind is :file and delay > grace_seconds * 1_000_000_000
+}
+
+fn nanos_of(time: FileTime) -> i128 { i128(time.seconds) * 1_000_000_000 + time.subsecond_nanos }
 
 // What comes after this offset isn't from this run.
 fn output_end(history: Journal) -> Size {

@@ -3,6 +3,7 @@ import crc
 import file_details
 import io
 import json { Json }
+import system { FileTime }
 import ./fingerprint { Fingerprint }
 import ./positions { Sample, Trail }
 
@@ -37,6 +38,8 @@ Entry is Json {
 pub data Journal {
   beginning: Beginning,
   trail: Trail,
+  last_written: FileTime,
+  has_seen_output: Bool,            // The output held something, at the beginning or in any sample.
   ending: Ending? = none,           // none if the watcher didn't outlive the importer
   has_input_changed: Bool = false,  // It may have been put back since.
   damaged_lines: Int = 0,
@@ -60,12 +63,22 @@ pub fn end(path: Path, ending: Ending) { io.append_lines(path, line_of(:ended(en
 
 // Damaged lines are counted and left out, as if the watcher had missed what they said.
 pub fn load(path: Path) -> Journal {
-  var lines = io.reader(path)
+  file = io.open(path)
+  var lines = file.reader()
   first = lines.read_line() else fail Unreadable {}
   some(:began(beginning)) = entry_of(first) else fail Unreadable {}
-  var journal = Journal { beginning, trail: Trail.new() }
+  var journal = Journal {
+    beginning,
+    trail: Trail.new(),
+    last_written: file.stat().modified,
+    has_seen_output: beginning.output_start > 0,
+  }
+
   lines.each_line(line => match entry_of(line) {
-    some(:sample(sample)) => journal.trail.add(sample)
+    some(:sample(sample)) => {
+      journal.trail.add(sample)
+      if sample.output > 0 { journal.has_seen_output = true }
+    }
     some(:input_changed) => journal.has_input_changed = true
     some(:ended(ending)) => journal.ending = ending
     some(:began(_)) => fail Unreadable {}

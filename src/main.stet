@@ -48,11 +48,12 @@ Watch is cli.Cli {
 }
 
 data Divide {
-  job: cli.File,      // the folder that watch was given
-  out: cli.File?,     // the new folder for the results, in place of the job's result/
-  margin: Text?,      // how far the importer may have read past what's known, such as 64M
-  input_key: Text?,   // a pattern to use in place of the journal's
-  output_key: Text?,  // a pattern to use in place of the journal's
+  job: cli.File,       // the folder that watch was given
+  out: cli.File?,      // the new folder for the results, in place of the job's result/
+  margin: Text?,       // how far the importer may have read past what's known, such as 64M
+  input_key: Text?,    // a pattern to use in place of the journal's
+  output_key: Text?,   // a pattern to use in place of the journal's
+  trust_output: Bool,  // vouch that the output's lines are this run's, though it was modified later
 }
 
 Divide is cli.Cli {
@@ -150,6 +151,7 @@ fn divide(job: Path, out: Path?, options: Divide) -> u8 {
     margin: if options.margin is some(text) { parse_margin(text) } else { none },
     input_key: options.input_key,
     output_key: options.output_key,
+    trusts_output: options.trust_output,
   }
 
   _lock = lock(job)
