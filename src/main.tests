@@ -431,9 +431,9 @@ test "a full disk during the watch doesn't stop the import" with scenarios {
     process = start_command("{watch_command} load")
     wait(1s)
     write_file("out", "+a\n")
-    main_host().edit_disk(disk => disk.free_bytes = 0)
+    set_free_bytes(0)
     wait(1s)
-    main_host().edit_disk(disk => disk.free_bytes = 1 << 30)
+    set_free_bytes(1 << 30)
     expect process.wait_for_exit(1m) == 0
     expect process.stderr().count("a sample was lost") == 1 and Exec.signals.is_empty()
   })
@@ -783,5 +783,21 @@ test "vouching doesn't bring back an output that's known to be gone" with scenar
     if each(true, false) { write_file("out", "+b\n+a\n") } else { remove_file("out") }
     result = run_command("divide --job job --out again --trust-output")
     expect result.exit_code == 4 and result.stderr.contains("/here/out")
+  })
+}
+
+fn set_free_bytes(count: Int) { main_host().edit_disk(disk => disk.free_bytes = count) }
+
+test "a disk that's full when the importer dies doesn't lose the ending" with scenarios {
+  on_machine(() => {
+    write_file("in", readings)
+    Exec.register("load", Script { steps: [:sleep(2s)], code: 7 })
+    process = start_command("{watch_command} --header-lines 1 load")
+    wait(1s)
+    write_file("out", "+a\n")
+    set_free_bytes(0)
+    expect process.wait_for_exit(1m) == 4
+    set_free_bytes(1 << 30)
+    expect run_command("divide --job job").stderr.contains("The importer exited with code 7.")
   })
 }
