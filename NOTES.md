@@ -3,7 +3,6 @@
 ## Open questions about the spec
 - **How far may rule 4 rely on the importer?** /proc can't show `pread`, a short seek, or a seek, a mapping or an uncounted worker that comes and goes after the last sample. The signs that README.md lists leave nothing untouched. But an importer that has got records by plain reads is trusted to go on that way, and one that then switches and dies with no more output still breaks the rule. Closing that would take tracing its system calls, or a margin on every run.
 - **Should an ending with no hash of the output need vouching too?** An older build wrote none, and nor does a watcher that can't sync or read the output. The rule of 10 seconds doesn't name such a journal, so a later run's output in its place still counts, up to the size in the ending.
-- **Should the journal keep room for its last entry?** If the job's disk is full when the importer ends, the final count is lost, and it's as if the watcher had died. For now, put the job on another disk than the output.
 - **Is only the output's tail to be matched?** The spec says so, but it also says that no record is finished without a matching output record, and an importer can drop a record anywhere. So all of the output is matched, and the positions narrow the search for each stretch of it.
 - **What is untouched, if nobody saw the importer's end?** A sampled offset only says how far it had read at least. When the watcher dies too, no record is called untouched until the operator gives a `--margin`.
 - **Should it attach to an importer that's already running?** It doesn't. Only the process that starts the importer can learn how much it read after the last sample, and can take the input's fingerprint before it begins.
@@ -30,6 +29,8 @@
 - Results are private to the user, since they copy the input's records. They include summary.txt, and the summary also goes to standard error.
 - The importer gets the watcher's streams, apart from a terminal as its input, and can't ask for a password there.
 - SIGINT, SIGTERM and SIGHUP are passed on to the importer, and its records are then divided. If the watcher is killed, so is the importer, and anything that the importer leaves running is killed when it ends. That's done by a helper process, stet-exec. If it's killed itself, the importer's children run on, and `watch` divides the records as they stand, by a count that lacks their reads and so is normally rejected.
-- A sample that can't be taken or saved is reported, and the import goes on.
+- A sample that can't be taken or saved is reported, and the import goes on. A change to the input that can't be noted is tried again at each sample, and before the ending.
+- The journal's kept room is a run of spaces after its last line, and never counts as damage.
+- If the results can't be saved, the input is still hashed, so that a change to it gives 3 and `watch` notes it.
 - The exit code depends on the records, and not on the importer's own code. So an input with no records is a success.
 - A carriage return that's the input's last byte is allowed. An input that's refused for its line ends leaves the job's folder usable, and a changed input is reported ahead of that refusal.

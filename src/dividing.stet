@@ -134,7 +134,13 @@ pub fn divide(journal_path: Path, to: Path, choices: Choices) -> Report {
   }
 
   basis = Basis { input, beginning, input_key: patterns.input, findings }
-  Report { counts: results.save(to, basis, remarks), remarks }
+  counts = results.save(to, basis, remarks) catch error.Error(failure) {
+    // Saving ends with this check. A full disk mustn't hide a change, which may be undone later.
+    fingerprint.check_contents(input, beginning.fingerprint)
+    fail failure
+  }
+
+  Report { counts, remarks }
 }
 
 fn find(

@@ -1,6 +1,6 @@
-// The journal has a line for each entry: a CRC-32 in hex, a space, and the entry as JSON.
+// The journal has a line for each entry: a CRC-32 in hex, a space, and the entry as JSON. After
+// the last line comes a run of spaces, which keeps room for the entries that mustn't be lost.
 import crc
-import file_details
 import io
 import json { Json }
 import system { FileTime }
@@ -47,19 +47,61 @@ pub data Journal {
 
 pub data Unreadable {}
 
-// Fails with `exists` if there's a journal already.
-pub fn begin(path: Path, beginning: Beginning) { io.save_new(path, line_of(:began(beginning))) }
+// This holds the longest ending, and a note on each side of it that the input has changed.
+const kept_room = 1024
 
-// The sample survives a kill at once, and a power cut after the next `sync`.
-pub fn add_sample(path: Path, sample: Sample) {
-  file_details.append(path, line_of(:sample(sample)), 0o666)
+// Each entry is written over the spaces. They're real bytes, since not every file system can
+// reserve space in any other way.
+pub type Writer { file: io.File, entries_end: Size, size: Size }
+
+// Fails with `exists` if there's a journal already, and any other failure leaves none. The caller
+// has to hold the job's lock.
+pub fn begin(path: Path, beginning: Beginning) -> Writer {
+  if io.exists(path) { fail io.error(path, :exists) }
+  line = line_of(:began(beginning))
+  file = {
+    io.save_new(path, line + " ".repeat(kept_room))
+    io.open_to_write(path, create: false)
+  } catch e {
+    io.remove(path)
+    fail e
+  }
+
+  Writer { file, entries_end: line.size, size: line.size + kept_room }
 }
 
-pub fn sync(path: Path) { io.sync(path) }
+// A sample is only added if it leaves all of the room. It survives a kill at once, and a power cut
+// after the next `sync`.
+pub fn Writer.add_sample(edit self, sample: Sample) {
+  line = line_of(:sample(sample))
+  @grow_to(@entries_end + line.size + kept_room)
+  @write(line)
+  @entries_end += line.size
+}
 
-pub fn add_input_change(path: Path) { io.append_lines(path, line_of(:input_changed)) }
+pub fn Writer.sync(self) { @file.sync() }
 
-pub fn end(path: Path, ending: Ending) { io.append_lines(path, line_of(:ended(ending))) }
+pub fn Writer.add_input_change(edit self) { @add_durably(:input_changed) }
+
+pub fn Writer.end(edit self, ending: Ending) { @add_durably(:ended(ending)) }
+
+fn Writer.add_durably(edit self, entry: Entry) {
+  line = line_of(entry)
+  @write(line)
+  @sync()
+  @entries_end += line.size
+}
+
+fn Writer.grow_to(edit self, size: Size) {
+  if size <= @size { return }
+  @file.write_at(@size, " ".repeat(size - @size))
+  @size = size
+}
+
+// The padding clears whatever a failed write has left.
+fn Writer.write(self, line: Str) {
+  @file.write_at(@entries_end, line.pad_end(@size - @entries_end))
+}
 
 // Damaged lines are counted and left out, as if the watcher had missed what they said.
 pub fn load(path: Path) -> Journal {
@@ -82,11 +124,14 @@ pub fn load(path: Path) -> Journal {
     some(:input_changed) => journal.has_input_changed = true
     some(:ended(ending)) => journal.ending = ending
     some(:began(_)) => fail Unreadable {}
-    none => journal.damaged_lines += 1
+    none => if not is_room(line) { journal.damaged_lines += 1 }
   })
 
   journal
 }
+
+// A power cut can leave zeros where the room had just grown.
+fn is_room(line: [u8]) -> Bool { line.starts_with(" ") and line.all(byte => byte is ' ' | 0) }
 
 fn line_of(entry: Entry) -> Text {
   body = json.encode(entry)

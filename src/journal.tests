@@ -16,38 +16,87 @@ fn beginning() -> Beginning {
   }
 }
 
-fn write_samples() {
-  begin("journal", beginning())
-  add_sample("journal", Sample { bytes_read: 1100, output: 10, input: 100 })
-  add_sample("journal", Sample { bytes_read: 1200, output: 20, input: 200 })
+fn write_samples() -> Writer {
+  var writer = begin("journal", beginning())
+  writer.add_sample(Sample { bytes_read: 1100, output: 10, input: 100 })
+  writer.add_sample(Sample { bytes_read: 1200, output: 20, input: 200 })
+  writer
 }
 
 test "what's written is read back" {
-  write_samples()
+  var writer = write_samples()
   expect load("journal").ending is none
-  end("journal", ending)
+  writer.end(ending)
   journal = load("journal")
   expect journal.beginning == beginning() and journal.ending == ending
   expect journal.trail.reach(1250, none) == 250 and journal.damaged_lines == 0
 }
 
 test "a journal is never begun twice" {
-  write_samples()
+  _ = write_samples()
   expect begin("journal", beginning()) fails io.Error { reason: :exists, .. }
 }
 
+test "a journal that can't be begun leaves its name free" {
+  Fs.failing_changes = [each(0..10)]
+  _ = begin("journal", beginning()) catch _ {
+    expect not io.exists("journal")
+    return
+  }
+
+  expect load("journal").beginning == beginning()
+}
+
 test "a torn sample doesn't take the ending with it" {
-  write_samples()
-  whole = io.read("journal")
-  io.save("journal", whole[..whole.size - 5])
-  end("journal", ending)
+  var writer = write_samples()
+  torn = line_of(:sample(Sample { bytes_read: 1300, output: 30, input: 300 }))
+  writer.write(torn.first_bytes(torn.size - 5))
+  expect load("journal").damaged_lines == 1
+  writer.end(ending)
   journal = load("journal")
-  expect journal.ending == ending and journal.damaged_lines == 1 and journal.trail.furthest == 100
+  expect journal.ending == ending and journal.damaged_lines == 0 and journal.trail.furthest == 200
+}
+
+test "the longest ending and two notes need no more space" {
+  var writer = write_samples()
+  most = Size.largest()
+  longest = Ending {
+    fate: :exited(Int.min_value()),
+    total_read: most,
+    output_size: most,
+    output_sha256: "f".repeat(64),
+  }
+
+  Fs.free_bytes = 0
+  writer.add_input_change()
+  writer.end(longest)
+  writer.add_input_change()
+  journal = load("journal")
+  expect journal.ending == longest and journal.has_input_changed and journal.damaged_lines == 0
+}
+
+test "room that a power cut has filled with zeros isn't damage" {
+  _ = write_samples()
+  io.save("journal", io.read("journal") + List.filled(70, u8(0)))
+  expect load("journal").damaged_lines == 0
+}
+
+test "a journal from before room was kept is read" {
+  lines = [
+    `caaad0cb {"entry":"began","input":"/in","input_key":"{a},*","header_lines":0,"fingerprint":{"size":4,"modified":"7","sha256":"ab"},"output":"/out","output_key":"+{a}","output_start":0}`,
+    `992712bb {"entry":"sample","bytes_read":10,"output":0,"input":4}`,
+    `6b70e9ef {"entry":"ended","fate":{"exited":0},"total_read":20}`,
+  ]
+
+  io.save("journal", lines.join("\n") + "\n")
+  journal = load("journal")
+  expect journal.beginning.output == "/out" and journal.trail.furthest == 4
+  expect journal.ending?.total_read == 20 and journal.damaged_lines == 0
 }
 
 test "a changed byte loses entries, but never alters one" (position: u16, byte: u8) {
-  write_samples()
-  end("journal", ending)
+  var writer = write_samples()
+  writer.end(ending)
   original = load("journal")
   var bytes = io.read("journal")
   at = Int(position) % bytes.size

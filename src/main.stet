@@ -79,9 +79,8 @@ fn watch(job: Path, program: cli.Setting, arguments: cli.Rest, options: Watch) -
   journal_path: Path = "{job}/journal"
   input = io.open(options.input.path())
   beginning = describe_beginning(input, options)
-  journal.begin(journal_path, beginning)
+  var writer = journal.begin(journal_path, beginning)
   watched = Watched {
-    journal: journal_path,
     input: options.input.path(),
     input_id: proc.id_of(input),
     fingerprint: beginning.fingerprint,
@@ -96,12 +95,12 @@ fn watch(job: Path, program: cli.Setting, arguments: cli.Rest, options: Watch) -
       fail Refusal { message: "can't run {program.text()}: {failure.reason}" }
     }
 
-    watching.follow(running, watched, signals)
+    watching.follow(running, watched, edit writer, signals)
   })
 
   divide_and_report(job, "{job}/result", Choices {}) catch InputChanged(change) {
     // The samples miss a change at the last moment, and one that only the hash shows.
-    journal.add_input_change(journal_path)
+    writer.add_input_change()
     fail change
   }
 }

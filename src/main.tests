@@ -34,7 +34,7 @@ fn leave_import(
 
 fn write_journal(samples: [Sample], ending: Ending?, output_start: Size, header_lines: Size) {
   io.make_folders("job")
-  journal.begin("job/journal", Beginning {
+  var writer = journal.begin("job/journal", Beginning {
     input: "/here/in",
     input_key: `{id},*`,
     header_lines,
@@ -44,9 +44,9 @@ fn write_journal(samples: [Sample], ending: Ending?, output_start: Size, header_
     output_start,
   })
 
-  for sample in samples { journal.add_sample("job/journal", sample) }
-  if ending is some(known) { journal.end("job/journal", known) }
-  journal.sync("job/journal")
+  for sample in samples { writer.add_sample(sample) }
+  if ending is some(known) { writer.end(known) }
+  writer.sync()
 }
 
 const two_samples = [

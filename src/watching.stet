@@ -4,7 +4,7 @@ import sockets
 import tasks
 import ./fingerprint { Fingerprint }
 import ./importer { Importer }
-import ./journal { Ending }
+import ./journal { Ending, Writer }
 import ./positions { Sample }
 import ./proc { FileId }
 
@@ -15,7 +15,6 @@ const first_pause = 1ms
 const sync_interval = 1s
 
 pub data Watched {
-  journal: Path,
   input: Path,
   input_id: FileId,
   fingerprint: Fingerprint,
@@ -24,31 +23,42 @@ pub data Watched {
   interval: Duration,
 }
 
+type InputChange = unseen | seen | noted
+
 type Watcher {
   watched: Watched,
   latest: Sample? = none,
   is_latest_repeated: Bool = false,
   unsynced_since: MonotonicTime? = none,
   loses_counts: Bool = false,
-  has_input_changed: Bool = false,
+  input_change: InputChange = :unseen,
   warnings: Set<Text> = Set(),
 }
 
 // A signal from `signals` is passed on to the importer, and the watch goes on until that has ended.
-pub fn follow(take importer: Importer, watched: Watched, signals: sockets.SignalQueue) {
+pub fn follow(
+  take importer: Importer,
+  watched: Watched,
+  edit writer: Writer,
+  signals: sockets.SignalQueue,
+) {
   var watcher = Watcher { watched }, pause = first_pause
   while not importer.has_ended() {
     // Failing here would kill the import, and a missed sample only makes the reach less exact.
-    watcher.take_sample(importer.root) catch e { watcher.warn("a sample was lost: {e}") }
-    watcher.check_input() catch e { watcher.warn("a check of the input was lost: {e}") }
+    watcher.take_sample(importer.root, edit writer) catch e {
+      watcher.warn("a sample was lost: {e}")
+    }
+
+    watcher.check_input(edit writer) catch e { watcher.warn("a check of the input was lost: {e}") }
     (_, signal) = tasks.race(() => importer.wait(pause), () => signals.next())
     if signal is some(received) { importer.send(received) }
     pause = min(pause * 2, watched.interval)
   }
 
   (fate, total_read) = importer.reap()
+  watcher.note_input_change(edit writer)
   output_size = size_of(watched.output)
-  journal.end(watched.journal, Ending {
+  writer.end(Ending {
     fate,
     total_read: if watcher.loses_counts { none } else { total_read },
     output_size,
@@ -59,35 +69,44 @@ pub fn follow(take importer: Importer, watched: Watched, signals: sockets.Signal
 // Returns none if the file is missing.
 pub fn size_of(path: Path) -> Size? { Size.of((try io.stat(path)).size) }
 
-fn Watcher.take_sample(edit self, root: Int) {
+fn Watcher.take_sample(edit self, root: Int, edit writer: Writer) {
   observation = proc.observe(root, @watched.input_id, @watched.output)
   if observation.loses_counts { @loses_counts = true }
   if observation.is_stopped {
     @warn("the importer is paused. If it wants a password, give it one without the terminal")
   }
 
-  @record(observation.sample)
+  @record(observation.sample, edit writer)
   if @unsynced_since is some(since) and Clock.monotonic() - since >= sync_interval {
-    journal.sync(@watched.journal)
+    writer.sync()
     @unsynced_since = none
   }
 }
 
 // The importer may read a change that's undone before the records are divided.
-fn Watcher.check_input(edit self) {
-  if @has_input_changed { return }
-  if io.stat(@watched.input) is some(stat) and not @watched.fingerprint.fits(stat) {
+fn Watcher.check_input(edit self, edit writer: Writer) {
+  if @input_change is :unseen
+      and io.stat(@watched.input) is some(stat)
+      and not @watched.fingerprint.fits(stat) {
     @warn("the input has changed, so this run will get no resume file")
-    journal.add_input_change(@watched.journal)
-    @has_input_changed = true
+    @input_change = :seen
   }
+
+  @note_input_change(edit writer)
+}
+
+// If this fails, it's tried again, even if the input has been put back by then.
+fn Watcher.note_input_change(edit self, edit writer: Writer) {
+  if @input_change is not :seen { return }
+  writer.add_input_change()
+  @input_change = :noted
 }
 
 // An idle importer's sample is written just twice, since a reach needs two, and more add nothing.
-fn Watcher.record(edit self, sample: Sample) {
+fn Watcher.record(edit self, sample: Sample, edit writer: Writer) {
   is_repeat = @latest == sample
   if is_repeat and @is_latest_repeated { return }
-  journal.add_sample(@watched.journal, sample)
+  writer.add_sample(sample)
   (@latest, @is_latest_repeated) = (sample, is_repeat)
   if @unsynced_since is none { @unsynced_since = Clock.monotonic() }
 }
