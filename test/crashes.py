@@ -2,6 +2,7 @@
 """Runs the built program, $PROGRAM, on real importers, and kills them in different ways."""
 import json
 import os
+import resource
 import shlex
 import signal
 import subprocess
@@ -68,6 +69,22 @@ def between_two_samples(watcher):
         yield
     finally:
         watcher.send_signal(signal.SIGCONT)
+
+
+def fill_disk(watcher):
+    """To the watcher, a limit on its files' size is like a full disk."""
+    size = Path("job/journal").stat().st_size
+    resource.prlimit(watcher.pid, resource.RLIMIT_FSIZE, (size, size))
+
+
+def wait_for_samples(watcher):
+    """Waits for several, saved or not, by counting the watcher's reads."""
+
+    def reads():
+        return int(Path(f"/proc/{watcher.pid}/io").read_text().split("syscr:")[1].split()[0])
+
+    enough = reads() + 300
+    wait_until(lambda: reads() > enough)
 
 
 def has_stored(count):
@@ -239,6 +256,40 @@ def the_watcher_is_killed():
     assert len(doubtful) < SHORT_LIST and untouched
 
 
+def stop_and_divide(watcher):
+    """The results don't fit, so this divides again, with no limit."""
+    wait_until(Path("hanging").exists)
+    wait_for_samples(watcher)
+    watcher.send_signal(signal.SIGTERM)
+    assert "a sample was lost" in watcher.communicate()[1].decode()
+    assert watcher.returncode == 4 and divide() == 1
+    return check_groups()
+
+
+def a_seek_while_the_disk_is_full():
+    command = [*IMPORTER, "in", "out", "pause=1000", "leap=1010", "hang=1020"]
+    watcher = start(command, stderr=subprocess.PIPE)
+    wait_until(Path("paused").exists)
+    wait_for_samples(watcher)
+    fill_disk(watcher)
+    Path("go-on").touch()
+    assert stop_and_divide(watcher)[1] == []
+
+
+def the_disk_fills_before_the_first_read():
+    importer = shlex.join([*IMPORTER, "in", "out", "pause=59900", "hang=60400"])
+    line = f"touch started; until [ -e full ]; do sleep 0.01; done; exec {importer}"
+    watcher = start(["sh", "-c", line], is_visible=False, stderr=subprocess.PIPE)
+    wait_until(Path("started").exists)
+    fill_disk(watcher)
+    Path("full").touch()
+    wait_until(Path("paused").exists)
+    wait_for_samples(watcher)
+    Path("go-on").touch()
+    doubtful, untouched = stop_and_divide(watcher)
+    assert len(doubtful) < SHORT_LIST and untouched
+
+
 def the_input_is_edited_and_put_back():
     watcher = start([*IMPORTER, "in", "out", "hang=1000"])
     wait_until(Path("hanging").exists)
@@ -265,6 +316,8 @@ for case in [
     workers_that_are_never_seen,
     an_importer_that_was_seen_to_seek,
     the_watcher_is_killed,
+    a_seek_while_the_disk_is_full,
+    the_disk_fills_before_the_first_read,
     the_input_is_edited_and_put_back,
 ]:
     print("==", case.__name__, flush=True)

@@ -3,10 +3,12 @@
 It stores each reading in the file "database" at once, and logs it to OUTPUT through a buffer.
 INPUT and OUTPUT may be - for the standard streams.
 
-  die=N   kills itself when it has stored N readings
-  hang=N  makes the file "hanging" and waits there instead
-  drop=N  silently discards every Nth reading
-  mmap=1  maps its input, so that its offset never moves
+  die=N    kills itself when it has stored N readings
+  hang=N   makes the file "hanging" and waits there instead
+  drop=N   silently discards every Nth reading
+  pause=N  makes the file "paused" there, and waits for the file "go-on"
+  leap=N   seeks far ahead when it has stored N readings
+  mmap=1   maps its input, so that its offset never moves
 """
 import mmap
 import os
@@ -33,6 +35,13 @@ for number, line in enumerate(iter(source.readline, b""), start=1):
     meter, moment, _ = line.split(b",")
     database.write(line)
     log.write(b"stored %s of %s\n" % (moment, meter))
+    if number == options.get("pause"):
+        open("paused", "w").close()
+        while not os.path.exists("go-on"):
+            time.sleep(0.01)
+    if number == options.get("leap"):
+        source.seek(500_000, os.SEEK_CUR)
+        source.readline()
     if number == options.get("die"):
         os.kill(os.getpid(), signal.SIGKILL)
     if number == options.get("hang"):
