@@ -111,3 +111,54 @@ test "a changed byte loses entries, but never alters one" (position: u16, byte: 
   expect journal.ending is none or journal.ending == ending
   expect journal.trail.samples.all(sample => original.trail.samples.has(sample))
 }
+
+type Step =
+  | read_input(u8)
+  | read_other(u8)
+  | seek(u8)
+  | sample
+  | sample_in_reaping  // A worker's count is missed.
+  | sample_elsewhere   // The input isn't open, or the leading reader has finished.
+  | fill_disk(u8)      // leaves a few bytes
+  | free_disk
+
+test "a full disk changes nothing that the reach depends on" (
+  steps: List<Step>,
+  is_counted: Bool,
+  is_watcher_killed: Bool,
+  margin: u8,
+  header_end: u8,
+) {
+  var writer = begin("journal", beginning()), whole = Trail.new(), offset = 0, total = 0
+  for step in steps {
+    match step {
+      :read_input(size) => (offset, total) = (offset + size, total + size)
+      :read_other(size) => total += size
+      :seek(size) => offset += size
+      :fill_disk(left) => Fs.free_bytes = left
+      :free_disk => Fs.free_bytes = 1 << 20
+      :sample | :sample_in_reaping | :sample_elsewhere => {}
+    }
+
+    // The importer reads on unseen, at times, but most steps are sampled.
+    if step is :read_input(size) and size % 2 == 1 { continue }
+    sample = Sample {
+      bytes_read: if step is :sample_in_reaping { total / 2 } else { total },
+      output: total,
+      input: if step is :sample_elsewhere { offset / 2 } else { offset },
+    }
+
+    whole.add(sample)
+    writer.add_sample(sample) catch io.Error { reason: :full, .. } {}
+  }
+
+  total_read: Size? = if is_counted and not is_watcher_killed { total } else { none }
+  if not is_watcher_killed { writer.end(Ending { ..ending, total_read }) }
+  journal = load("journal")
+  expect journal.damaged_lines == 0 and journal.trail.samples.last() == whole.samples.last()
+  expect journal.trail.reach(total_read, none) == whole.reach(total_read, none)
+  expect journal.trail.reach(total_read, margin) == whole.reach(total_read, margin)
+  if not is_watcher_killed {
+    expect journal.trail.shows_progress(header_end) == whole.shows_progress(header_end)
+  }
+}
