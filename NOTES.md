@@ -1,12 +1,8 @@
 # Notes
 
 ## Open questions about the spec
-- **How far may rule 4 rely on the importer?** /proc can't show `pread`, a short seek, or a seek, a mapping or an uncounted worker that comes and goes after the last sample. The signs that README.md lists leave nothing untouched. But an importer that has got records by plain reads is trusted to go on that way, and one that then switches and dies with no more output still breaks the rule. Closing that would take tracing its system calls, or a margin on every run.
 - **Should an ending with no hash of the output need vouching too?** An older build wrote none, and nor does a watcher that can't sync or read the output. The rule of 10 seconds doesn't name such a journal, so a later run's output in its place still counts, up to the size in the ending.
-- **Is only the output's tail to be matched?** The spec says so, but it also says that no record is finished without a matching output record, and an importer can drop a record anywhere. So all of the output is matched, and the positions narrow the search for each stretch of it.
-- **What is untouched, if nobody saw the importer's end?** A sampled offset only says how far it had read at least. When the watcher dies too, no record is called untouched until the operator gives a `--margin`.
-- **Should it attach to an importer that's already running?** It doesn't. Only the process that starts the importer can learn how much it read after the last sample, and can take the input's fingerprint before it begins.
-- **Is an input that was only touched "changed"?** Yes. It may have been edited and put back while the importer read it. For the same reason, once `watch` has found a change, restoring the input doesn't bring back a resume file. An edit isn't noticed if it's undone, time and all, before the next sample, or if it keeps the size and time and is undone before the run ends. Comparing ctime would catch those, but would also refuse an input that was only moved or had its mode changed.
+- **Is rule 7 meant for an importer that rule 4 doesn't cover?** One sign that an importer doesn't use plain reads is an output line that's ahead of the sampled offset. If just the lost samples showed that, and its offset later caught up, it goes unnoticed, as with a longer `--interval`. Closing that would take room for every sample, or a margin whenever one is lost.
 
 ## Rules that must always hold
 1. Every input record lands in exactly one group: finished, doubtful or untouched.
@@ -15,8 +11,13 @@
 4. No reading is imported twice: a record that the importer may have read is never in the resume file.
 5. The resume file and the review list appear together and whole, or not at all, and never replace earlier ones.
 6. An output written well after the watcher died finishes nothing, unless the operator vouches for it.
+7. A full disk never puts a stored reading in the resume file.
 
 ## Other rules
+- Rule 4 trusts an importer that got records by plain reads to go on that way. Its system calls aren't traced, and README.md says what can't be noticed.
+- All of the output is matched, and not just its tail, since an importer can drop a record anywhere.
+- There's no attaching to an importer that's already running.
+- An input that was only touched has changed, and once `watch` has found a change, restoring the input doesn't bring back a resume file. Its ctime isn't compared. So an edit isn't noticed if it's undone, time and all, before the next sample, or if it keeps the size and time and is undone before the run ends.
 - Every line after the header is a record, even a blank one or a trailer. One that has no key, or an empty part in it, is doubtful once it has been read. A quoted field can't span lines.
 - Keys are compared byte for byte.
 - Output records may come in any order.
@@ -30,6 +31,7 @@
 - The importer gets the watcher's streams, apart from a terminal as its input, and can't ask for a password there.
 - SIGINT, SIGTERM and SIGHUP are passed on to the importer, and its records are then divided. If the watcher is killed, so is the importer, and anything that the importer leaves running is killed when it ends. That's done by a helper process, stet-exec. If it's killed itself, the importer's children run on, and `watch` divides the records as they stand, by a count that lacks their reads and so is normally rejected.
 - A sample that can't be taken or saved is reported, and the import goes on. A change to the input that can't be noted is tried again at each sample, and before the ending.
+- Samples that are lost to a full disk still count toward the reach, and toward noticing a jump. They no longer narrow the search, so it may need more memory.
 - The journal's kept room is a run of spaces after its last line, and never counts as damage.
 - If the results can't be saved, the input is still hashed, so that a change to it gives 3 and `watch` notes it.
 - The exit code depends on the records, and not on the importer's own code. So an input with no records is a success.

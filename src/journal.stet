@@ -5,7 +5,7 @@ import io
 import json { Json }
 import system { FileTime }
 import ./fingerprint { Fingerprint }
-import ./positions { Sample, Trail }
+import ./positions { Abridgment, Sample, Trail }
 
 // All that's needed to divide the records later. Both paths are absolute.
 pub data Beginning {
@@ -25,7 +25,8 @@ pub data Ending {
   total_read: Size?,  // the final count for `Sample.bytes_read`, if Linux gave one
   // What comes after this offset is from a later run. It's none if the file was missing.
   output_size: Size?,
-  output_sha256: Text? = none,  // of this run's part of the output, if that was safely on disk
+  output_sha256: Text? = none,     // of this run's part of the output, if that was safely on disk
+  abridgment: Abridgment? = none,  // `Writer.end` adds this if samples were lost.
 }
 
 type Entry = began(Beginning) | sample(Sample) | input_changed | ended(Ending)
@@ -52,7 +53,14 @@ const kept_room = 1024
 
 // Each entry is written over the spaces. They're real bytes, since not every file system can
 // reserve space in any other way.
-pub type Writer { file: io.File, entries_end: Size, size: Size }
+pub type Writer {
+  file: io.File,
+  entries_end: Size,
+  size: Size,
+  trail: Trail = Trail.new(),  // of every sample, saved or not
+  has_lost_samples: Bool = false,
+  parked_line: Text = "",  // a sample that's in the room for now, since the file couldn't grow
+}
 
 // Fails with `exists` if there's a journal already, and any other failure leaves none. The caller
 // has to hold the job's lock.
@@ -70,20 +78,34 @@ pub fn begin(path: Path, beginning: Beginning) -> Writer {
   Writer { file, entries_end: line.size, size: line.size + kept_room }
 }
 
-// A sample is only added if it leaves all of the room. It survives a kill at once, and a power cut
-// after the next `sync`.
+// The sample survives a kill at once, and a power cut after the next `sync`. If it can't be added
+// without taking from the room, this fails. The furthest sample is then parked in the room until
+// another entry needs that, since a margin is counted from it if the watcher dies.
 pub fn Writer.add_sample(edit self, sample: Sample) {
-  line = line_of(:sample(sample))
-  @grow_to(@entries_end + line.size + kept_room)
-  @write(line)
-  @entries_end += line.size
+  @trail.add(sample)
+  lines = @parked_line + line_of(:sample(sample))
+  {
+    @grow_to(@entries_end + lines.size + kept_room)
+    @write(lines)
+  } catch e {
+    @has_lost_samples = true
+    @parked_line = line_of(:sample(@trail.samples.last() else sample))
+    @write(@parked_line)
+    fail e
+  }
+
+  @entries_end += lines.size
+  @parked_line = ""
 }
 
 pub fn Writer.sync(self) { @file.sync() }
 
 pub fn Writer.add_input_change(edit self) { @add_durably(:input_changed) }
 
-pub fn Writer.end(edit self, ending: Ending) { @add_durably(:ended(ending)) }
+pub fn Writer.end(edit self, ending: Ending) {
+  abridgment: Abridgment? = if @has_lost_samples { @trail.abridge(ending.total_read) } else { none }
+  @add_durably(:ended(Ending { ..ending, abridgment }))
+}
 
 fn Writer.add_durably(edit self, entry: Entry) {
   line = line_of(entry)
@@ -98,7 +120,7 @@ fn Writer.grow_to(edit self, size: Size) {
   @size = size
 }
 
-// The padding clears whatever a failed write has left.
+// The padding clears a parked sample, or whatever a failed write has left.
 fn Writer.write(self, line: Str) {
   @file.write_at(@entries_end, line.pad_end(@size - @entries_end))
 }
@@ -126,6 +148,11 @@ pub fn load(path: Path) -> Journal {
     some(:began(_)) => fail Unreadable {}
     none => if not is_room(line) { journal.damaged_lines += 1 }
   })
+
+  if journal.ending?.abridgment is some(abridgment) {
+    journal.trail = journal.trail.completed_by(abridgment)
+    if abridgment.last_samples.any(sample => sample.output > 0) { journal.has_seen_output = true }
+  }
 
   journal
 }

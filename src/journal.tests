@@ -68,11 +68,17 @@ test "the longest ending and two notes need no more space" {
   }
 
   Fs.free_bytes = 0
+  for (bytes_read, input) in [(most, most - 1), (most, most), (most - 1, most), (most, most)] {
+    expect writer.add_sample(Sample { bytes_read, output: most, input }) fails io.Error { .. }
+  }
+
   writer.add_input_change()
   writer.end(longest)
   writer.add_input_change()
   journal = load("journal")
-  expect journal.ending == longest and journal.has_input_changed and journal.damaged_lines == 0
+  abridgment = journal.ending?.abridgment
+  expect abridgment?.last_samples.size == 4 and journal.ending == Ending { ..longest, abridgment }
+  expect journal.has_input_changed and journal.damaged_lines == 0
 }
 
 test "room that a power cut has filled with zeros isn't damage" {

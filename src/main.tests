@@ -884,3 +884,17 @@ test "kept room isn't a damaged line, though the watcher never used it" with sce
     expect result.exit_code == 1 and not result.stderr.contains("damaged")
   })
 }
+
+test "the latest sample on a full disk survives a power cut" with scenarios {
+  on_machine(() => {
+    write_file("in", readings)
+    Exec.register("load", Script { steps: [:sleep(1h)] })
+    _ = start_command("{watch_command} load")
+    wait(3s)
+    write_file("out", "+a\n+b\n")
+    set_free_bytes(0)
+    wait(2s)
+    power_loss()
+    expect read_file("job/journal") is some(saved) and saved.contains(`"output":6`)
+  })
+}

@@ -10,11 +10,19 @@ pub data Sample {
 // The output up to `output_end` can only come from records that start before `input_end`.
 pub data Window { output_end: Size, input_end: Size }
 
+// Stands in for a trail that there wasn't room to save, and gives the same reach.
+pub data Abridgment {
+  last_samples: List<Sample>,  // at most four, from the one before the offset's last move
+  trusts_count: Bool,          // what all of the samples said of the final count
+}
+
 pub type Trail {
   // Only the samples at the furthest input offset so far. A lower one may be a second reader's, or
   // come after a rewind, so it doesn't limit what was read.
   pub readonly samples: List<Sample> = [],
   pub readonly furthest: Size = 0,
+  // If samples are missing, those that are left can't judge the final count, so an abridgment has.
+  pub readonly verdict: Bool? = none,
 }
   claim every sample in @samples { sample.input <= @furthest }
   claim every at in 1..@samples.size { @samples[at - 1].input <= @samples[at].input }
@@ -29,6 +37,32 @@ pub fn Trail.add(edit self, sample: Sample) {
   if sample.input == 0 or sample.input < @furthest { return }
   @samples.push(sample)
   @furthest = sample.input
+}
+
+pub fn Trail.abridge(self, total_read: Size?) -> Abridgment {
+  claim result.last_samples.size <= 4
+
+  // Of the samples at the furthest offset, the one with the lowest count gives the longest reach.
+  arrival = @samples.count(sample => sample.input < @furthest)
+  lowest = arrival + (@samples[arrival..].find_min_by(sample => sample.bytes_read) else 0)
+  var kept: List<Int> = [arrival - 1, arrival, lowest, @samples.size - 1]
+  kept.dedup()
+  Abridgment {
+    last_samples: kept.filter_map(at => @samples.get(at)),
+    trusts_count: total_read is some(total) and @trusts_count(total),
+  }
+}
+
+// Ends the samples that were saved with an abridgment of them all.
+pub fn Trail.completed_by(self, abridgment: Abridgment) -> Trail {
+  var trail = Trail { verdict: abridgment.trusts_count }
+  for sample in @samples {
+    if abridgment.last_samples.first() is some(first) and sample.input >= first.input { break }
+    trail.add(sample)
+  }
+
+  for sample in abridgment.last_samples { trail.add(sample) }
+  trail
 }
 
 pub fn Trail.windows(self) -> List<Window> {
@@ -74,8 +108,11 @@ pub fn Trail.reach(self, total_read: Size?, margin: Size?) -> Int? {
   total = total_read else return @furthest + try margin
   counted = counted_reach(@samples, total)
   if margin is some(extra) { return counted + extra }
-  is_trusted = @samples.size >= 2 and @is_explained_by(total) and @has_no_jump(total)
-  if is_trusted { counted } else { none }
+  if @trusts_count(total) { counted } else { none }
+}
+
+fn Trail.trusts_count(self, total_read: Size) -> Bool {
+  @samples.size >= 2 and (@verdict else (@is_explained_by(total_read) and @has_no_jump(total_read)))
 }
 
 // How far an importer that reads in order can have got, once it has read `total_read` bytes.

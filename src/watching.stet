@@ -106,9 +106,13 @@ fn Watcher.note_input_change(edit self, edit writer: Writer) {
 fn Watcher.record(edit self, sample: Sample, edit writer: Writer) {
   is_repeat = @latest == sample
   if is_repeat and @is_latest_repeated { return }
-  writer.add_sample(sample)
-  (@latest, @is_latest_repeated) = (sample, is_repeat)
   if @unsynced_since is none { @unsynced_since = Clock.monotonic() }
+  writer.add_sample(sample) catch e {
+    @warn("a sample was lost: {e}")
+    return  // It may have been parked, so the caller still has to sync.
+  }
+
+  (@latest, @is_latest_repeated) = (sample, is_repeat)
 }
 
 // The output is synced first, or a power cut could make it look like another run's.
