@@ -898,3 +898,17 @@ test "the latest sample on a full disk survives a power cut" with scenarios {
     expect read_file("job/journal") is some(saved) and saved.contains(`"output":6`)
   })
 }
+
+test "a mistyped folder is a bad request, and is named" with scenarios {
+  on_machine(() => {
+    leave_crash()
+    write_file("monday/notes.txt", "no journal here\n")
+    (options, path) = each(
+      ("--job job --out x/y/z", "x/y"),
+      ("--job tuesday", "tuesday"),
+      ("--job monday", "monday"),
+    )
+    result = run_command("divide {options}")
+    expect result.exit_code == 2 and result.stderr.contains(path)
+  })
+}
