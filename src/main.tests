@@ -912,3 +912,29 @@ test "a mistyped folder is a bad request, and is named" with scenarios {
     expect result.exit_code == 2 and result.stderr.contains(path)
   })
 }
+
+test "whatever the two paths lead to, divide either works or names the wrong one" with scenarios {
+  job = each("job", "job/", "empty", "in", "absent", "absent/job", "in/job", "/absent")
+  out = each(
+    "new",
+    "new/",
+    "empty/new",
+    "empty/new/",
+    "absent/new",
+    "a/b/c",
+    "in/new",
+    "/absent/new",
+  )
+  on_machine(() => {
+    leave_crash()
+    main_host().run_function(() => io.make_folders("empty") catch e { panic("{e}") })
+    result = run_command("divide --job {job} --out {out}")
+    wrong = [job].filter(path => not path.starts_with("job"))
+      + [out].filter(path => not path.trim_prefix("empty/").starts_with("new"))
+    if wrong.is_empty() {
+      expect result.exit_code == 1 and read_file("{out.trim_suffix("/")}/remaining") is not none
+    } else {
+      expect result.exit_code == 2 and wrong.any(path => result.stderr.contains(path))
+    }
+  })
+}
