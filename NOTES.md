@@ -26,6 +26,7 @@
 - That rule compares the two files' modification times, after the search. An output "had held something" if it did at the beginning or in any sample. A changed input is reported ahead of it, and the summary only mentions `--trust-output` where it was needed.
 - An output that has gone missing is an error, unless it was never seen to hold anything. So is one that no longer has what the run wrote, until that's put back. The watcher syncs and hashes that part when the importer ends, and warns if it can't.
 - A margin is added to the reach that the final count gives, even if that isn't trusted alone. If the watcher died, or saw a mapping or an ignored SIGCHLD, there's no count, and it's added to the furthest offset that was seen.
+- For `divide`, it's a bad request if `--job` isn't a folder with a journal, or if the folder above `--out` doesn't exist. That folder isn't made.
 - A job's folder is for one run, and can't be divided while its importer is running.
 - Results are private to the user, since they copy the input's records. They include summary.txt, and the summary also goes to standard error.
 - The importer gets the watcher's streams, apart from a terminal as its input, and can't ask for a password there.

@@ -153,9 +153,17 @@ fn divide(job: Path, out: Path?, options: Divide) -> u8 {
     trusts_output: options.trust_output,
   }
 
+  if not is_folder(job) { refuse("--job {job.display()} isn't a folder that exists") }
+  if options.out is some(file) and not is_folder("{file.setting().parent_folder()}") {
+    refuse("--out {file.text()} has to be in a folder that exists")
+  }
+
   _lock = lock(job)
+  if not io.exists("{job}/journal") { refuse("--job {job.display()} has no journal") }
   divide_and_report(job, out else "{job}/result", choices)
 }
+
+fn is_folder(path: Path) -> Bool { io.stat(path)?.kind == :folder }
 
 fn parse_margin(text: Str) -> Size {
   bytes = settings.SizeBase.binary.parse_size(text)
