@@ -1,17 +1,17 @@
 # Notes
 
 ## Open questions about the spec
-- **Should an ending with no hash of the output need vouching too?** An older build wrote none, and nor does a watcher that can't sync or read the output. The rule of 10 seconds doesn't name such a journal, so a later run's output in its place still counts, up to the size in the ending.
-- **Is rule 7 meant for an importer that rule 4 doesn't cover?** One sign that an importer doesn't use plain reads is an output line that's ahead of the sampled offset. If just the lost samples showed that, and its offset later caught up, it goes unnoticed, as with a longer `--interval`. Closing that would take room for every sample, or a margin whenever one is lost.
+- **Should a byte-order mark be left out of a key?** Keys are compared byte for byte, so a mark at the start of the export, or of an input with no header, can become part of the first line's key. That record then seems not to be stored, and goes in the resume file. It's only noticed if it's among the last 1,000 that the output finished.
+- **Should the export be refused if it lacks a shared key that the output has?** If two records share a key and one was logged as stored, neither is finished, so the check of the last 1,000 doesn't look for that key. As the ticket says, both become untouched if the export has no line with it.
 
 ## Rules that must always hold
 1. Every input record lands in exactly one group: finished, doubtful or untouched.
-2. A record is never finished just because it was read. It needs a complete output record with its key, and one output record finishes at most one input record.
+2. A record is never finished just because it was read. It needs a complete output line or export line with its key, and one line finishes at most one input record. A rejection finishes nothing.
 3. If the input has changed since the journal began, no resume file is produced.
-4. No reading is imported twice: a record that the importer may have read is never in the resume file.
+4. No reading is imported twice: a record that the importer may have read gets into the resume file only by an export that passed every check. No record whose key is in the export is in the resume file.
 5. The resume file and the review list appear together and whole, or not at all, and never replace earlier ones.
 6. An output written well after the watcher died finishes nothing, unless the operator vouches for it.
-7. A full disk never puts a stored reading in the resume file.
+7. A full disk never puts a stored reading in the resume file. This covers only the importers that rule 4 does.
 
 ## Other rules
 - Rule 4 trusts an importer that got records by plain reads to go on that way. Its system calls aren't traced, and README.md says what can't be noticed.
@@ -21,9 +21,14 @@
 - Every line after the header is a record, even a blank one or a trailer. One that has no key, or an empty part in it, is doubtful once it has been read. A quoted field can't span lines.
 - Keys are compared byte for byte.
 - Output records may come in any order.
-- If several records with one key had been read and fewer outputs have that key, all of them are doubtful, since nothing says which was dropped.
+- If several records with one key had been read and fewer outputs have that key, all of them are doubtful, since nothing says which was dropped. Their reason is "shared key" even if another line rejected that key, and the summary doesn't count them as rejected.
+- A rejection accounts for one record, as a success does. If a key has more of the two than it had records by then, a later record with that key contradicts the reach. A rejection doesn't confirm a reach, and a record that has a success of its own is finished though it was rejected too.
+- A line that fits `--rejected-key` with an empty part finishes nothing and rejects nothing.
+- An export is checked after the output, and a bad request is reported ahead of a changed input. One with the very time of the journal is accepted. A blank line in it has no key.
+- An export that's given is checked even if nothing is doubtful. The job doesn't remember it.
+- An untouched record that's in the export is "in export" even if its key was rejected, and it doesn't contradict the reach.
 - An output that isn't empty is refused without `--append`. What it held before the run, or gains after it, finishes nothing. Nor does a line that continues an earlier run's torn one. If the watcher died too, the run's end isn't known, so all of the later lines count, once the output has passed the rule of 10 seconds or been vouched for.
-- That rule compares the two files' modification times, after the search. An output "had held something" if it did at the beginning or in any sample. A changed input is reported ahead of it, and the summary only mentions `--trust-output` where it was needed.
+- That rule also covers an ending that has the output's size but no hash. It compares the two files' modification times, after the search. An output "had held something" if it did at the beginning or in any sample. A changed input is reported ahead of it, and the summary only mentions `--trust-output` where it was needed.
 - An output that has gone missing is an error, unless it was never seen to hold anything. So is one that no longer has what the run wrote, until that's put back. The watcher syncs and hashes that part when the importer ends, and warns if it can't.
 - A margin is added to the reach that the final count gives, even if that isn't trusted alone. If the watcher died, or saw a mapping or an ignored SIGCHLD, there's no count, and it's added to the furthest offset that was seen.
 - For `divide`, it's a bad request if `--job` isn't a folder with a journal, or if the folder above `--out` doesn't exist. That folder isn't made.
