@@ -81,11 +81,14 @@ pub fn divide(journal_path: Path, to: Path, choices: Choices) -> Report {
     }
   }
 
-  // With no ending, an output that was written well after the journal finishes nothing unless the
-  // operator vouches for it.
+  // With no ending, or one that has the output's size and no hash, an output that was written well
+  // after the journal finishes nothing unless the operator vouches for it.
   claim before results.save(_, _, _) {
     last journal.load(journal_path) returned loaded and any needs_vouching(_, output) returned _ {
-      if loaded.ending is none and output.kind is :file and not choices.trusts_output {
+      is_unhashed = loaded.ending?.output_size is not none and loaded.ending?.output_sha256 is none
+      if (loaded.ending is none or is_unhashed)
+          and output.kind is :file
+          and not choices.trusts_output {
         nanos_of(output.modified) <= nanos_of(loaded.last_written) + 10_000_000_000
       }
     }
@@ -206,11 +209,12 @@ fn check_output(output: io.File, history: Journal) {
   }
 }
 
-// If the journal doesn't mark the end of this run's lines, only the output's time can show that
-// they're another run's. /dev/null, which stands in for one that was never made, has none.
+// If the journal has no hash of this run's lines, only the output's time can show that they're
+// another run's. /dev/null, which stands in for one that was never made, has none.
 fn needs_vouching(history: Journal, output: system.Stat) -> Bool {
   is_in_doubt = match history.ending {
-    some(ending) => ending.output_size is none and history.has_seen_output
+    some(ending) if ending.output_size is none => history.has_seen_output
+    some(ending) => ending.output_sha256 is none
     none => true
   }
 

@@ -1,4 +1,5 @@
 // These tests run the real main on a simulated machine.
+import codec
 import exec { Script }
 import file_details
 import io
@@ -6,6 +7,7 @@ import server/scenarios {
   CommandResult, check_all_or_nothing, check_concurrent, main_host, power_loss, read_file,
   remove_file, run_command, start_command, wait, write_file,
 }
+import sha256
 import system { FileTime }
 import ./fingerprint
 import ./journal { Beginning, Ending }
@@ -711,6 +713,7 @@ test "however a run ends, an output from well afterward finishes nothing" (
 table Knowledge         | is_in_doubt: Bool {
   no_ending             | true
   ended                 | false
+  ended_without_a_hash  | true
   never_seen            | false
   seen_then_missing     | true
   seen_early_on         | true
@@ -722,13 +725,14 @@ test "only an output that's in doubt, and over 10 s late, needs vouching for" wi
   ten_seconds = 10_000_000_000
   delay = each(-2 * ten_seconds, ten_seconds, ten_seconds + 1, 9000 * ten_seconds)
   samples: List<Sample> = match knowledge {
-    :no_ending | :ended | :seen_then_missing => copy two_samples[..]
+    :no_ending | :ended | :ended_without_a_hash | :seen_then_missing => copy two_samples[..]
     :seen_early_on => [Sample { bytes_read: 0, output: 5, input: 0 }, two_samples[0]]
     :never_seen | :appended_then_missing => []
   }
 
-  output_size: Size? = if knowledge is :ended { 5 } else { none }
-  ending = Ending { fate: :exited(1), total_read: 0, output_size }
+  output_size: Size? = if knowledge is :ended | :ended_without_a_hash { 5 } else { none }
+  output_sha256: Text? = if knowledge is :ended { codec.hex(sha256.sha256("ok a\n")) } else { none }
+  ending = Ending { fate: :exited(1), total_read: 0, output_size, output_sha256 }
   on_machine(() => {
     output_start = if knowledge is :appended_then_missing { 5 } else { 0 }
     leave_import(
