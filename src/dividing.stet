@@ -14,6 +14,7 @@ pub data Choices {
   margin: Size? = none,
   input_key: Text? = none,
   output_key: Text? = none,
+  rejected_key: Text? = none,
   trusts_output: Bool = false,
 }
 
@@ -25,17 +26,21 @@ pub data Report { counts: Counts, remarks: List<Text> }
 // The operator asked for something that can't be done, and nothing has been changed.
 pub data Refusal { message: Text }
 
-pub fn parse_patterns(input_key: Str, output_key: Str) -> Patterns {
+pub fn parse_patterns(input_key: Str, output_key: Str, rejected_key: Text?) -> Patterns {
   input = Pattern.parse(input_key) catch e { fail Refusal { message: "--input-key: {e.message}" } }
-  output = Pattern.parse(output_key) catch e {
-    fail Refusal { message: "--output-key: {e.message}" }
+  output = parse_like(input, "--output-key", output_key)
+  text = rejected_key else return Patterns { input, output }
+  rejected = parse_like(input, "--rejected-key", text)
+  Patterns { input, output, rejected }
+}
+
+fn parse_like(input: Pattern, option: Str, text: Str) -> Pattern {
+  pattern = Pattern.parse(text) catch e { fail Refusal { message: "{option}: {e.message}" } }
+  if pattern.names != input.names {
+    fail Refusal { message: "--input-key and {option} have to name the same parts" }
   }
 
-  if input.names != output.names {
-    fail Refusal { message: "--input-key and --output-key have to name the same parts" }
-  }
-
-  Patterns { input, output }
+  pattern
 }
 
 // Lines that end in a carriage return alone would all be taken for one.
@@ -110,6 +115,7 @@ pub fn divide(journal_path: Path, to: Path, choices: Choices) -> Report {
   patterns = parse_patterns(
     choices.input_key else beginning.input_key,
     choices.output_key else beginning.output_key,
+    choices.rejected_key else beginning.rejected_key,
   )
   if history.has_input_changed { fail InputChanged {} }
   input = io.open(system.any_path(beginning.input))

@@ -16,6 +16,7 @@ pub data Beginning {
   output: Text,
   output_key: Text,
   output_start: Size,  // What comes before this offset is from an earlier run.
+  rejected_key: Text? = none,
 }
 
 pub type Fate = exited(Int) | killed(Int)

@@ -115,6 +115,9 @@ pub fn Pattern.key_of(self, line: [u8]) -> Key? {
   key
 }
 
+// Whether the line fits the pattern, even if a part of its key is empty.
+pub fn Pattern.fits(self, line: [u8]) -> Bool { @bounds_in(without_ending(line)) is not none }
+
 fn without_ending(line: [u8]) -> [u8] {
   text = line.strip_suffix("\n") else return line
   text.strip_suffix("\r") else text

@@ -32,6 +32,7 @@ data Watch {
   header_lines: Size = 0,  // how many lines come before the first record
   output: cli.File,  // the file where the importer writes a line for each record that's done
   output_key: Text,  // where such a line has the key, such as 'OK {meter} {time}'
+  rejected_key: Text?,  // where a line that rejects a record has it, such as 'BAD {meter} {time} *'
   append: Bool,  // the importer adds to an output that has earlier runs' lines
   interval: Interval = 100ms,  // the time between samples
 }
@@ -44,15 +45,18 @@ Watch is cli.Cli {
   input_key as "--input-key PATTERN"
   output as "--output FILE"
   output_key as "--output-key PATTERN"
+  rejected_key as "--rejected-key PATTERN"
   interval as "--interval DURATION"
 }
 
 data Divide {
-  job: cli.File,       // the folder that watch was given
-  out: cli.File?,      // the new folder for the results, in place of the job's result/
-  margin: Text?,       // how far the importer may have read past what's known, such as 64M
-  input_key: Text?,    // a pattern to use in place of the journal's
-  output_key: Text?,   // a pattern to use in place of the journal's
+  job: cli.File,      // the folder that watch was given
+  out: cli.File?,     // the new folder for the results, in place of the job's result/
+  margin: Text?,      // how far the importer may have read past what's known, such as 64M
+  input_key: Text?,   // a pattern to use in place of the journal's
+  output_key: Text?,  // a pattern to use in place of the journal's
+  // a pattern for the output lines that reject a record, in place of any other
+  rejected_key: Text?,
   trust_output: Bool,  // vouch that the output's lines are this run's, though it was modified later
 }
 
@@ -62,6 +66,7 @@ Divide is cli.Cli {
   margin as "--margin BYTES"
   input_key as "--input-key PATTERN"
   output_key as "--output-key PATTERN"
+  rejected_key as "--rejected-key PATTERN"
 }
 
 table Exit      | code: u8 {
@@ -107,7 +112,7 @@ fn watch(job: Path, program: cli.Setting, arguments: cli.Rest, options: Watch) -
 
 // Finds the mistakes that would otherwise only show when the import was over.
 fn check_request(job: Path, options: Watch) {
-  _ = dividing.parse_patterns(options.input_key, options.output_key)
+  _ = dividing.parse_patterns(options.input_key, options.output_key, options.rejected_key)
   (input, output) = (options.input.path(), options.output.path())
   if io.stat(input)?.kind != :file { refuse("--input has to be a regular file") }
   dividing.check_line_ends(io.open(input), options.header_lines)
@@ -137,6 +142,7 @@ fn describe_beginning(input: io.File, options: Watch) -> Beginning {
     output: absolute(options.output),
     output_key: options.output_key,
     output_start: watching.size_of(options.output.path()) else 0,
+    rejected_key: options.rejected_key,
   }
 }
 
@@ -150,6 +156,7 @@ fn divide(job: Path, out: Path?, options: Divide) -> u8 {
     margin: if options.margin is some(text) { parse_margin(text) } else { none },
     input_key: options.input_key,
     output_key: options.output_key,
+    rejected_key: options.rejected_key,
     trusts_output: options.trust_output,
   }
 
@@ -181,8 +188,7 @@ fn lock(job: Path) -> io.Lock {
 fn divide_and_report(job: Path, to: Path, choices: Choices) -> u8 {
   report = dividing.divide("{job}/journal", to, choices)
   counts = report.counts
-  io.print_error(counts.text())
-  for remark in report.remarks { io.print_error(remark) }
+  for line in counts.lines() + report.remarks { io.print_error(line) }
   if counts.untouched > 0 {
     io.print_error("Resume with {to.display()}/{results.resume_name}")
   }

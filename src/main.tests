@@ -178,7 +178,14 @@ test "a bad request is refused, and earlier results are kept" with scenarios {
   on_machine(() => {
     leave_crash()
     write_file("kept/review.tsv", "my notes")
-    options = each("--out kept", "--margin lots", "--input-key *", `--output-key {other}`)
+    options = each(
+      "--out kept",
+      "--margin lots",
+      "--input-key *",
+      `--output-key {other}`,
+      "--rejected-key *",
+      `--rejected-key {other}`,
+    )
     expect run_command("divide --job job {options}").exit_code == 2
     expect read_file("kept/review.tsv") == "my notes" and read_file("job/result/remaining") is none
   })
@@ -405,6 +412,8 @@ test "a mistake is refused before the importer starts" with scenarios {
       "--output old",
       "--output .",
       `--output-key {other}`,
+      "--rejected-key *",
+      `--rejected-key {other}`,
       "--interval 0s",
     )
     expect run_command("{watch_command} {options} load").exit_code == 2
@@ -940,5 +949,58 @@ test "whatever the two paths lead to, divide either works or names the wrong one
     } else {
       expect result.exit_code == 2 and wrong.any(path => result.stderr.contains(path))
     }
+  })
+}
+
+// Watches "load", which has to take over a second, and leaves `output`. Keys have two parts.
+fn watch_readings(input: Str, output: Str, output_key: Str, rejected_key: Str) -> CommandResult {
+  write_file("in", "meter,time,kwh\n" + input)
+  keys =
+    `--input-key {meter},{time},*` + " --output-key '{output_key}' --rejected-key '{rejected_key}'"
+  process = start_command("watch --job job --input in --header-lines 1 --output out {keys} load")
+  wait(1s)
+  write_file("out", output)
+  CommandResult {
+    exit_code: process.wait_for_exit(1m) else panic("it hung"),
+    stderr: process.stderr(),
+  }
+}
+
+test "a rejection finishes nothing, though it fits the output's pattern too" with scenarios {
+  on_machine(() => {
+    Exec.register("load", Script { steps: [:sleep(2s)], code: 1 })
+    result = watch_readings(
+      "M1,08:00,1.5\nM2,08:00,-1\n",
+      "INSERTED M1 08:00\nREFUSED M2 08:00\n",
+      `* {meter} {time}`,
+      `REFUSED {meter} {time}`,
+    )
+    counts = "2 records: 1 finished, 1 doubtful, 0 untouched\nRejected by the importer: 1\n"
+    expect result.exit_code == 1 and result.stderr.starts_with(counts)
+    expect read_file("job/result/review.tsv") == "3\trejected\tM2,08:00,-1\n"
+
+    // The job remembers the pattern, and divide can replace it.
+    expect run_command("divide --job job --out again").exit_code == 1
+    expect read_file("again/summary.txt") is some(summary) and summary.starts_with(counts)
+    other = run_command(`divide --job job --out other --rejected-key 'BAD {meter} {time}'`)
+    expect other.exit_code == 0 and not other.stderr.contains("Rejected")
+  })
+}
+
+test "divide can supply the pattern for rejections, and only counts rows with that reason"
+    with scenarios {
+  on_machine(() => {
+    leave_import("id,kwh\na,1\na,2\nb,3\nb,4\nc,5\n", "ok a\n-a\n-b\n-c", [], none)
+    result = run_command(`divide --job job --rejected-key=-{id}`)
+    expect result.stderr.contains("Rejected by the importer: 2\n")
+    expect not result.stderr.contains("don't fit")
+    expect read_file("job/result/review.tsv") == """
+      2\tshared key\ta,1
+      3\tshared key\ta,2
+      4\trejected\tb,3
+      5\trejected\tb,4
+      6\tno output\tc,5
+
+      """
   })
 }

@@ -6,11 +6,6 @@ pub spec fn key_in(pattern: Pattern, line: [u8]) -> Key? {
   if line.size <= 1 << 48 { pattern.key_of(line) } else { none }
 }
 
-// How many of the lines are complete and have the key.
-pub spec fn outputs_with(key: Key, pattern: Pattern, lines: [List<u8>]) -> Int {
-  lines.count(line => line.last() == '\n' and not line.has(0) and key_in(pattern, line) == key)
-}
-
 // Returns the key of an output line, if the line is complete. A crash can cut the last line short,
 // and a power cut can leave zeros that join the start of one line to the end of another.
 pub fn key_of_output(pattern: Pattern, line: [u8]) -> Key? {
@@ -101,6 +96,11 @@ pub fn Matcher.add_output(edit self, key: Key) -> Bool {
 // Whether some of the unfinished records with this key were imported, but not all.
 pub fn Matcher.is_ambiguous(self, key: Key) -> Bool {
   @waiting.get(key) is some(group) and group.outputs > 0
+}
+
+// How many more outputs with this key it would accept.
+pub fn Matcher.outputs_awaited(self, key: Key) -> Int {
+  if @waiting.get(key) is some(group) { group.records.size - group.outputs } else { 0 }
 }
 
 // How many of the records that were added with the key are finished.

@@ -14,17 +14,28 @@ pub const resume_name = "remaining"
 pub const review_name = "review.tsv"
 const summary_name = "summary.txt"
 
-pub data Counts { finished: Size = 0, doubtful: Size = 0, untouched: Size = 0 }
+pub data Counts {
+  finished: Size = 0,
+  doubtful: Size = 0,
+  untouched: Size = 0,
+  rejected: Size = 0,  // the doubtful records that have that reason
+}
 
 pub fn Counts.total(self) -> Int { @finished + @doubtful + @untouched }
 
-pub fn Counts.text(self) -> Text {
+// The first lines of the summary.
+pub fn Counts.lines(self) -> List<Text> {
   totals = "{@finished} finished, {@doubtful} doubtful, {@untouched} untouched"
-  "{@total()} {if @total() == 1 { "record" } else { "records" }}: {totals}"
+  var lines: List<Text> = [
+    "{@total()} {if @total() == 1 { "record" } else { "records" }}: {totals}",
+  ]
+  if @rejected > 0 { lines.push("Rejected by the importer: {@rejected}") }
+  lines
 }
 
 table Doubt  | text: Str {
   no_output  | "no output"
+  rejected   | "rejected"
   shared_key | "shared key"
   no_key     | "no key"
 }
@@ -79,7 +90,8 @@ spec fn outcome_of(basis: Basis, all: [List<u8>]) -> Outcome {
 
 spec fn row_for(basis: Basis, line_number: Int, record: [u8]) -> [u8] {
   doubt: Doubt = match key_in(basis.input_key, record) {
-    some(key) => if basis.findings.matcher.is_ambiguous(key) { :shared_key } else { :no_output }
+    some(key) if basis.findings.matcher.is_ambiguous(key) => :shared_key
+    some(key) => if basis.findings.rejections.has(key) { :rejected } else { :no_output }
     none => :no_key
   }
 
@@ -141,8 +153,7 @@ fn fill(edit tree: TreeWriter, basis: Basis, remarks: [Text]) -> Counts {
 
   counts = write_lists(edit tree, basis).counts
   tree.add_file(summary_name, add => {
-    add("{counts.text()}\n")
-    for remark in remarks { add("{remark}\n") }
+    for line in counts.lines() + remarks { add("{line}\n") }
   })
 
   fingerprint.check_contents(basis.input, basis.beginning.fingerprint)
@@ -201,10 +212,12 @@ fn write_review(
       :finished => tally.counts.finished += 1
       :doubtful => {
         line_number = basis.beginning.header_lines + tally.counts.total() + 1
-        tally.add_to_review("{line_number}\t{doubt_about(records.line(), basis).text}\t", add)
+        doubt = doubt_about(records.line(), basis)
+        tally.add_to_review("{line_number}\t{doubt.text}\t", add)
         tally.add_to_review(records.line(), add)
         if records.line().last() != '\n' { tally.add_to_review("\n", add) }
         tally.counts.doubtful += 1
+        if doubt is :rejected { tally.counts.rejected += 1 }
       }
       :untouched => return
     }
@@ -215,7 +228,8 @@ fn write_review(
 
 fn doubt_about(record: [u8], basis: Basis) -> Doubt {
   key = basis.input_key.key_of(record) else return :no_key
-  if basis.findings.matcher.is_ambiguous(key) { :shared_key } else { :no_output }
+  if basis.findings.matcher.is_ambiguous(key) { return :shared_key }
+  if basis.findings.rejections.has(key) { :rejected } else { :no_output }
 }
 
 fn write_remaining(

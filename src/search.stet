@@ -4,10 +4,23 @@
 import io
 import ./keys { Key, Pattern }
 import ./lines { Lines, position_of }
-import ./matching { Matcher, key_in, outputs_with }
+import ./matching { Matcher, key_in }
 import ./positions { Window }
 
-pub data Patterns { input: Pattern, output: Pattern }
+pub data Patterns { input: Pattern, output: Pattern, rejected: Pattern? = none }
+
+// How many of the lines are complete, have the key and aren't rejections.
+spec fn outputs_with(key: Key, patterns: Patterns, lines: [List<u8>]) -> Int {
+  lines.count(line => {
+    line.last() == '\n'
+      and not line.has(0)
+      and key_in(patterns.output, line) == key
+      and not (patterns.rejected is some(pattern) and line.size <= 1 << 48 and pattern.fits(line))
+  })
+}
+
+// What an output line says of the record with its key.
+type Answer = success(Key) | rejection(Key) | nothing
 
 pub type Group = finished | doubtful | untouched
 
@@ -16,6 +29,7 @@ pub data Unused { incomplete: Int = 0, without_key: Int = 0, without_record: Int
 
 pub data Findings {
   matcher: Matcher,
+  rejections: Map<Key, Int>,  // each key that was rejected, and how many records that accounts for
   unused: Unused,
   reach: Int?,
   // The output has a record that, by the offsets, the importer couldn't yet have read. So it reads
@@ -56,10 +70,10 @@ spec fn has_keys_of(matcher: Matcher, pattern: Pattern, records: [List<u8>]) -> 
   }
 }
 
-// The matcher was given the key of each complete line once, and no other.
-spec fn has_outputs_of(matcher: Matcher, pattern: Pattern, outputs: [List<u8>]) -> Bool {
+// The matcher was given the key of each complete line that isn't a rejection once, and no other.
+spec fn has_outputs_of(matcher: Matcher, patterns: Patterns, outputs: [List<u8>]) -> Bool {
   every key: Key {
-    matcher.offered.count_of(key) == outputs_with(key, pattern, outputs)
+    matcher.offered.count_of(key) == outputs_with(key, patterns, outputs)
   }
 }
 
@@ -78,13 +92,13 @@ pub spec fn Findings.is_backed(
     and (every key: Key {
       range_list(0, finished.size)
           .count(record => finished[record] and key_in(patterns.input, records[record]) == key)
-        <= outputs_with(key, patterns.output, outputs)
+        <= outputs_with(key, patterns, outputs)
     })
 }
 
 proof fn backing(findings: Findings, patterns: Patterns, records: [List<u8>], outputs: [List<u8>]) {
   require has_keys_of(findings.matcher, patterns.input, records)
-  require has_outputs_of(findings.matcher, patterns.output, outputs)
+  require has_outputs_of(findings.matcher, patterns, outputs)
   claim findings.is_backed(patterns, records, outputs)
 
   matcher = findings.matcher
@@ -99,7 +113,7 @@ proof fn backing(findings: Findings, patterns: Patterns, records: [List<u8>], ou
   prove every key: Key {
     range_list(0, matcher.finished.size).count(
       record => matcher.finished[record] and key_in(patterns.input, records[record]) == key
-    ) <= outputs_with(key, patterns.output, outputs)
+    ) <= outputs_with(key, patterns, outputs)
   } by {
     matching.finishes_no_more_than_offered(matcher, key)
   }
@@ -111,6 +125,7 @@ type Search {
   outputs: Lines,
   header_lines: ProofOnly<Size>,
   matcher: Matcher = Matcher.new(),
+  rejections: Map<Key, Int> = Map(),
   unused: Unused = Unused {},
   stray_keys: Set<Key> = Set(),  // of the outputs that no record was waiting for
   is_contradicted: Bool = false,
@@ -132,7 +147,7 @@ spec fn Search.has_added_records(self) -> Bool {
 }
 
 spec fn Search.has_added_outputs(self) -> Bool {
-  has_outputs_of(@matcher, @patterns.output, @outputs.passed)
+  has_outputs_of(@matcher, @patterns, @outputs.passed)
 }
 
 // `records` has to be past the input's header.
@@ -159,7 +174,7 @@ pub fn run(
         and (old outputs).follows(output) {
       ahead = (old records).ahead(input)
       has_keys_of(result.matcher, (old patterns).input, ahead)
-        and has_outputs_of(result.matcher, (old patterns).output, (old outputs).all(output))
+        and has_outputs_of(result.matcher, old patterns, (old outputs).all(output))
         and result.is_backed(old patterns, ahead, (old outputs).all(output))
     }
   }
@@ -191,13 +206,13 @@ pub fn run(
     position_of(search.outputs, output)
   }
 
-  Search { matcher, unused, is_contradicted, .. } = take search
+  Search { matcher, rejections, unused, is_contradicted, .. } = take search
   is_unconfirmed = needs_confirming and not matcher.finished[windowed..].has(true)
-  findings = Findings { matcher, unused, reach, is_contradicted, is_unconfirmed }
+  findings = Findings { matcher, rejections, unused, reach, is_contradicted, is_unconfirmed }
   prove every input: List<u8>, output: List<u8> {
     ahead = first.records.ahead(input)
     if has_keys_of(findings.matcher, first.patterns.input, ahead)
-        and has_outputs_of(findings.matcher, first.patterns.output, first.outputs.all(output)) {
+        and has_outputs_of(findings.matcher, first.patterns, first.outputs.all(output)) {
       findings.is_backed(first.patterns, ahead, first.outputs.all(output))
     }
   } by {
@@ -223,7 +238,11 @@ fn Search.match_window(edit self, window: Window) {
   while not @outputs.is_done() and @outputs.end() <= window.output_end {
     invariant @continues(old self) and @has_added_records() and @has_added_outputs()
 
-    if @next_output() is some(key) { @add_output(key) }
+    match @next_output() {
+      :success(key) => @add_output(key)
+      :rejection(key) => @check_rejections(key)
+      :nothing => {}
+    }
   }
 }
 
@@ -243,7 +262,11 @@ fn Search.match_tail(edit self, reach: Int?) {
     invariant every key: Key { @owed(key) == (tail.get(key) else 0) }
     invariant every _, count in tail { count >= 0 }
 
-    if @next_output() is some(key) { tail.get_or_insert(key, 0) += 1 }
+    match @next_output() {
+      :success(key) => tail.get_or_insert(key, 0) += 1
+      :rejection(key) => _ = tail.get_or_insert(key, 0)
+      :nothing => {}
+    }
   }
 
   while @has_record_before(reach) {
@@ -266,12 +289,14 @@ fn Search.match_tail(edit self, reach: Int?) {
 
       @add_output(key)
     }
+
+    @check_rejections(key)
   }
 }
 
 // How many of the output lines with this key have been passed, and not yet given to the matcher.
 spec fn Search.owed(self, key: Key) -> Int {
-  outputs_with(key, @patterns.output, @outputs.passed) - @matcher.offered.count_of(key)
+  outputs_with(key, @patterns, @outputs.passed) - @matcher.offered.count_of(key)
 }
 
 // A stray output may be for a record that's about to be called untouched.
@@ -305,17 +330,19 @@ fn Search.next_record(edit self) -> Key? {
   key
 }
 
-fn Search.next_output(edit self) -> Key? {
+// A rejection is counted here, and the caller has to check that there's a record for it.
+fn Search.next_output(edit self) -> Answer {
   proved require not @outputs.is_done()
   claim if succeeds { @continues(old self) }
   claim every key: Key {
     if succeeds {
-      @owed(key) == (old self).owed(key) + if result == key { 1 } else { 0 }
+      @owed(key) == (old self).owed(key) + if result == :success(key) { 1 } else { 0 }
     }
   }
 
-  key = matching.key_of_output(@patterns.output, @outputs.line())
-  if key is none {
+  answer = answer_in(@outputs.line(), @patterns)
+  if answer is :rejection(key) { @rejections.increment(key) }
+  if answer is :nothing {
     if matching.is_complete(@outputs.line()) {
       @unused.without_key += 1
     } else {
@@ -324,11 +351,31 @@ fn Search.next_output(edit self) -> Key? {
   }
 
   @outputs.advance()
-  key
+  answer
+}
+
+fn answer_in(line: [u8], patterns: Patterns) -> Answer {
+  if patterns.rejected is some(pattern) and pattern.fits(line) {
+    return :rejection(matching.key_of_output(pattern, line) else return :nothing)
+  }
+
+  :success(matching.key_of_output(patterns.output, line) else return :nothing)
 }
 
 fn Search.add_output(edit self, key: Key) {
-  if @matcher.add_output(key) { return }
-  @unused.without_record += 1
+  if @matcher.add_output(key) { @check_rejections(key) } else { @add_strays(key, 1) }
+}
+
+// Like a success, each rejection needs a record of its own. But that record goes on waiting, since
+// the importer may try it again.
+fn Search.check_rejections(edit self, key: Key) {
+  surplus = (@rejections.get(key) else return) - @matcher.outputs_awaited(key)
+  if surplus <= 0 { return }
+  @rejections[key] -= surplus
+  @add_strays(key, surplus)
+}
+
+fn Search.add_strays(edit self, key: Key, count: Int) {
+  @unused.without_record += count
   @stray_keys.add(key)
 }

@@ -8,7 +8,12 @@ fn findings_for(letters: Str, output: Str, windows: [Window], reach: Int?) -> Fi
   io.save("in", letters.char_list().map(letter => "{letter},1\n").join(""))
   io.save("out", output)
   (input_file, output_file) = (io.open("in"), io.open("out"))
-  patterns = Patterns { input: Pattern.parse(`{id},*`), output: Pattern.parse(`+{id}`) }
+  patterns = Patterns {
+    input: Pattern.parse(`{id},*`),
+    output: Pattern.parse(`+{id}`),
+    rejected: Pattern.parse(`-{id}`),
+  }
+
   run(patterns, Lines.of(input_file), Lines.of(output_file), windows, reach)
 }
 
@@ -56,12 +61,40 @@ test "other lines in the output are counted, and change nothing" {
     == Unused { incomplete: 1, without_key: 1, without_record: 2 }
 }
 
+test "a rejection finishes nothing, and a later success still does" {
+  windows = [Window { output_end: each(0, 3, 9), input_end: 8 }]
+  expect groups("abc", "-a\n-b\n+b\n", 8, windows) == "dfu"
+  expect findings_for("abc", "-a\n-z\n-b", windows, 8).unused
+    == Unused { incomplete: 1, without_record: 1 }
+}
+
+test "a line that fits both patterns finishes nothing, even if it rejects no key" {
+  (output, rejected) = (Pattern.parse(`{id} *`), Pattern.parse(`* refused:{id}`))
+  patterns = Patterns { input: output, output, rejected }
+  expect answer_in("a stored\n", patterns) is :success(_)
+  expect answer_in("a refused:a\n", patterns) is :rejection(_)
+  expect answer_in("a refused:\n", patterns) is :nothing
+}
+
+test "a rejection of a record that seemed unread leaves nothing untouched" {
+  expect groups("abcd", "+a\n-c\n", reach: 4) == "fddd"
+  expect groups("abcd", "+a\n-b\n", 12, [Window { output_end: 6, input_end: 4 }]) == "fddd"
+  expect groups("abcd", "+a\n-c", reach: 4) == "fuuu"
+}
+
+test "a rejection needs a record of its own, though records share its key" {
+  windows = [Window { output_end: each(0, 3, 6), input_end: 4 }]
+  expect groups("aba", "-a\n", 4, windows) == "duu"
+  expect groups("aba", "-a\n-a\n", 4, windows) == "ddd"
+  expect groups("aba", each("-a\n+a\n", "+a\n-a\n"), 4, windows) == "fdd"
+}
+
 type Letter = a | b | c | d | e
 
 // The offsets here may be anything, as they are for an importer whose reads can't be seen.
 test "a record that the output names is never untouched, whatever the offsets say" (
   records: List<Letter>,
-  outputs: List<Letter>,
+  outputs: List<(Letter, Bool)>,
   steps: List<(u8, u8)>,
   further: u8,
 ) {
@@ -72,12 +105,14 @@ test "a record that the output names is never untouched, whatever the offsets sa
   }
 
   letters = records.map(letter => letter.name).join("")
-  output = outputs.map(letter => "+{letter.name}\n").join("")
+  output =
+    outputs.map(((letter, is_ok)) => "{if is_ok { "+" } else { "-" }}{letter.name}\n").join("")
   found = groups(letters, output, input_end + Int(further) % 8, windows)
   first_untouched = found.find('u') else return
 
-  // Unless the line can be for a record with the same key that was read.
+  // Unless each line can be for a record of its own with the same key that was read.
   for letter in records[first_untouched..] {
-    expect not outputs.has(letter) or records[..first_untouched].has(letter)
+    expect outputs.count(line => line.0 == letter)
+      <= records[..first_untouched].count(record => record == letter)
   }
 }
