@@ -2,6 +2,7 @@
 import error
 import io
 import system { FileTime }
+import ./exports { Export, Stored }
 import ./fingerprint { InputChanged }
 import ./journal { Journal }
 import ./keys { Pattern }
@@ -16,7 +17,10 @@ pub data Choices {
   output_key: Text? = none,
   rejected_key: Text? = none,
   trusts_output: Bool = false,
+  export: ExportChoice? = none,
 }
+
+pub data ExportChoice { path: Path, key: Text, row_count: Size }
 
 // An output that's modified later than this after the journal may be another run's.
 const grace_seconds = 10
@@ -117,6 +121,12 @@ pub fn divide(journal_path: Path, to: Path, choices: Choices) -> Report {
     choices.output_key else beginning.output_key,
     choices.rejected_key else beginning.rejected_key,
   )
+  stored_key: Pattern? = if choices.export is some(export) {
+    parse_like(patterns.input, "--stored-key", export.key)
+  } else {
+    none
+  }
+
   if history.has_input_changed { fail InputChanged {} }
   input = io.open(system.any_path(beginning.input))
   if not beginning.fingerprint.fits(input.stat()) { fail InputChanged {} }
@@ -136,13 +146,28 @@ pub fn divide(journal_path: Path, to: Path, choices: Choices) -> Report {
     )
   }
 
-  var remarks = [describe_ending(history), describe_reach(history, findings, choices.margin)]
+  var stored: Stored? = none
+  if choices.export is some(export) and stored_key is some(pattern) {
+    records = exports.Input {
+      file: input,
+      header_lines: beginning.header_lines,
+      pattern: patterns.input,
+      finished: findings.matcher.finished,
+    }
+
+    stored = read_export(export, pattern, records, history) catch e {
+      fingerprint.check_contents(input, beginning.fingerprint)  // A change is reported first.
+      fail e
+    }
+  }
+
+  var remarks = [describe_ending(history), describe_reach(history, findings, choices)]
     + describe_losses(history, findings.unused, output.size())
   if is_late {
     remarks.push("The operator vouched for the output, which was modified well after the journal.")
   }
 
-  basis = Basis { input, beginning, input_key: patterns.input, findings }
+  basis = Basis { input, beginning, input_key: patterns.input, findings, stored }
   counts = results.save(to, basis, remarks) catch error.Error(failure) {
     // Saving ends with this check. A full disk mustn't hide a change, which may be undone later.
     fingerprint.check_contents(input, beginning.fingerprint)
@@ -198,6 +223,21 @@ fn find(
   search.run(patterns, records, outputs, history.trail.windows(), reach, needs_confirming)
 }
 
+fn read_export(
+  choice: ExportChoice,
+  pattern: Pattern,
+  input: exports.Input,
+  history: Journal,
+) -> Stored {
+  file = io.open(choice.path)
+  export = Export { file, pattern, row_count: choice.row_count }
+  if nanos_of(file.stat().modified) < nanos_of(history.last_written) {
+    fail export.fault("it was modified before the journal was last written")
+  }
+
+  exports.check_and_count(export, input)
+}
+
 // An importer may die before it makes its output. But if there was one, it has been moved.
 fn open_output(history: Journal) -> io.File {
   io.open(system.any_path(history.beginning.output)) catch e {
@@ -250,30 +290,40 @@ fn describe_ending(history: Journal) -> Text {
   }
 }
 
-fn describe_reach(history: Journal, findings: Findings, margin: Size?) -> Text {
+// An export can make records untouched whatever the reach, so with one this doesn't deny that, or
+// advise a margin.
+fn describe_reach(history: Journal, findings: Findings, choices: Choices) -> Text {
   size = history.beginning.fingerprint.size
   seen = "It was seen at input offset {history.trail.furthest} of {size}"
-  if findings.is_contradicted {
-    cause = if margin is none { "" } else { " The margin may be too small." }
-    return "{seen}, but it wrote records that it seemed not to have read. So none is called untouched.{cause}"
-  }
-
-  if findings.reach is some(reach) {
-    if findings.is_unconfirmed and reach < size {
-      return "{seen}, but nothing shows how it read on from there, so no record is called untouched. "
-        + "If it only uses plain reads, divide again with --margin 0."
-    }
-
-    grounds = if margin is some(bytes) { "with a margin of {bytes} it" } else { "it" }
+  if findings.reach is some(reach)
+      and not findings.is_contradicted
+      and not (findings.is_unconfirmed and reach < size) {
+    grounds = if choices.margin is some(bytes) { "with a margin of {bytes} it" } else { "it" }
     return "{seen}, and {grounds} read no further than {min(reach, size)}."
   }
 
-  if history.trail.furthest == 0 {
-    return "It was never seen to move through the input, so no record is called untouched."
+  (doubt, conclusion) = if findings.is_contradicted {
+    cause = if choices.margin is none { "" } else { " The margin may be too small." }
+    (
+      "{seen}, but it wrote records that it seemed not to have read",
+      ". So none is called untouched.{cause}",
+    )
+  } else if findings.reach is not none {
+    (
+      "{seen}, but nothing shows how it read on from there",
+      ", so no record is called untouched. If it only uses plain reads, divide again with --margin 0.",
+    )
+  } else if history.trail.furthest == 0 {
+    ("It was never seen to move through the input", ", so no record is called untouched.")
+  } else {
+    (
+      "{seen}, but it may have read on",
+      ", so no record is called untouched. To say how far, divide again with --margin. "
+        + "Its longest step between two samples was {history.trail.longest_step()} bytes.",
+    )
   }
 
-  "{seen}, but it may have read on, so no record is called untouched. To say how far, divide again "
-    + "with --margin. Its longest step between two samples was {history.trail.longest_step()} bytes."
+  if choices.export is none { doubt + conclusion } else { "{doubt}, so the export had to decide." }
 }
 
 fn describe_losses(history: Journal, unused: search.Unused, output_size: Int) -> List<Text> {

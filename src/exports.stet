@@ -18,7 +18,9 @@ pub data Input {
   finished: [Bool],  // by the output. The records after these aren't.
 }
 
-pub data BadExport { cause: Text }
+pub data BadExport { name: Text, cause: Text }
+
+pub fn Export.fault(self, cause: Str) -> BadExport { BadExport { name: @file.name, cause } }
 
 // How often a key occurs in the export, and in the whole input.
 pub data Occurrences { lines: Size, records: Size }
@@ -32,7 +34,7 @@ pub fn Stored.occurrences(self, key: Key) -> Occurrences? { @by_key.get(key) }
 pub fn check_and_count(export: Export, input: Input) -> Stored {
   first_checked = first_checked_record(input.finished)
   var stored = count_lines(export, wanted_hashes(input, first_checked))
-  stored.count_records(input, first_checked)
+  stored.count_records(export, input, first_checked)
   stored
 }
 
@@ -70,8 +72,8 @@ fn count_lines(export: Export, wanted: Set<u64>) -> Stored {
   while not rows.is_done() {
     count += 1
     key = matching.key_of_output(export.pattern, rows.line()) else {
-      fault = if matching.is_complete(rows.line()) { "has no key" } else { "is incomplete" }
-      fail BadExport { cause: "line {count} {fault}" }
+      flaw = if matching.is_complete(rows.line()) { "has no key" } else { "is incomplete" }
+      fail export.fault("line {count} {flaw}")
     }
 
     if wanted.has(fnv.hash_64(key)) {
@@ -83,13 +85,13 @@ fn count_lines(export: Export, wanted: Set<u64>) -> Stored {
 
   if count != export.row_count {
     found = "{count} {if count == 1 { "line" } else { "lines" }}"
-    fail BadExport { cause: "it has {found}, but --stored-count is {export.row_count}" }
+    fail export.fault("it has {found}, but --stored-count is {export.row_count}")
   }
 
   stored
 }
 
-fn Stored.count_records(edit self, input: Input, first_checked: Size) {
+fn Stored.count_records(edit self, export: Export, input: Input, first_checked: Size) {
   var (_, records) = lines.split_header(input.file, input.header_lines)
   var record: Size = 0
   while not records.is_done() {
@@ -97,7 +99,7 @@ fn Stored.count_records(edit self, input: Input, first_checked: Size) {
       if edit @by_key.get(key) is some(occurrences) {
         occurrences.records += 1
       } else if record >= first_checked and input.finished.get(record) == true {
-        fail lack_of(records.line(), input.header_lines + record + 1)
+        fail export.fault(lack_of(records.line(), input.header_lines + record + 1))
       }
     }
 
@@ -106,9 +108,7 @@ fn Stored.count_records(edit self, input: Input, first_checked: Size) {
   }
 }
 
-fn lack_of(record: [u8], line_number: Int) -> BadExport {
-  BadExport {
-    cause: "it lacks the key of a record that the output finished, so it may have the wrong table "
-      + "or format. That's line {line_number} of the input: {record.trim_end().utf8_lossy()}",
-  }
+fn lack_of(record: [u8], line_number: Int) -> Text {
+  "it lacks the key of a record that the output finished, so it may have the wrong table or "
+    + "format. That's line {line_number} of the input: {record.trim_end().utf8_lossy()}"
 }

@@ -9,7 +9,8 @@ import io
 import settings
 import sockets
 import system
-import ./dividing { Choices, Refusal }
+import ./dividing { Choices, ExportChoice, Refusal }
+import ./exports { BadExport }
 import ./fingerprint { InputChanged }
 import ./importer { CannotStart, Importer }
 import ./journal { Beginning }
@@ -58,6 +59,9 @@ data Divide {
   // a pattern for the output lines that reject a record, in place of any other
   rejected_key: Text?,
   trust_output: Bool,  // vouch that the output's lines are this run's, though it was modified later
+  stored: cli.File?,  // an export of the database's rows, to settle the review list by
+  stored_key: Text?,  // where a line of the export has the key, such as '{time}|{meter}'
+  stored_count: Size?,  // the database's own count of those rows
 }
 
 Divide is cli.Cli {
@@ -67,6 +71,9 @@ Divide is cli.Cli {
   input_key as "--input-key PATTERN"
   output_key as "--output-key PATTERN"
   rejected_key as "--rejected-key PATTERN"
+  stored as "--stored FILE"
+  stored_key as "--stored-key PATTERN"
+  stored_count as "--stored-count N"
 }
 
 table Exit      | code: u8 {
@@ -158,6 +165,7 @@ fn divide(job: Path, out: Path?, options: Divide) -> u8 {
     output_key: options.output_key,
     rejected_key: options.rejected_key,
     trusts_output: options.trust_output,
+    export: chosen_export(options),
   }
 
   if not is_folder(job) { refuse("--job {job.display()} isn't a folder that exists") }
@@ -168,6 +176,20 @@ fn divide(job: Path, out: Path?, options: Divide) -> u8 {
   _lock = lock(job)
   if not io.exists("{job}/journal") { refuse("--job {job.display()} has no journal") }
   divide_and_report(job, out else "{job}/result", choices)
+}
+
+fn chosen_export(options: Divide) -> ExportChoice? {
+  match (options.stored, options.stored_key, options.stored_count) {
+    (none, none, none) => none
+    (some(file), some(key), some(row_count)) => {
+      if io.stat(file.path())?.kind != :file {
+        refuse("--stored {file.text()} isn't a regular file that exists")
+      }
+
+      ExportChoice { path: file.path(), key, row_count }
+    }
+    else => fail Refusal { message: "--stored, --stored-key and --stored-count go together" }
+  }
 }
 
 fn is_folder(path: Path) -> Bool { io.stat(path)?.kind == :folder }
@@ -218,6 +240,7 @@ fn main() -> u8 {
           "the input has changed since the journal began, so there's no resume file",
         )
       }
+      BadExport(bad) => stop(:failed, "the export {bad.name} can't be used: {bad.cause}")
       io.Error(failure) => stop(:failed, failure.unquoted())
       error.Error(failure) => stop(:failed, "{failure}")
     }

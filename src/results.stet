@@ -3,12 +3,14 @@ import error
 import file_trees { TreeWriter }
 import io
 import system
+import ./exports { Stored }
 import ./fingerprint
 import ./journal { Beginning }
 import ./keys { Pattern }
 import ./lines { Lines, lines_of, position_of }
 import ./matching { key_in }
-import ./search { Findings }
+import ./search { Findings, Group }
+import ./verdicts { Doubt, Verdict }
 
 pub const resume_name = "remaining"
 pub const review_name = "review.tsv"
@@ -19,6 +21,9 @@ pub data Counts {
   doubtful: Size = 0,
   untouched: Size = 0,
   rejected: Size = 0,  // the doubtful records that have that reason
+  is_settled: Bool = false,
+  stored: Size = 0,      // the doubtful records that the export made finished
+  not_stored: Size = 0,  // and those that it made untouched
 }
 
 pub fn Counts.total(self) -> Int { @finished + @doubtful + @untouched }
@@ -30,14 +35,11 @@ pub fn Counts.lines(self) -> List<Text> {
     "{@total()} {if @total() == 1 { "record" } else { "records" }}: {totals}",
   ]
   if @rejected > 0 { lines.push("Rejected by the importer: {@rejected}") }
-  lines
-}
+  if @is_settled {
+    lines.push("Settled by the export: {@stored} stored, {@not_stored} not stored")
+  }
 
-table Doubt  | text: Str {
-  no_output  | "no output"
-  rejected   | "rejected"
-  shared_key | "shared key"
-  no_key     | "no key"
+  lines
 }
 
 // What the records are divided by.
@@ -46,6 +48,7 @@ pub data Basis {
   beginning: read Beginning,
   input_key: read Pattern,
   findings: read Findings,
+  stored: Stored? = none,
 }
 
 // The size of each group, and the bytes of the review list and of the resume file.
@@ -57,7 +60,7 @@ spec data Outcome {
   remaining: List<u8> = [],
 }
 
-// What should come of an input with these lines. Each record goes to one place, by its group.
+// What should come of an input with these lines. Each record goes to one place, by its verdict.
 spec fn outcome_of(basis: Basis, all: [List<u8>]) -> Outcome {
   claim result.finished + result.doubtful + result.untouched
     == max(all.size - basis.beginning.header_lines, 0)
@@ -73,12 +76,13 @@ spec fn outcome_of(basis: Basis, all: [List<u8>]) -> Outcome {
     return Outcome { ..so_far, remaining: so_far.remaining + line }
   }
 
-  match basis.findings.group_at(record, earlier.sum(each => each.size)) {
+  group = basis.findings.group_at(record, earlier.sum(each => each.size))
+  match verdicts.by_the_rules(group, key_in(basis.input_key, line), basis.findings, basis.stored) {
     :finished => Outcome { ..so_far, finished: so_far.finished + 1 }
-    :doubtful => Outcome {
+    :doubtful(doubt) => Outcome {
       ..so_far,
       doubtful: so_far.doubtful + 1,
-      review: so_far.review + row_for(basis, all.size, line),
+      review: so_far.review + row_for(all.size, doubt, line),
     }
     :untouched => Outcome {
       ..so_far,
@@ -88,13 +92,7 @@ spec fn outcome_of(basis: Basis, all: [List<u8>]) -> Outcome {
   }
 }
 
-spec fn row_for(basis: Basis, line_number: Int, record: [u8]) -> [u8] {
-  doubt: Doubt = match key_in(basis.input_key, record) {
-    some(key) if basis.findings.matcher.is_ambiguous(key) => :shared_key
-    some(key) => if basis.findings.rejections.has(key) { :rejected } else { :no_output }
-    none => :no_key
-  }
-
+spec fn row_for(line_number: Int, doubt: Doubt, record: [u8]) -> [u8] {
   row = signed_decimal(line_number) + "\t{doubt.text}\t".bytes + record
   if record.last() == '\n' { row } else { row + ['\n'] }
 }
@@ -169,9 +167,14 @@ fn write_lists(edit tree: TreeWriter, basis: Basis) -> Tally {
   }
 
   var (header, records) = lines.split_header(basis.input, basis.beginning.header_lines)
-  var tally = Tally {}
+  var tally = Tally { counts: Counts { is_settled: basis.stored is not none } }
   tree.add_file(review_name, add => write_review(edit records, edit tally, header, basis, add))
-  tree.add_file(resume_name, add => write_remaining(edit records, edit tally, header, basis, add))
+  if basis.stored is none {
+    tree.add_file(resume_name, add => write_remaining(edit records, edit tally, header, basis, add))
+  } else {
+    tree.add_file(resume_name, add => write_settled_remaining(edit tally, basis, add))
+  }
+
   prove every contents: List<u8> {
     if records.follows(contents) { records.passed == records.all(contents) }
   } by {
@@ -181,18 +184,20 @@ fn write_lists(edit tree: TreeWriter, basis: Basis) -> Tally {
   tally
 }
 
-// All is right for the lines that `records` has passed, but that the header has yet to be written.
+// All is right for the lines that `records` has passed, but that the resume file has yet to be
+// written. With no export, that's just the header so far.
 spec fn Tally.owes_only(self, header: [u8], records: Lines, basis: Basis) -> Bool {
+  outcome = outcome_of(basis, records.passed)
   is_past_header(records, basis)
-    and @remaining.is_empty()
-    and Outcome { ..@outcome(), remaining: header } == outcome_of(basis, records.passed)
+    and @outcome() == Outcome { ..outcome, remaining: [] }
+    and if basis.stored is none { outcome.remaining == header }
 }
 
 spec fn is_past_header(records: Lines, basis: Basis) -> Bool {
   records.from == 0 and (records.is_done() or records.passed.size >= basis.beginning.header_lines)
 }
 
-// Goes as far as the first untouched record. Only the proof uses the header.
+// With no export, this goes as far as the first untouched record. Only the proof uses the header.
 fn write_review(
   edit records: Lines,
   edit tally: Tally,
@@ -205,31 +210,42 @@ fn write_review(
     records.continues(old records) and tally.owes_only(header, records, basis)
   }
 
+  claim if succeeds and basis.stored is not none { records.is_done() }
+
   while not records.is_done() {
     invariant records.continues(old records) and tally.owes_only(header, records, basis)
 
-    match basis.findings.group_of(tally.counts.total(), records.start()) {
-      :finished => tally.counts.finished += 1
-      :doubtful => {
+    group = basis.findings.group_of(tally.counts.total(), records.start())
+    match verdict_on(records.line(), group, basis) {
+      :finished => {
+        tally.counts.finished += 1
+        if group is :doubtful { tally.counts.stored += 1 }
+      }
+      :doubtful(doubt) => {
         line_number = basis.beginning.header_lines + tally.counts.total() + 1
-        doubt = doubt_about(records.line(), basis)
         tally.add_to_review("{line_number}\t{doubt.text}\t", add)
         tally.add_to_review(records.line(), add)
         if records.line().last() != '\n' { tally.add_to_review("\n", add) }
         tally.counts.doubtful += 1
         if doubt is :rejected { tally.counts.rejected += 1 }
       }
-      :untouched => return
+      :untouched => {
+        if basis.stored is none { return }
+        tally.counts.untouched += 1
+        if group is :doubtful { tally.counts.not_stored += 1 }
+      }
     }
 
     records.advance()
   }
 }
 
-fn doubt_about(record: [u8], basis: Basis) -> Doubt {
-  key = basis.input_key.key_of(record) else return :no_key
-  if basis.findings.matcher.is_ambiguous(key) { return :shared_key }
-  if basis.findings.rejections.has(key) { :rejected } else { :no_output }
+fn verdict_on(record: [u8], group: Group, basis: Basis) -> Verdict {
+  claim result
+    == verdicts.by_the_rules(group, key_in(basis.input_key, record), basis.findings, basis.stored)
+
+  if group is :finished { return :finished }  // Most records are, and finding a key takes time.
+  verdicts.decide(group, basis.input_key.key_of(record), basis.findings, basis.stored)
 }
 
 fn write_remaining(
@@ -239,7 +255,7 @@ fn write_remaining(
   basis: Basis,
   add: fn([u8]) fails error.Error,
 ) {
-  proved require tally.owes_only(header, records, basis)
+  proved require basis.stored is none and tally.owes_only(header, records, basis)
   claim if succeeds {
     records.continues(old records)
       and records.is_done()
@@ -258,6 +274,23 @@ fn write_remaining(
 
     tally.add_to_remaining(records.line(), add)
     tally.counts.untouched += 1
+    records.advance()
+  }
+}
+
+// An export can leave untouched records anywhere, so this reads the input again. They've been
+// counted already.
+fn write_settled_remaining(edit tally: Tally, basis: Basis, add: fn([u8]) fails error.Error) {
+  var (header, records) = lines.split_header(basis.input, basis.beginning.header_lines)
+  tally.add_to_remaining(header, add)
+  var record: Size = 0
+  while not records.is_done() {
+    group = basis.findings.group_of(record, records.start())
+    if verdict_on(records.line(), group, basis) is :untouched {
+      tally.add_to_remaining(records.line(), add)
+    }
+
+    record += 1
     records.advance()
   }
 }
