@@ -234,6 +234,7 @@ type Step =
   | read_input(u8)       // reads some bytes
   | commit(u8, Newline)  // imports one of the records that it has read, and buffers a line for it
   | drop(u8)             // discards one without a word
+  | reject(u8)           // discards one, and buffers a line that says so
   | chat(Meter)          // buffers a line that has no key
   | flush(u8)            // writes some of its buffer
   | sample
@@ -280,6 +281,8 @@ type FakeImporter {
   handled: Set<Int> = Set(),
   line_ends: Map<Int, Int> = Map(),  // for each record with an output line of its own, its end
   samples: List<Sample> = [],
+  database: List<Meter> = [],
+  rejections: List<(Meter, Int)> = [],  // each rejection that has a line of its own, and its end
 }
 
 fn FakeImporter.start_of(self, index: Int) -> Int {
@@ -288,6 +291,17 @@ fn FakeImporter.start_of(self, index: Int) -> Int {
 
 fn FakeImporter.has_output(self, index: Int) -> Bool {
   @line_ends.get(index) is some(end) and end <= @flushed
+}
+
+fn FakeImporter.has_rejected(self, meter: Meter?) -> Bool {
+  @rejections.any(((rejected, end)) => meter == rejected and end <= @flushed)
+}
+
+// Returns false if the line continues a torn one.
+fn FakeImporter.log(edit self, line: Str) -> Bool {
+  starts_line = @output.is_empty() or @output.ends_with("\n")
+  @output.add(line)
+  starts_line
 }
 
 fn FakeImporter.pick(edit self, choice: u8) -> Int? {
@@ -305,9 +319,13 @@ fn FakeImporter.step(edit self, step: Step) {
     :read_input(size) => @offset = min(@offset + Int(size) % 32, @start_of(@lines.size))
     :commit(choice, newline) => {
       if @pick(choice) is some(index) and @records[index].meter() is some(meter) {
-        starts_line = @output.is_empty() or @output.ends_with("\n")
-        @output.add("ok {meter.name}{newline.text}")
-        if starts_line { @line_ends[index] = @output.size }
+        @database.push(meter)
+        if @log("ok {meter.name}{newline.text}") { @line_ends[index] = @output.size }
+      }
+    }
+    :reject(choice) => {
+      if @pick(choice) is some(index) and @records[index].meter() is some(meter) {
+        if @log("bad {meter.name}\n") { @rejections.push((meter, @output.size)) }
       }
     }
     :drop(choice) => _ = @pick(choice)
@@ -331,6 +349,7 @@ fn FakeImporter.check_results(self, result: CommandResult, reach: Int?) {
       (reason, some(rest)) = row.cut('\t') else panic("a row has no record")
       rows = rest.strip_prefix(line.trim_suffix("\n") + "\n") else panic("a row has another record")
       expect (reason == "no key") == (meter is none)
+      if reason != "shared key" { expect (reason == "rejected") == @has_rejected(meter) }
       if @has_output(index) {
         expect reason == "shared key"
         expect List
@@ -353,11 +372,12 @@ fn FakeImporter.check_results(self, result: CommandResult, reach: Int?) {
   expect result.exit_code == if finished == @lines.size { 0 } else { 1 }
 }
 
-test "however an import dies, no record is lost or imported twice" (
+// Leaves the files of a simulated import. Returns it, the command that divides it, and its reach.
+fn leave_simulated_import(
   records: List<Record>,
   steps: List<Step>,
   given: Circumstances,
-) with scenarios {
+) -> (FakeImporter, Text, Int?) {
   lines = input_lines(records, given.lacks_last_newline)
   earlier = output_of(given.earlier_run) + if given.is_earlier_run_torn { "ok" } else { "" }
   var importer = FakeImporter { records, lines, output: earlier, flushed: earlier.size }
@@ -368,22 +388,119 @@ test "however an import dies, no record is lost or imported twice" (
   later = if given.witness is :lost { "" } else { output_of(given.later_run) }
   total_read: Size? = if given.witness is :counted { importer.offset + 100 } else { none }
   ending = Ending { fate: :killed(9), total_read, output_size: importer.flushed }
-  var command = "divide --job job", reach = total_read.map(_ => Int(importer.offset))
+  var command = "divide --job job --rejected-key 'bad \{id}'"
+  var reach = total_read.map(_ => Int(importer.offset))
   if given.spare_margin is some(drawn) {
     known = reach else importer.samples.last()?.input else 0
     reach = importer.offset + Int(drawn) % 16
     command.add(" --margin {importer.offset + Int(drawn) % 16 - known}")
   }
 
+  leave_import(
+    header + lines.join(""),
+    importer.output[..importer.flushed] + later,
+    importer.samples,
+    if given.witness is :lost { none } else { ending },
+    output_start: earlier.size,
+  )
+  (importer, command, reach)
+}
+
+test "however an import dies, no record is lost or imported twice" (
+  records: List<Record>,
+  steps: List<Step>,
+  given: Circumstances,
+) with scenarios {
   on_machine(() => {
-    leave_import(
-      header + lines.join(""),
-      importer.output[..importer.flushed] + later,
-      importer.samples,
-      if given.witness is :lost { none } else { ending },
-      output_start: earlier.size,
-    )
+    (importer, command, reach) = leave_simulated_import(records, steps, given)
     importer.check_results(run_command(command), reach)
+  })
+}
+
+// Returns "finished", "untouched" or a reason for each record, by the results in job/result.
+fn FakeImporter.usual_places(self, reach: Int?) -> List<Text> {
+  review = read_file("job/result/review.tsv") else panic("there's no review list")
+  List.filled_by(@lines.size, index => {
+    if review.lines().first_where(row => row.starts_with("{index + 2}\t")) is some(row) {
+      return copy row.split('\t').get(1) else panic("a row has no reason")
+    }
+
+    if reach is some(end) and @start_of(index) >= end { "untouched" } else { "finished" }
+  })
+}
+
+// A plain model of settling.
+fn FakeImporter.settled_place(self, index: Size, usual: Str, export: [Meter]) -> Text {
+  meter = @records[index].meter()
+  rows = export.count(row => meter == row)
+  if usual == "untouched" {
+    return if rows > 0 { "in export" } else { usual }
+  }
+
+  if usual == "finished" or meter is none or @has_rejected(meter) { return usual }
+  if rows == 0 { return "untouched" }
+  if rows >= @records.count(record => record.meter() == meter) { "finished" } else { "shared key" }
+}
+
+// Compares the results in settled/ with the model's.
+fn FakeImporter.check_settling(self, result: CommandResult, usual: [Text], export: [Meter]) {
+  places = List.filled_by(usual.size, index => @settled_place(index, usual[index], export))
+  var review = "", remaining = copy header, stored = 0, not_stored = 0
+  for index, line in @lines {
+    has_moved = places[index] != usual[index]
+    if places[index] == "finished" {
+      if has_moved { stored += 1 }
+    } else if places[index] == "untouched" {
+      expect not export.any(row => @records[index].meter() == row)
+      remaining.add(line)
+      if has_moved { not_stored += 1 }
+    } else {
+      review.add("{index + 2}\t{places[index]}\t{line.trim_suffix("\n")}\n")
+    }
+  }
+
+  expect read_file("settled/review.tsv") == review and read_file("settled/remaining") == remaining
+  (finished, untouched) =
+    (places.count(it => it == "finished"), places.count(it => it == "untouched"))
+  rejected = places.count(it => it == "rejected")
+  counts =
+    ": {finished} finished, {places.size - finished - untouched} doubtful, {untouched} untouched\n"
+      + (if rejected > 0 { "Rejected by the importer: {rejected}\n" } else { "" })
+      + "Settled by the export: {stored} stored, {not_stored} not stored\n"
+  expect result.stderr.contains(counts) and not result.stderr.contains("called untouched")
+  expect read_file("settled/summary.txt") is some(summary) and summary.contains(counts)
+  expect result.exit_code == if finished == places.size { 0 } else { 1 }
+}
+
+test "however an import dies, an export settles it as the model does" (
+  first_readings: [Meter; 4],
+  other_records: List<Record>,
+  steps: List<Step>,
+  given: Circumstances,
+  earlier_rows: List<Meter>,
+  omitted: Meter?,
+  newline: Newline,
+) with scenarios {
+  // Steps that are all drawn seldom get as far as a finished record.
+  records = first_readings.map(meter => Record.reading(meter, :lf)) + other_records
+  start: List<Step> = [:commit(0, :lf), :flush(255)]
+  on_machine(() => {
+    (importer, command, reach) = leave_simulated_import(records, start + steps, given)
+    _ = run_command(command)
+    usual = importer.usual_places(reach)
+    export = (earlier_rows + importer.database.reversed()).filter(meter => omitted != meter)
+    write_file("db", "unrelated\n" + export.map(meter => meter.name + newline.text).join(""))
+    options = "--stored db --stored-key \{id} --stored-count {export.size + 1}"
+    result = run_command("{command} --out settled {options}")
+    lacks_a_key = List.filled_by(records.size, index => index).any(index => {
+      usual[index] == "finished" and records[index].meter() == omitted
+    })
+
+    if lacks_a_key {
+      expect result.exit_code == 4 and read_file("settled/summary.txt") is none
+    } else {
+      importer.check_settling(result, usual, export)
+    }
   })
 }
 

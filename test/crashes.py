@@ -256,6 +256,23 @@ def the_watcher_is_killed():
     assert len(doubtful) < SHORT_LIST and untouched
 
 
+def an_export_settles_an_unseen_import():
+    """With no reach and a buffered log, only the database knows what was stored."""
+    command = [*IMPORTER, "in", "out", "mmap=1", "drop=7000", "die=50000"]
+    assert start(command, is_visible=False).wait() == 1
+    rows = sorted(lines_of("database"), reverse=True)
+    Path("export").write_bytes(b"".join(rows))
+    os.mkfifo("pipe")
+    options = ["--out", "settled", "--stored-key", "{meter},{time},*"]
+    options += ["--stored-count", str(len(rows))]
+    assert divide(*options, "--stored", "pipe") == 2
+    assert divide(*options, "--stored", "export") == 1
+    assert lines_of("settled/review.tsv") == []
+    source = "settled/remaining"
+    assert start([*IMPORTER, source, "out"], "second", source, ["--append"]).wait() == 0
+    assert sorted(lines_of("database")) == sorted(READINGS)
+
+
 def stop_and_divide(watcher):
     """The results don't fit, so this divides again, with no limit."""
     wait_until(Path("hanging").exists)
@@ -316,6 +333,7 @@ for case in [
     workers_that_are_never_seen,
     an_importer_that_was_seen_to_seek,
     the_watcher_is_killed,
+    an_export_settles_an_unseen_import,
     a_seek_while_the_disk_is_full,
     the_disk_fills_before_the_first_read,
     the_input_is_edited_and_put_back,

@@ -22,3 +22,18 @@ test "$(wc -l < job/result/review.tsv)" -lt 50000
 tail -n +2 job/result/review.tsv | cut -f 3- > unfinished
 tail -n +2 job/result/remaining >> unfinished
 tail -n +2000002 in | cmp - unfinished
+
+# The database also has the 100 readings after the crash, and a million from another import.
+awk -F, 'NR > 1 && NR != 50 && NR <= 2000101 { print $2 "|" $1 }
+  END { for (n = 1; n <= 1000000; n++) print "T99|X" n }' in > export
+
+code=0
+"$PROGRAM" divide --job job --out settled \
+  --stored export --stored-key '{time}|{meter}' --stored-count 3000099 || code=$?
+test "$code" = 1
+
+# Each of those 100 is finished, or else it had seemed untouched.
+test -z "$(grep -v 'in export' settled/review.tsv)"
+in_export=$(wc -l < settled/review.tsv)
+grep -q "^3000000 records: $((2000099 - in_export)) finished" settled/summary.txt
+awk 'NR == 1 || NR == 50 || NR > 2000101' in | cmp - settled/remaining
