@@ -74,8 +74,28 @@ pub fn divide(journal_path: Path, to: Path, choices: Choices) -> Report {
     }
   }
 
+  // They're settled just if there's an export, by what was found in it for those findings.
+  claim before results.save(_, basis, _) {
+    match (choices.export, basis.stored) {
+      (none, none) => true
+      (some(chosen), some(stored)) => any read_export(choice, _, input, _) returned found {
+        identical(found, stored)
+          and identical(choice, chosen)
+          and input.file.name == basis.input.name
+          and input.header_lines == basis.beginning.header_lines
+          and identical(input.pattern, basis.input_key)
+          and input.finished == basis.findings.matcher.finished
+      }
+      else => false
+    }
+  }
+
   // Those are the journal's, so the input is compared with the fingerprint from when it began.
   claim before find(_, _, history, _, _) {
+    last journal.load(journal_path) returned loaded and identical(history, loaded)
+  }
+
+  claim before read_export(_, _, _, history) {
     last journal.load(journal_path) returned loaded and identical(history, loaded)
   }
 
@@ -229,6 +249,21 @@ fn read_export(
   input: exports.Input,
   history: Journal,
 ) -> Stored {
+  // The counts are from an export that's no older than the journal, and passed the other checks.
+  claim before exports.check_and_count(export, given) {
+    export.row_count == choice.row_count
+      and identical(export.pattern, pattern)
+      and identical(given, input)
+      and any io.File.stat(opened) returned stat {
+        opened.name == export.file.name
+          and nanos_of(stat.modified) >= nanos_of(history.last_written)
+      }
+  }
+
+  claim if succeeds {
+    last exports.check_and_count returned found and identical(found, result)
+  }
+
   file = io.open(choice.path)
   export = Export { file, pattern, row_count: choice.row_count }
   if nanos_of(file.stat().modified) < nanos_of(history.last_written) {

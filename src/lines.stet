@@ -100,6 +100,16 @@ pub proof fn position_of(lines: Lines, contents: [u8]) {
   claim if not lines.is_done() { lines.line() == lines.all(contents)[lines.passed.size] }
 }
 
+// Once it's done, it has passed them all.
+pub proof fn end_of(lines: Lines) {
+  require lines.is_done()
+  claim every contents: List<u8> {
+    if lines.follows(contents) { lines.passed == lines.all(contents) }
+  } by {
+    position_of(lines, contents)
+  }
+}
+
 // Starts at the first line that begins at or after the offset `from`, and stops at the offset `to`.
 pub fn Lines.of(file: io.File, from: Size = 0, to: Size = system.no_limit) -> Lines {
   claim never uses files except [files.read]

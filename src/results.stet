@@ -7,7 +7,7 @@ import ./exports { Stored }
 import ./fingerprint
 import ./journal { Beginning }
 import ./keys { Pattern }
-import ./lines { Lines, lines_of, position_of }
+import ./lines { Lines, lines_of }
 import ./matching { key_in }
 import ./search { Findings, Group }
 import ./verdicts { Doubt, Verdict }
@@ -175,12 +175,7 @@ fn write_lists(edit tree: TreeWriter, basis: Basis) -> Tally {
     tree.add_file(resume_name, add => write_settled_remaining(edit tally, basis, add))
   }
 
-  prove every contents: List<u8> {
-    if records.follows(contents) { records.passed == records.all(contents) }
-  } by {
-    position_of(records, contents)
-  }
-
+  proof lines.end_of(records)
   tally
 }
 
@@ -281,10 +276,25 @@ fn write_remaining(
 // An export can leave untouched records anywhere, so this reads the input again. They've been
 // counted already.
 fn write_settled_remaining(edit tally: Tally, basis: Basis, add: fn([u8]) fails error.Error) {
+  proved require tally.remaining.is_empty()
+  claim tally.counts == old tally.counts and tally.review == old tally.review
+  claim every contents: List<u8> {
+    if succeeds and io.holds(basis.input.name, contents) {
+      tally.remaining == outcome_of(basis, lines_of(contents)).remaining
+    }
+  }
+
   var (header, records) = lines.split_header(basis.input, basis.beginning.header_lines)
+  prove outcome_of(basis, records.passed).remaining == header
   tally.add_to_remaining(header, add)
+  prove tally.remaining == header
   var record: Size = 0
+  spec first = records
   while not records.is_done() {
+    invariant records.continues(first) and is_past_header(records, basis)
+    invariant records.is_done() or records.passed.size == basis.beginning.header_lines + record
+    invariant tally.remaining == outcome_of(basis, records.passed).remaining
+
     group = basis.findings.group_of(record, records.start())
     if verdict_on(records.line(), group, basis) is :untouched {
       tally.add_to_remaining(records.line(), add)
@@ -293,4 +303,6 @@ fn write_settled_remaining(edit tally: Tally, basis: Basis, add: fn([u8]) fails 
     record += 1
     records.advance()
   }
+
+  proof lines.end_of(records)
 }

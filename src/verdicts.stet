@@ -1,6 +1,7 @@
 // Decides where a record goes, by its group and by the database's export if there is one.
-import ./exports { Stored }
+import ./exports { Export, Input, Stored, lines_with }
 import ./keys { Key }
+import ./matching { key_in }
 import ./search { Findings, Group }
 
 pub table Doubt | text: Str {
@@ -19,19 +20,60 @@ pub spec fn by_the_rules(group: Group, key: Key?, findings: Findings, stored: St
     (:finished, _) => :finished
     (:untouched, _) => :untouched
     (:doubtful, none) => :doubtful(:no_key)
-    (:doubtful, some(known)) if findings.matcher.is_ambiguous(known) => :doubtful(:shared_key)
+    (:doubtful, some(known)) if is_shared(known, findings) => :doubtful(:shared_key)
     (:doubtful, some(known)) if findings.rejections.has(known) => :doubtful(:rejected)
     (:doubtful, _) => :doubtful(:no_output)
   }
 
   (some(known), some(export)) = (key, stored) else return usual
-  match (group, export.occurrences(known)) {
-    (:finished, _) | (:untouched, none) => usual
-    (:untouched, _) => :doubtful(:in_export)
-    (:doubtful, _) if findings.rejections.has(known) => usual
-    (:doubtful, none) => :untouched
-    (:doubtful, some(count)) if count.lines >= count.records => :finished
-    (:doubtful, _) => :doubtful(:shared_key)
+  lines = export.lines_for(known)
+  match group {
+    :finished => usual
+    :untouched => if lines > 0 { :doubtful(:in_export) } else { usual }
+    :doubtful if findings.rejections.has(known) => usual
+    :doubtful if lines == 0 => :untouched
+    :doubtful if lines >= export.records_for(known) => :finished
+    :doubtful => :doubtful(:shared_key)
+  }
+}
+
+// A proof's keys can be longer than any that code could hold.
+spec fn is_shared(key: Key, findings: Findings) -> Bool {
+  key.size <= 1 << 48 and findings.matcher.is_ambiguous(key)
+}
+
+// What the rules mean for the lines of the two files.
+pub proof fn settling_is_safe(
+  findings: Findings,
+  stored: Stored,
+  export: Export,
+  input: Input,
+  rows: [List<u8>],
+  records: [List<u8>],
+  record: Size,
+  start: Int,
+) {
+  require stored.is_exact(export, input, rows, records)
+  require input.finished == findings.matcher.finished and record < records.size
+
+  spec group = findings.group_at(record, start)
+  spec key = key_in(input.pattern, records[record])
+  spec verdict = by_the_rules(group, key, findings, stored)
+
+  // Nothing that the database has is imported again.
+  claim if verdict is :untouched and key is some(known) {
+    lines_with(known, export.pattern, rows) == 0
+  }
+
+  // Nor is a record that may have been read, if it can't be looked up or was rejected.
+  claim if verdict is :untouched and group is not :untouched {
+    key is some(known) and not findings.rejections.has(known)
+  }
+
+  // The export only finishes a record if it has a line for every record with that key.
+  claim if verdict is :finished and group is not :finished {
+    key is some(known)
+      and lines_with(known, export.pattern, rows) >= lines_with(known, input.pattern, records)
   }
 }
 
