@@ -105,8 +105,6 @@ pub proof fn end_of(lines: Lines) {
   require lines.is_done()
   claim every contents: List<u8> {
     if lines.follows(contents) { lines.passed == lines.all(contents) }
-  } by {
-    position_of(lines, contents)
   }
 }
 
