@@ -346,7 +346,8 @@ fn describe_reach(history: Journal, findings: Findings, choices: Choices) -> Tex
   } else if findings.reach is not none {
     (
       "{seen}, but nothing shows how it read on from there",
-      ", so no record is called untouched. If it only uses plain reads, divide again with --margin 0.",
+      ", so no record is called untouched. "
+        + "If it only uses plain reads, divide again with --margin 0.",
     )
   } else if history.trail.furthest == 0 {
     ("It was never seen to move through the input", ", so no record is called untouched.")

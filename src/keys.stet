@@ -123,8 +123,9 @@ fn without_ending(line: [u8]) -> [u8] {
   text.strip_suffix("\r") else text
 }
 
-// Returns the offset where each piece starts, and then the end of the text.
-fn Pattern.bounds_in(self, text: [u8]) -> List<Int>? {
+// Returns the offset where each piece starts, and then the end of the text. It's inline to keep
+// `key_of` quick.
+inline fn Pattern.bounds_in(self, text: [u8]) -> List<Int>? {
   var bounds = List.filled(@pieces.size + 1, 0)
   for index in 0..@pieces.size {
     bounds[index + 1] = bounds[index] + try @size_of_piece(index, text[bounds[index]..])

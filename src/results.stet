@@ -235,7 +235,8 @@ fn write_review(
   }
 }
 
-fn verdict_on(record: [u8], group: Group, basis: Basis) -> Verdict {
+// This and what it calls are inline, since they run for every record.
+inline fn verdict_on(record: [u8], group: Group, basis: Basis) -> Verdict {
   claim result
     == verdicts.by_the_rules(group, key_in(basis.input_key, record), basis.findings, basis.stored)
 

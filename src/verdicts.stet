@@ -77,7 +77,7 @@ pub proof fn settling_is_safe(
   }
 }
 
-pub fn decide(group: Group, key: Key?, findings: Findings, stored: Stored?) -> Verdict {
+pub inline fn decide(group: Group, key: Key?, findings: Findings, stored: Stored?) -> Verdict {
   claim result == by_the_rules(group, key, findings, stored)
 
   match group {
@@ -90,7 +90,7 @@ pub fn decide(group: Group, key: Key?, findings: Findings, stored: Stored?) -> V
   }
 }
 
-fn decide_doubtful(key: Key, findings: Findings, stored: Stored?) -> Verdict {
+inline fn decide_doubtful(key: Key, findings: Findings, stored: Stored?) -> Verdict {
   is_rejected = findings.rejections.has(key)
   if stored is some(export) and not is_rejected {
     count = export.occurrences(key) else return :untouched
