@@ -22,10 +22,11 @@
 - Keys are compared byte for byte.
 - Output records may come in any order.
 - If several records with one key had been read and fewer outputs have that key, all of them are doubtful, since nothing says which was dropped. Their reason is "shared key" even if another line rejected that key, and the summary doesn't count them as rejected.
-- A rejection accounts for one record, as a success does. If a key has more of the two than it had records by then, a later record with that key contradicts the reach. A rejection doesn't confirm a reach, and a record that has a success of its own is finished though it was rejected too.
+- A rejection accounts for one record, as a success does. If a key has more of the two than it had records by then, a later record with that key contradicts the reach, and the summary counts the surplus among the lines that no record was waiting for. A rejection doesn't confirm a reach, and a record that has a success of its own is finished though it was rejected too.
 - A line that fits `--rejected-key` with an empty part finishes nothing and rejects nothing.
 - An export is checked after the output, and a bad request is reported ahead of a changed input. One with the very time of the journal is accepted. A blank line in it has no key.
 - An export that's given is checked even if nothing is doubtful. The job doesn't remember it.
+- With an export, the summary doesn't advise a margin. It has the "Settled" line even if both counts are 0.
 - An untouched record that's in the export is "in export" even if its key was rejected, and it doesn't contradict the reach.
 - An output that isn't empty is refused without `--append`. What it held before the run, or gains after it, finishes nothing. Nor does a line that continues an earlier run's torn one. If the watcher died too, the run's end isn't known, so all of the later lines count, once the output has passed the rule of 10 seconds or been vouched for.
 - That rule also covers an ending that has the output's size but no hash. It compares the two files' modification times, after the search. An output "had held something" if it did at the beginning or in any sample. A changed input is reported ahead of it, and the summary only mentions `--trust-output` where it was needed.
