@@ -207,6 +207,7 @@ fn write_review(
 
   claim if succeeds and basis.stored is not none { records.is_done() }
 
+  var label = ""  // Reusing this saves an allocation for each row.
   while not records.is_done() {
     invariant records.continues(old records) and tally.owes_only(header, records, basis)
 
@@ -218,7 +219,12 @@ fn write_review(
       }
       :doubtful(doubt) => {
         line_number = basis.beginning.header_lines + tally.counts.total() + 1
-        tally.add_to_review("{line_number}\t{doubt.text}\t", add)
+        label.clear()
+        label.add_int(line_number)
+        label.push('\t')
+        label.add(doubt.text)
+        label.push('\t')
+        tally.add_to_review(label, add)
         tally.add_to_review(records.line(), add)
         if records.line().last() != '\n' { tally.add_to_review("\n", add) }
         tally.counts.doubtful += 1
