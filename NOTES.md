@@ -1,8 +1,8 @@
 # Notes
 
 ## Open questions about the spec
-- **Should a byte-order mark be left out of a key?** Keys are compared byte for byte, so a mark at the start of the export, or of an input with no header, can become part of the first line's key. That record then seems not to be stored, and goes in the resume file. It's only noticed if it's among the last 1,000 that the output finished.
-- **Should the export be refused if it lacks a shared key that the output has?** If two records share a key and one was logged as stored, neither is finished, so the check of the last 1,000 doesn't look for that key. As the ticket says, both become untouched if the export has no line with it.
+- **Should `--retry-rejected` retry a record whose key is in the export?** The ticket moves every "rejected" record. But one that was rejected as a duplicate, or stored on a second try that wasn't logged, would then be imported twice. Rule 4 outranks the ticket, so that record stays on the review list as "rejected".
+- **Should a record that begins with a byte-order mark also be looked up without it?** As the ticket says, its key stays as it is, and only a doubtful one is held back. So if the export spells that key without the mark, or has it at its very start, where the mark is skipped, an untouched record goes in the resume file though an earlier import stored it. A finished or "shared key" one can get a good export refused.
 
 ## Rules that must always hold
 1. Every input record lands in exactly one group: finished, doubtful or untouched.
@@ -12,6 +12,7 @@
 5. The resume file and the review list appear together and whole, or not at all, and never replace earlier ones.
 6. An output written well after the watcher died finishes nothing, unless the operator vouches for it.
 7. A full disk never puts a stored reading in the resume file. This covers only the importers that rule 4 does.
+8. Without `--retry-rejected`, settling never takes a rejected record off the review list.
 
 ## Other rules
 - Rule 4 trusts an importer that got records by plain reads to go on that way. Its system calls aren't traced, and README.md says what can't be noticed.
@@ -19,14 +20,16 @@
 - There's no attaching to an importer that's already running.
 - An input that was only touched has changed, and once `watch` has found a change, restoring the input doesn't bring back a resume file. Its ctime isn't compared. So an edit isn't noticed if it's undone, time and all, before the next sample, or if it keeps the size and time and is undone before the run ends.
 - Every line after the header is a record, even a blank one or a trailer. One that has no key, or an empty part in it, is doubtful once it has been read. A quoted field can't span lines.
-- Keys are compared byte for byte.
+- Keys are compared byte for byte. Just one byte-order mark is skipped, at the very start of the export, and an export that has nothing else is empty.
+- Any doubtful record that begins with a mark stays as it was, even with `--retry-rejected`. It needn't be the first, and the mark needn't be in its key.
 - Output records may come in any order.
-- If several records with one key had been read and fewer outputs have that key, all of them are doubtful, since nothing says which was dropped. Their reason is "shared key" even if another line rejected that key, and the summary doesn't count them as rejected.
+- If several records with one key had been read and fewer outputs have that key, all of them are doubtful, since nothing says which was dropped. Their reason is "shared key" even if another line rejected that key, so the summary doesn't count them as rejected, and `--retry-rejected` doesn't move them. An export that lacks their key is refused, however early in the input they are.
+- If several records with one key are "rejected", `--retry-rejected` moves them all, even if just one line rejected that key.
 - A rejection accounts for one record, as a success does. If a key has more of the two than it had records by then, a later record with that key contradicts the reach, and the summary counts the surplus among the lines that no record was waiting for. A rejection doesn't confirm a reach, and a record that has a success of its own is finished though it was rejected too.
 - A line that fits `--rejected-key` with an empty part finishes nothing and rejects nothing.
 - An export is checked after the output, and a bad request is reported ahead of a changed input. One with the very time of the journal is accepted. A blank line in it has no key.
 - An export that's given is checked even if nothing is doubtful. The job doesn't remember it.
-- With an export, the summary doesn't advise a margin. It has the "Settled" line even if both counts are 0.
+- With an export, the summary doesn't advise a margin. It has the "Settled" line even if both counts are 0. "Rejected, to be tried again" comes just before that line.
 - An untouched record that's in the export is "in export" even if its key was rejected, and it doesn't contradict the reach.
 - An output that isn't empty is refused without `--append`. What it held before the run, or gains after it, finishes nothing. Nor does a line that continues an earlier run's torn one. If the watcher died too, the run's end isn't known, so all of the later lines count, once the output has passed the rule of 10 seconds or been vouched for.
 - That rule also covers an ending that has the output's size but no hash. It compares the two files' modification times, after the search. An output "had held something" if it did at the beginning or in any sample. A changed input is reported ahead of it, and the summary only mentions `--trust-output` where it was needed.
