@@ -3,6 +3,10 @@
 import io
 import system
 
+pub const byte_order_mark: [u8; 3] = [0xEF, 0xBB, 0xBF]  // in UTF-8
+
+pub spec fn is_marked(bytes: [u8]) -> Bool { bytes.size >= 3 and bytes[..3] == [0xEF, 0xBB, 0xBF] }
+
 // The size of the first line, with its line feed if it has one.
 spec fn first_line_size(bytes: [u8]) -> Int {
   claim 0 <= result <= bytes.size and (result == 0) == (bytes.size == 0)

@@ -221,7 +221,13 @@ test "two divisions at once act as if one ran after the other" with scenarios {
 }
 
 // With so few, generated records often share a key.
-type Meter = a | b | c | d | e | f | g | h
+type Meter = a | b | c | d | e | f | g | h | marked
+
+const mark = "\u{feff}"
+
+fn Meter.id(self) -> Text {
+  if self is :marked { mark + @name } else { @name }
+}
 
 table Newline | text: Str {
   lf          | "\n"
@@ -260,7 +266,7 @@ fn Record.meter(self) -> Meter? {
 fn input_lines(records: [Record], lacks_last_newline: Bool) -> List<Text> {
   List.filled_by(records.size, index => {
     (body, newline) = match records[index] {
-      :reading(meter, newline) => ("{meter.name},{index}", newline)
+      :reading(meter, newline) => ("{meter.id()},{index}", newline)
       :keyless(newline) => ("total {index}", newline)
       :blank(newline) => return copy newline.text
     }
@@ -269,7 +275,7 @@ fn input_lines(records: [Record], lacks_last_newline: Bool) -> List<Text> {
   })
 }
 
-fn output_of(meters: [Meter]) -> Text { meters.map(meter => "ok {meter.name}\n").join("") }
+fn output_of(meters: [Meter]) -> Text { meters.map(meter => "ok {meter.id()}\n").join("") }
 
 // An importer that knows what really became of each record.
 type FakeImporter {
@@ -320,16 +326,16 @@ fn FakeImporter.step(edit self, step: Step) {
     :commit(choice, newline) => {
       if @pick(choice) is some(index) and @records[index].meter() is some(meter) {
         @database.push(meter)
-        if @log("ok {meter.name}{newline.text}") { @line_ends[index] = @output.size }
+        if @log("ok {meter.id()}{newline.text}") { @line_ends[index] = @output.size }
       }
     }
     :reject(choice) => {
       if @pick(choice) is some(index) and @records[index].meter() is some(meter) {
-        if @log("bad {meter.name}\n") { @rejections.push((meter, @output.size)) }
+        if @log("bad {meter.id()}\n") { @rejections.push((meter, @output.size)) }
       }
     }
     :drop(choice) => _ = @pick(choice)
-    :chat(meter) => @output.add("not ok {meter.name}\n")
+    :chat(meter) => @output.add("not ok {meter.id()}\n")
     :flush(size) => @flushed = min(@flushed + Int(size), @output.size)
     :sample => @samples.push(Sample { bytes_read: @offset + 100, output: @flushed, input: @offset })
   }
@@ -437,7 +443,8 @@ fn FakeImporter.settled_place(self, index: Size, usual: Str, export: [Meter]) ->
     return if rows > 0 { "in export" } else { usual }
   }
 
-  if usual == "finished" or meter is none or @has_rejected(meter) { return usual }
+  if usual == "finished" or meter is none or meter == :marked { return usual }
+  if @has_rejected(meter) { return usual }
   if rows == 0 { return "untouched" }
   if rows >= @records.count(record => record.meter() == meter) { "finished" } else { "shared key" }
 }
@@ -489,7 +496,7 @@ test "however an import dies, an export settles it as the model does" (
     _ = run_command(command)
     usual = importer.usual_places(reach)
     export = (earlier_rows + importer.database.reversed()).filter(meter => omitted != meter)
-    write_file("db", "unrelated\n" + export.map(meter => meter.name + newline.text).join(""))
+    write_file("db", "unrelated\n" + export.map(meter => meter.id() + newline.text).join(""))
     options = "--stored db --stored-key \{id} --stored-count {export.size + 1}"
     result = run_command("{command} --out settled {options}")
     lacks_a_key = List.filled_by(records.size, index => index).any(index => {
@@ -1275,5 +1282,21 @@ test "whatever fails, settled results are whole or missing" with scenarios {
     leave_crash()
     write_file("db", "d\nc\na\n")
     check_all_or_nothing(settle_command(3))
+  })
+}
+
+test "a doubtful record that begins with a byte-order mark stays as it was" with scenarios {
+  on_machine(() => {
+    leave_import("{mark}a,1\nb,2\n{mark}c,3\n{mark}c,4\nd,{mark}5\n", "", [], none, header_lines: 0)
+
+    // The importer stored none of them, dropped the marks or kept them.
+    rows = each("b\n", "b\na\nc\n", "b\n{mark}a\n{mark}c\n")
+    write_file("db", rows)
+    expect run_command(settle_command(rows.count("\n"))).stderr.starts_with(
+      "5 records: 1 finished, 3 doubtful, 1 untouched\nSettled by the export: 1 stored, 1 not stored\n"
+    )
+    expect read_file("job/result/remaining") == "d,{mark}5\n"
+    expect read_file("job/result/review.tsv")
+      == "1\tno output\t{mark}a,1\n3\tno output\t{mark}c,3\n4\tno output\t{mark}c,4\n"
   })
 }

@@ -77,7 +77,8 @@ spec fn outcome_of(basis: Basis, all: [List<u8>]) -> Outcome {
   }
 
   group = basis.findings.group_at(record, earlier.sum(each => each.size))
-  match verdicts.by_the_rules(group, key_in(basis.input_key, line), basis.findings, basis.stored) {
+  key = key_in(basis.input_key, line)
+  match verdicts.by_the_rules(group, line, key, basis.findings, basis.stored) {
     :finished => Outcome { ..so_far, finished: so_far.finished + 1 }
     :doubtful(doubt) => Outcome {
       ..so_far,
@@ -243,11 +244,16 @@ fn write_review(
 
 // This and what it calls are inline, since they run for every record.
 inline fn verdict_on(record: [u8], group: Group, basis: Basis) -> Verdict {
-  claim result
-    == verdicts.by_the_rules(group, key_in(basis.input_key, record), basis.findings, basis.stored)
+  claim result == verdicts.by_the_rules(
+    group,
+    record,
+    key_in(basis.input_key, record),
+    basis.findings,
+    basis.stored,
+  )
 
   if group is :finished { return :finished }  // Most records are, and finding a key takes time.
-  verdicts.decide(group, basis.input_key.key_of(record), basis.findings, basis.stored)
+  verdicts.decide(group, record, basis.input_key.key_of(record), basis.findings, basis.stored)
 }
 
 fn write_remaining(

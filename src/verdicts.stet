@@ -1,6 +1,7 @@
 // Decides where a record goes, by its group and by the database's export if there is one.
 import ./exports { Export, Input, Stored, lines_with }
 import ./keys { Key }
+import ./lines { byte_order_mark, is_marked }
 import ./matching { key_in }
 import ./search { Findings, Group }
 
@@ -15,7 +16,13 @@ pub table Doubt | text: Str {
 pub type Verdict = finished | doubtful(Doubt) | untouched
 
 // The rules as they're stated: divide as usual, and then settle.
-pub spec fn by_the_rules(group: Group, key: Key?, findings: Findings, stored: Stored?) -> Verdict {
+pub spec fn by_the_rules(
+  group: Group,
+  line: [u8],
+  key: Key?,
+  findings: Findings,
+  stored: Stored?,
+) -> Verdict {
   usual: Verdict = match (group, key) {
     (:finished, _) => :finished
     (:untouched, _) => :untouched
@@ -30,6 +37,7 @@ pub spec fn by_the_rules(group: Group, key: Key?, findings: Findings, stored: St
   match group {
     :finished => usual
     :untouched => if lines > 0 { :doubtful(:in_export) } else { usual }
+    :doubtful if is_marked(line) => usual
     :doubtful if findings.rejections.has(known) => usual
     :doubtful if lines == 0 => :untouched
     :doubtful if lines >= export.records_for(known) => :finished
@@ -58,7 +66,7 @@ pub proof fn settling_is_safe(
 
   spec group = findings.group_at(record, start)
   spec key = key_in(input.pattern, records[record])
-  spec verdict = by_the_rules(group, key, findings, stored)
+  spec verdict = by_the_rules(group, records[record], key, findings, stored)
 
   // Nothing that the database has is imported again.
   claim if verdict is :untouched and key is some(known) {
@@ -70,6 +78,11 @@ pub proof fn settling_is_safe(
     key is some(known) and not findings.rejections.has(known)
   }
 
+  // No export says anything about a doubtful record that begins with a byte-order mark.
+  claim if group is :doubtful and is_marked(records[record]) {
+    verdict is :doubtful(_) and verdict == by_the_rules(group, records[record], key, findings, none)
+  }
+
   // The export only finishes a record if it has a line for every record with that key.
   claim if verdict is :finished and group is not :finished {
     key is some(known)
@@ -77,12 +90,18 @@ pub proof fn settling_is_safe(
   }
 }
 
-pub inline fn decide(group: Group, key: Key?, findings: Findings, stored: Stored?) -> Verdict {
-  claim result == by_the_rules(group, key, findings, stored)
+pub inline fn decide(
+  group: Group,
+  line: [u8],
+  key: Key?,
+  findings: Findings,
+  stored: Stored?,
+) -> Verdict {
+  claim result == by_the_rules(group, line, key, findings, stored)
 
   match group {
     :finished => :finished
-    :doubtful => decide_doubtful(key else return :doubtful(:no_key), findings, stored)
+    :doubtful => decide_doubtful(line, key else return :doubtful(:no_key), findings, stored)
     :untouched => {
       is_stored = key is some(known) and stored?.occurrences(known) is not none
       if is_stored { :doubtful(:in_export) } else { :untouched }
@@ -90,9 +109,11 @@ pub inline fn decide(group: Group, key: Key?, findings: Findings, stored: Stored
   }
 }
 
-inline fn decide_doubtful(key: Key, findings: Findings, stored: Stored?) -> Verdict {
+inline fn decide_doubtful(line: [u8], key: Key, findings: Findings, stored: Stored?) -> Verdict {
   is_rejected = findings.rejections.has(key)
-  if stored is some(export) and not is_rejected {
+
+  // An importer may keep a mark or drop it, so there's no telling which key to look for.
+  if stored is some(export) and not is_rejected and not line.starts_with(byte_order_mark) {
     count = export.occurrences(key) else return :untouched
     return if count.lines >= count.records { :finished } else { :doubtful(:shared_key) }
   }
