@@ -2,7 +2,7 @@
 import fnv
 import io
 import ./keys { Key, Pattern }
-import ./lines { Lines, lines_of, records_in }
+import ./lines { Lines, lines_after_mark, records_in }
 import ./matching { key_in }
 
 // The export has to have the keys of this many of the last finished records.
@@ -85,7 +85,7 @@ pub fn check_and_count(export: Export, input: Input) -> Stored {
     if succeeds
         and io.holds(export.file.name, export_bytes)
         and io.holds(input.file.name, input_bytes) {
-      rows = lines_of(export_bytes)
+      rows = lines_after_mark(export_bytes)
       records = records_in(input_bytes, input.header_lines)
       export.is_whole(rows)
         and export.has_last_finished(input, rows, records)
@@ -171,12 +171,12 @@ spec fn Stored.has_lines(self, pattern: Pattern, wanted: Set<u64>, rows: [List<u
 fn count_lines(export: Export, wanted: Set<u64>) -> Stored {
   claim every contents: List<u8> {
     if succeeds and io.holds(export.file.name, contents) {
-      rows = lines_of(contents)
+      rows = lines_after_mark(contents)
       export.is_whole(rows) and result.has_lines(export.pattern, wanted, rows)
     }
   }
 
-  var rows = Lines.of(export.file), stored = Stored { by_key: Map() }, count = 0
+  var rows = Lines.after_mark(export.file), stored = Stored { by_key: Map() }, count = 0
   spec first = rows
   while not rows.is_done() {
     invariant rows.continues(first) and count == rows.passed.size

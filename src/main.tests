@@ -487,6 +487,7 @@ test "however an import dies, an export settles it as the model does" (
   earlier_rows: List<Meter>,
   omitted: Meter?,
   newline: Newline,
+  is_export_marked: Bool,
 ) with scenarios {
   // Steps that are all drawn seldom get as far as a finished record.
   records = first_readings.map(meter => Record.reading(meter, :lf)) + other_records
@@ -496,7 +497,8 @@ test "however an import dies, an export settles it as the model does" (
     _ = run_command(command)
     usual = importer.usual_places(reach)
     export = (earlier_rows + importer.database.reversed()).filter(meter => omitted != meter)
-    write_file("db", "unrelated\n" + export.map(meter => meter.id() + newline.text).join(""))
+    rows = export.map(meter => meter.id() + newline.text).join("")
+    write_file("db", if is_export_marked { "{mark}{rows}unrelated\n" } else { "unrelated\n{rows}" })
     options = "--stored db --stored-key \{id} --stored-count {export.size + 1}"
     result = run_command("{command} --out settled {options}")
     lacks_a_key = List.filled_by(records.size, index => index).any(index => {
