@@ -84,7 +84,7 @@ pub fn divide(journal_path: Path, to: Path, choices: Choices) -> Report {
           and input.file.name == basis.input.name
           and input.header_lines == basis.beginning.header_lines
           and identical(input.pattern, basis.input_key)
-          and input.finished == basis.findings.matcher.finished
+          and identical(input.matcher, basis.findings.matcher)
       }
       else => false
     }
@@ -172,7 +172,7 @@ pub fn divide(journal_path: Path, to: Path, choices: Choices) -> Report {
       file: input,
       header_lines: beginning.header_lines,
       pattern: patterns.input,
-      finished: findings.matcher.finished,
+      matcher: findings.matcher,
     }
 
     stored = read_export(export, pattern, records, history) catch e {

@@ -3,7 +3,7 @@ import fnv
 import io
 import ./keys { Key, Pattern }
 import ./lines { Lines, lines_after_mark, records_in }
-import ./matching { key_in }
+import ./matching { Matcher, key_in }
 
 // The export has to have the keys of this many of the last finished records.
 const checked_records = 1000
@@ -15,7 +15,7 @@ pub data Input {
   file: read io.File,
   header_lines: Size,
   pattern: read Pattern,
-  finished: [Bool],  // by the output. The records after these aren't.
+  matcher: read Matcher,  // what the output finished. The records after its last aren't.
 }
 
 pub data BadExport { name: Text, cause: Text }
@@ -51,9 +51,20 @@ spec fn Export.has_last_finished(
   records: [List<u8>],
 ) -> Bool {
   every record, line in records {
-    if input.finished.get(record) == true
-        and input.finished[record..].count_of(true) <= 1000
+    if input.matcher.finished.get(record) == true
+        and input.matcher.finished[record..].count_of(true) <= 1000
         and key_in(input.pattern, line) is some(key) {
+      lines_with(key, @pattern, rows) > 0
+    }
+  }
+}
+
+// The export has the key of each unfinished record that may be the one that an output line was for.
+spec fn Export.has_shared_keys(self, input: Input, rows: [List<u8>], records: [List<u8>]) -> Bool {
+  every record, line in records {
+    if input.matcher.finished.get(record) != true
+        and key_in(input.pattern, line) is some(key)
+        and input.matcher.is_shared(key) {
       lines_with(key, @pattern, rows) > 0
     }
   }
@@ -68,7 +79,7 @@ pub spec fn Stored.is_exact(
   records: [List<u8>],
 ) -> Bool {
   every record, line in records {
-    if input.finished.get(record) != true and key_in(input.pattern, line) is some(key) {
+    if input.matcher.finished.get(record) != true and key_in(input.pattern, line) is some(key) {
       @lines_for(key) == lines_with(key, export.pattern, rows)
         and if @lines_for(key) > 0 { @records_for(key) == lines_with(key, input.pattern, records) }
     }
@@ -89,11 +100,12 @@ pub fn check_and_count(export: Export, input: Input) -> Stored {
       records = records_in(input_bytes, input.header_lines)
       export.is_whole(rows)
         and export.has_last_finished(input, rows, records)
+        and export.has_shared_keys(input, rows, records)
         and result.is_exact(export, input, rows, records)
     }
   }
 
-  first_checked = first_checked_record(input.finished)
+  first_checked = first_checked_record(input.matcher.finished)
   var stored = count_lines(export, wanted_hashes(input, first_checked))
   stored.count_records(export, input, first_checked)
   stored
@@ -134,7 +146,7 @@ fn wanted_hashes(input: Input, first_checked: Size) -> Set<u64> {
     invariant records.continues(first) and records.passed.size == first.passed.size + record
     invariant has_hashes(wanted, input, first_checked, records.passed[first.passed.size..])
 
-    is_wanted = record >= first_checked or input.finished.get(record) != true
+    is_wanted = record >= first_checked or input.matcher.finished.get(record) != true
     if is_wanted and input.pattern.key_of(records.line()) is some(key) {
       wanted.add(fnv.hash_64(key))
     }
@@ -154,7 +166,7 @@ spec fn has_hashes(
   records: [List<u8>],
 ) -> Bool {
   every record, line in records {
-    if (record >= first_checked or input.finished.get(record) != true)
+    if (record >= first_checked or input.matcher.finished.get(record) != true)
         and key_in(input.pattern, line) is some(key) {
       wanted.has(fnv.hash_64(key))
     }
@@ -226,10 +238,15 @@ spec fn Stored.has_records(
     }
   })
     and every record, line in records {
-      if record >= first_checked
-          and input.finished.get(record) == true
-          and key_in(input.pattern, line) is some(key) {
-        earlier.by_key.has(key)
+      if key_in(input.pattern, line) is some(key) {
+        is_finished = input.matcher.finished.get(record) == true
+        is_checked = if is_finished {
+          record >= first_checked
+        } else {
+          input.matcher.is_shared(key)
+        }
+
+        if is_checked { earlier.by_key.has(key) }
       }
     }
 }
@@ -249,10 +266,14 @@ fn Stored.count_records(edit self, export: Export, input: Input, first_checked: 
     invariant @has_records(old self, input, first_checked, records.passed[first.passed.size..])
 
     if input.pattern.key_of(records.line()) is some(key) {
+      is_finished = input.matcher.finished.get(record) == true
+      line_number = input.header_lines + record + 1
       if edit @by_key.get(key) is some(occurrences) {
         occurrences.records += 1
-      } else if record >= first_checked and input.finished.get(record) == true {
-        fail export.fault(lack_of(records.line(), input.header_lines + record + 1))
+      } else if is_finished and record >= first_checked {
+        fail export.fault(lack_of("that the output finished", records.line(), line_number))
+      } else if not is_finished and input.matcher.is_ambiguous(key) {
+        fail export.fault(lack_of("that shares it with a stored one", records.line(), line_number))
       }
     }
 
@@ -263,7 +284,7 @@ fn Stored.count_records(edit self, export: Export, input: Input, first_checked: 
   proof lines.end_of(records)
 }
 
-fn lack_of(record: [u8], line_number: Int) -> Text {
-  "it lacks the key of a record that the output finished, so it may have the wrong table or "
+fn lack_of(kind: Str, record: [u8], line_number: Int) -> Text {
+  "it lacks the key of a record {kind}, so it may have the wrong table or "
     + "format. That's line {line_number} of the input: {record.trim_end().utf8_lossy()}"
 }

@@ -2,15 +2,28 @@ import system { FakeDisk }
 
 with Fs, Disk, FileInfo, FileControl = FakeDisk.new()
 
+fn matcher_with(keys: [Text], finished: [Bool]) -> Matcher {
+  var matcher = Matcher.new()
+  for record, is_finished in finished {
+    key = copy "{keys[record]}\n".bytes
+    matcher.add_record(key)
+    if is_finished { expect matcher.add_output(key) }
+  }
+
+  expect matcher.finished == finished
+  matcher
+}
+
 // The input has a header, and a record for each of the keys.
 fn stored_for(keys: [Text], finished: [Bool], rows: Str, row_count: Size) -> Stored {
   io.save("in", "id,kwh\n" + keys.map(key => "{key},1\n").join(""))
   io.save("db", rows)
   (input_file, export_file) = (io.open("in"), io.open("db"))
   (input_key, stored_key) = (Pattern.parse(`{id},*`), Pattern.parse(`|{id}`))
+  matcher = matcher_with(keys, finished)
   check_and_count(
     Export { file: export_file, pattern: stored_key, row_count },
-    Input { file: input_file, header_lines: 1, pattern: input_key, finished },
+    Input { file: input_file, header_lines: 1, pattern: input_key, matcher },
   )
 }
 

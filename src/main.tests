@@ -502,7 +502,7 @@ test "however an import dies, an export settles it as the model does" (
     options = "--stored db --stored-key \{id} --stored-count {export.size + 1}"
     result = run_command("{command} --out settled {options}")
     lacks_a_key = List.filled_by(records.size, index => index).any(index => {
-      usual[index] == "finished" and records[index].meter() == omitted
+      usual[index] is "finished" | "shared key" and records[index].meter() == omitted
     })
 
     if lacks_a_key {
@@ -1300,5 +1300,47 @@ test "a doubtful record that begins with a byte-order mark stays as it was" with
     expect read_file("job/result/remaining") == "d,{mark}5\n"
     expect read_file("job/result/review.tsv")
       == "1\tno output\t{mark}a,1\n3\tno output\t{mark}c,3\n4\tno output\t{mark}c,4\n"
+  })
+}
+
+test "an export has to have a shared key, and needn't have a marked one" with scenarios {
+  on_machine(() => {
+    input = "{mark}M1,08:00,1.5\nM2,08:00,2.5\nM2,08:00,2.6\nM3,08:00,3.5\n"
+    leave_import(input, "ok M1\nok M2\n", [], none, header_lines: 0)
+    write_file("db", "M1\n")
+    expect run_command(settle_command(1)) == CommandResult {
+      exit_code: 4,
+      stderr: "resume-import: the export db can't be used: it lacks the key of a record that shares "
+        + "it with a stored one, so it may have the wrong table or format. "
+        + "That's line 2 of the input: M2,08:00,2.5\n",
+    }
+
+    write_file("db", "M2\nM1\n")
+    result = run_command(settle_command(2))
+    expect result.exit_code == 1
+      and result.stderr.starts_with(
+        "4 records: 0 finished, 3 doubtful, 1 untouched\nSettled by the export: 0 stored, 1 not stored\n"
+      )
+    expect read_file("job/result/remaining") == "M3,08:00,3.5\n"
+    expect read_file("job/result/review.tsv") == """
+      1\tno output\t{mark}M1,08:00,1.5
+      2\tshared key\tM2,08:00,2.5
+      3\tshared key\tM2,08:00,2.6
+
+      """
+  })
+}
+
+test "a shared key is looked for however early it is, and though it was rejected" with scenarios {
+  on_machine(() => {
+    // The first a is finished before the other two are read.
+    later = List.filled_by(1001, at => "k{at}")
+    input = "id,kwh\na,1\na,2\na,3\n" + later.map(id => "{id},1\n").join("")
+    output = "ok a\nok a\n{each("", "-a\n")}" + later.map(id => "ok {id}\n").join("")
+    leave_import(input, output, [Sample { bytes_read: 11, output: 5, input: 11 }], none)
+    write_file("db", later.join("\n") + "\n")
+    result = run_command(settle_command(1001) + ` --rejected-key=-{id}`)
+    expect result.exit_code == 4 and result.stderr.ends_with("line 3 of the input: a,2\n")
+    expect read_file("job/result/summary.txt") is none
   })
 }

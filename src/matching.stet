@@ -98,6 +98,9 @@ pub fn Matcher.is_ambiguous(self, key: Key) -> Bool {
   @waiting.get(key) is some(group) and group.outputs > 0
 }
 
+// The same for a proof's keys, which can be longer than any that code could hold.
+pub spec fn Matcher.is_shared(self, key: Key) -> Bool { key.size <= 1 << 48 and @is_ambiguous(key) }
+
 // How many more outputs with this key it would accept.
 pub fn Matcher.outputs_awaited(self, key: Key) -> Int {
   if @waiting.get(key) is some(group) { group.records.size - group.outputs } else { 0 }

@@ -27,7 +27,7 @@ pub spec fn by_the_rules(
     (:finished, _) => :finished
     (:untouched, _) => :untouched
     (:doubtful, none) => :doubtful(:no_key)
-    (:doubtful, some(known)) if is_shared(known, findings) => :doubtful(:shared_key)
+    (:doubtful, some(known)) if findings.matcher.is_shared(known) => :doubtful(:shared_key)
     (:doubtful, some(known)) if findings.rejections.has(known) => :doubtful(:rejected)
     (:doubtful, _) => :doubtful(:no_output)
   }
@@ -45,11 +45,6 @@ pub spec fn by_the_rules(
   }
 }
 
-// A proof's keys can be longer than any that code could hold.
-spec fn is_shared(key: Key, findings: Findings) -> Bool {
-  key.size <= 1 << 48 and findings.matcher.is_ambiguous(key)
-}
-
 // What the rules mean for the lines of the two files.
 pub proof fn settling_is_safe(
   findings: Findings,
@@ -62,7 +57,7 @@ pub proof fn settling_is_safe(
   start: Int,
 ) {
   require stored.is_exact(export, input, rows, records)
-  require input.finished == findings.matcher.finished and record < records.size
+  require identical(input.matcher, findings.matcher) and record < records.size
 
   spec group = findings.group_at(record, start)
   spec key = key_in(input.pattern, records[record])
