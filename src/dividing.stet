@@ -9,6 +9,7 @@ import ./keys { Pattern }
 import ./lines { Lines }
 import ./results { Basis, Counts }
 import ./search { Findings, Patterns }
+import ./verdicts { Settling }
 
 // What the operator may add to the journal, or correct in it.
 pub data Choices {
@@ -20,7 +21,7 @@ pub data Choices {
   export: ExportChoice? = none,
 }
 
-pub data ExportChoice { path: Path, key: Text, row_count: Size }
+pub data ExportChoice { path: Path, key: Text, row_count: Size, retries_rejected: Bool }
 
 // An output that's modified later than this after the journal may be another run's.
 const grace_seconds = 10
@@ -75,11 +76,13 @@ pub fn divide(journal_path: Path, to: Path, choices: Choices) -> Report {
   }
 
   // They're settled just if there's an export, by what was found in it for those findings.
+  // Rejected records are only tried again if the operator chose that.
   claim before results.save(_, basis, _) {
-    match (choices.export, basis.stored) {
+    match (choices.export, basis.settling) {
       (none, none) => true
-      (some(chosen), some(stored)) => any read_export(choice, _, input, _) returned found {
-        identical(found, stored)
+      (some(chosen), some(settling)) => any read_export(choice, _, input, _) returned found {
+        identical(found, settling.stored)
+          and settling.retries_rejected == chosen.retries_rejected
           and identical(choice, chosen)
           and input.file.name == basis.input.name
           and input.header_lines == basis.beginning.header_lines
@@ -147,6 +150,10 @@ pub fn divide(journal_path: Path, to: Path, choices: Choices) -> Report {
     none
   }
 
+  if choices.export?.retries_rejected == true and patterns.rejected is none {
+    fail Refusal { message: "--retry-rejected needs --rejected-key, since the job has none" }
+  }
+
   if history.has_input_changed { fail InputChanged {} }
   input = io.open(system.any_path(beginning.input))
   if not beginning.fingerprint.fits(input.stat()) { fail InputChanged {} }
@@ -166,7 +173,7 @@ pub fn divide(journal_path: Path, to: Path, choices: Choices) -> Report {
     )
   }
 
-  var stored: Stored? = none
+  var settling: Settling? = none
   if choices.export is some(export) and stored_key is some(pattern) {
     records = exports.Input {
       file: input,
@@ -179,6 +186,8 @@ pub fn divide(journal_path: Path, to: Path, choices: Choices) -> Report {
       fingerprint.check_contents(input, beginning.fingerprint)  // A change is reported first.
       fail e
     }
+
+    settling = Settling { stored, retries_rejected: export.retries_rejected }
   }
 
   var remarks = [describe_ending(history), describe_reach(history, findings, choices)]
@@ -187,7 +196,7 @@ pub fn divide(journal_path: Path, to: Path, choices: Choices) -> Report {
     remarks.push("The operator vouched for the output, which was modified well after the journal.")
   }
 
-  basis = Basis { input, beginning, input_key: patterns.input, findings, stored }
+  basis = Basis { input, beginning, input_key: patterns.input, findings, settling }
   counts = results.save(to, basis, remarks) catch error.Error(failure) {
     // Saving ends with this check. A full disk mustn't hide a change, which may be undone later.
     fingerprint.check_contents(input, beginning.fingerprint)

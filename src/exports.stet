@@ -60,7 +60,12 @@ spec fn Export.has_last_finished(
 }
 
 // The export has the key of each unfinished record that may be the one that an output line was for.
-spec fn Export.has_shared_keys(self, input: Input, rows: [List<u8>], records: [List<u8>]) -> Bool {
+pub spec fn Export.has_shared_keys(
+  self,
+  input: Input,
+  rows: [List<u8>],
+  records: [List<u8>],
+) -> Bool {
   every record, line in records {
     if input.matcher.finished.get(record) != true
         and key_in(input.pattern, line) is some(key)

@@ -62,6 +62,7 @@ data Divide {
   stored: cli.File?,  // an export of the database's rows, to settle the review list by
   stored_key: Text?,  // where a line of the export has the key, such as '{time}|{meter}'
   stored_count: Size?,  // the database's own count of those rows
+  retry_rejected: Bool,  // when settling, put the rejected records in the resume file too
 }
 
 Divide is cli.Cli {
@@ -180,13 +181,16 @@ fn divide(job: Path, out: Path?, options: Divide) -> u8 {
 
 fn chosen_export(options: Divide) -> ExportChoice? {
   match (options.stored, options.stored_key, options.stored_count) {
+    (none, none, none) if options.retry_rejected => {
+      fail Refusal { message: "--retry-rejected needs --stored, an export to settle by" }
+    }
     (none, none, none) => none
     (some(file), some(key), some(row_count)) => {
       if io.stat(file.path())?.kind != :file {
         refuse("--stored {file.text()} isn't a regular file that exists")
       }
 
-      ExportChoice { path: file.path(), key, row_count }
+      ExportChoice { path: file.path(), key, row_count, retries_rejected: options.retry_rejected }
     }
     else => fail Refusal { message: "--stored, --stored-key and --stored-count go together" }
   }

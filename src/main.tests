@@ -450,17 +450,29 @@ fn FakeImporter.settled_place(self, index: Size, usual: Str, export: [Meter]) ->
 }
 
 // Compares the results in settled/ with the model's.
-fn FakeImporter.check_settling(self, result: CommandResult, usual: [Text], export: [Meter]) {
-  places = List.filled_by(usual.size, index => @settled_place(index, usual[index], export))
+fn FakeImporter.check_settling(
+  self,
+  result: CommandResult,
+  usual: [Text],
+  export: [Meter],
+  retries: Bool,
+) {
+  places = List.filled_by(usual.size, index => {
+    place = @settled_place(index, usual[index], export)
+    meter = @records[index].meter()
+    can_retry = place == "rejected" and meter != :marked and not export.any(row => meter == row)
+    if retries and can_retry { "retried" } else { place }
+  })
+
   var review = "", remaining = copy header, stored = 0, not_stored = 0
   for index, line in @lines {
     has_moved = places[index] != usual[index]
     if places[index] == "finished" {
       if has_moved { stored += 1 }
-    } else if places[index] == "untouched" {
+    } else if places[index] is "untouched" | "retried" {
       expect not export.any(row => @records[index].meter() == row)
       remaining.add(line)
-      if has_moved { not_stored += 1 }
+      if has_moved and places[index] == "untouched" { not_stored += 1 }
     } else {
       review.add("{index + 2}\t{places[index]}\t{line.trim_suffix("\n")}\n")
     }
@@ -468,11 +480,12 @@ fn FakeImporter.check_settling(self, result: CommandResult, usual: [Text], expor
 
   expect read_file("settled/review.tsv") == review and read_file("settled/remaining") == remaining
   (finished, untouched) =
-    (places.count(it => it == "finished"), places.count(it => it == "untouched"))
-  rejected = places.count(it => it == "rejected")
+    (places.count(it => it == "finished"), places.count(it => it is "untouched" | "retried"))
+  (rejected, retried) = (places.count(it => it == "rejected"), places.count(it => it == "retried"))
   counts =
     ": {finished} finished, {places.size - finished - untouched} doubtful, {untouched} untouched\n"
       + (if rejected > 0 { "Rejected by the importer: {rejected}\n" } else { "" })
+      + (if retries { "Rejected, to be tried again: {retried}\n" } else { "" })
       + "Settled by the export: {stored} stored, {not_stored} not stored\n"
   expect result.stderr.contains(counts) and not result.stderr.contains("called untouched")
   expect read_file("settled/summary.txt") is some(summary) and summary.contains(counts)
@@ -488,10 +501,13 @@ test "however an import dies, an export settles it as the model does" (
   omitted: Meter?,
   newline: Newline,
   is_export_marked: Bool,
+  retries: Bool,
+  rejects_early: Bool,
 ) with scenarios {
-  // Steps that are all drawn seldom get as far as a finished record.
+  // Steps that are all drawn seldom get as far as a finished record, or a rejected one.
   records = first_readings.map(meter => Record.reading(meter, :lf)) + other_records
-  start: List<Step> = [:commit(0, :lf), :flush(255)]
+  var start: List<Step> = [:commit(0, :lf), :flush(255)]
+  if rejects_early { start += [:reject(0), :flush(255)] }
   on_machine(() => {
     (importer, command, reach) = leave_simulated_import(records, start + steps, given)
     _ = run_command(command)
@@ -500,7 +516,9 @@ test "however an import dies, an export settles it as the model does" (
     rows = export.map(meter => meter.id() + newline.text).join("")
     write_file("db", if is_export_marked { "{mark}{rows}unrelated\n" } else { "unrelated\n{rows}" })
     options = "--stored db --stored-key \{id} --stored-count {export.size + 1}"
-    result = run_command("{command} --out settled {options}")
+    result = run_command(
+      "{command} --out settled {options}{if retries { " --retry-rejected" } else { "" }}"
+    )
     lacks_a_key = List.filled_by(records.size, index => index).any(index => {
       usual[index] is "finished" | "shared key" and records[index].meter() == omitted
     })
@@ -508,7 +526,7 @@ test "however an import dies, an export settles it as the model does" (
     if lacks_a_key {
       expect result.exit_code == 4 and read_file("settled/summary.txt") is none
     } else {
-      importer.check_settling(result, usual, export)
+      importer.check_settling(result, usual, export, retries)
     }
   })
 }
@@ -550,6 +568,7 @@ test "a mistake is refused before the importer starts" with scenarios {
       "--rejected-key *",
       `--rejected-key {other}`,
       "--interval 0s",
+      `--rejected-key=-{id} --retry-rejected`,
     )
     expect run_command("{watch_command} {options} load").exit_code == 2
     expect read_file("job/journal") is none and Exec.calls.is_empty()
@@ -1140,10 +1159,10 @@ test "divide can supply the pattern for rejections, and only counts rows with th
   })
 }
 
-fn settle_readings(rows: Str, count: Int) -> CommandResult {
+fn settle_readings(rows: Str, count: Int, flag: Str = "") -> CommandResult {
   write_file("db", rows)
   export = `--stored db --stored-key {time}|{meter}`
-  run_command("divide --job job --out settled {export} --stored-count {count}")
+  run_command("divide --job job --out settled {export} --stored-count {count} {flag}")
 }
 
 test "an export settles the review list, once it has passed its checks" with scenarios {
@@ -1342,5 +1361,75 @@ test "a shared key is looked for however early it is, and though it was rejected
     result = run_command(settle_command(1001) + ` --rejected-key=-{id}`)
     expect result.exit_code == 4 and result.stderr.ends_with("line 3 of the input: a,2\n")
     expect read_file("job/result/summary.txt") is none
+  })
+}
+
+test "rejected records can be tried again with the rest" with scenarios {
+  on_machine(() => {
+    Exec.register("load", Script { steps: [:sleep(2s)], code: 1 })
+    watched = watch_readings(
+      "M1,08:00,1.5\nM2,08:00,2.5\r\nM3,08:00,3.5\nM4,08:00,4.5\nM5,08:00,5.5\nEND\n",
+      "OK M1 08:00\nREJECTED M5 08:00 unknown meter\nREJECTED M2 08:00 unknown meter\n",
+      `OK {meter} {time}`,
+      `REJECTED {meter} {time} *`,
+    )
+    expect watched.exit_code == 1 and watched.stderr.contains("Rejected")
+    unsettled = run_command("divide --job job --out settled --retry-rejected")
+    expect unsettled.exit_code == 2 and unsettled.stderr.contains("--stored")
+
+    result = settle_readings("{mark}08:00|M4\n08:00|M9\n08:00|M1\n", 3, "--retry-rejected")
+    expect result.exit_code == 1 and result.stderr.contains("again")
+    expect read_file("settled/remaining")
+      == "meter,time,kwh\nM2,08:00,2.5\r\nM3,08:00,3.5\nM5,08:00,5.5\n"
+    expect read_file("settled/review.tsv") == "7\tno key\tEND\n"
+    expect read_file("settled/summary.txt") == """
+      6 records: 2 finished, 1 doubtful, 3 untouched
+      Rejected, to be tried again: 2
+      Settled by the export: 1 stored, 1 not stored
+      The importer exited with code 1.
+      It was never seen to move through the input, so the export had to decide.
+
+      """
+
+    // The job doesn't remember the flag.
+    export = `--stored db --stored-key {time}|{meter} --stored-count 3`
+    expect run_command("divide --job job --out again {export}").stderr
+      .contains("1 untouched\nRejected by the importer: 2\nSettled")
+  })
+}
+
+test "a rejected record isn't tried again if the database may have it" with scenarios {
+  on_machine(() => {
+    // The export has a, one of the b's was stored, and c may be there without its mark.
+    input = "id,kwh\na,1\nb,2\nb,3\n{mark}c,4\nd,5\nd,6"
+    leave_import(input, "-a\nok b\n-b\n-{mark}c\n-d\n", [], none)
+    write_file("db", "a\nb\n")
+    expect run_command(settle_command(2) + ` --rejected-key=-{id} --retry-rejected`).stderr
+      .starts_with("""
+        6 records: 0 finished, 4 doubtful, 2 untouched
+        Rejected by the importer: 2
+        Rejected, to be tried again: 2
+        Settled by the export: 0 stored, 0 not stored
+
+        """)
+    expect read_file("job/result/remaining") == "id,kwh\nd,5\nd,6"
+    expect read_file("job/result/review.tsv")
+      == "2\trejected\ta,1\n3\tshared key\tb,2\n4\tshared key\tb,3\n5\trejected\t{mark}c,4\n"
+  })
+}
+
+test "retrying needs a pattern for rejections, though there may be none" with scenarios {
+  on_machine(() => {
+    leave_import("id,kwh\na,1\n", "ok a\n", [], none)
+    write_file("db", "a\n")
+    command = settle_command(1) + " --retry-rejected"
+    refused = run_command(command)
+    expect refused.exit_code == 2 and refused.stderr.contains("--rejected-key")
+    result = run_command(command + ` --rejected-key=-{id}`)
+    expect result.exit_code == 0 and result.stderr.contains("Rejected, to be tried again: 0\n")
+
+    // A bad request is reported ahead of a changed input.
+    write_file("in", "")
+    expect run_command(command + " --out again") == refused
   })
 }

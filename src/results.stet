@@ -3,14 +3,13 @@ import error
 import file_trees { TreeWriter }
 import io
 import system
-import ./exports { Stored }
 import ./fingerprint
 import ./journal { Beginning }
 import ./keys { Pattern }
 import ./lines { Lines, lines_of }
 import ./matching { key_in }
 import ./search { Findings, Group }
-import ./verdicts { Doubt, Verdict }
+import ./verdicts { Doubt, Settling, Verdict }
 
 pub const resume_name = "remaining"
 pub const review_name = "review.tsv"
@@ -24,6 +23,8 @@ pub data Counts {
   is_settled: Bool = false,
   stored: Size = 0,      // the doubtful records that the export made finished
   not_stored: Size = 0,  // and those that it made untouched
+  is_retrying: Bool = false,
+  retried: Size = 0,  // the rejected records that were made untouched
 }
 
 pub fn Counts.total(self) -> Int { @finished + @doubtful + @untouched }
@@ -35,6 +36,7 @@ pub fn Counts.lines(self) -> List<Text> {
     "{@total()} {if @total() == 1 { "record" } else { "records" }}: {totals}",
   ]
   if @rejected > 0 { lines.push("Rejected by the importer: {@rejected}") }
+  if @is_retrying { lines.push("Rejected, to be tried again: {@retried}") }
   if @is_settled {
     lines.push("Settled by the export: {@stored} stored, {@not_stored} not stored")
   }
@@ -48,7 +50,7 @@ pub data Basis {
   beginning: read Beginning,
   input_key: read Pattern,
   findings: read Findings,
-  stored: Stored? = none,
+  settling: Settling? = none,
 }
 
 // The size of each group, and the bytes of the review list and of the resume file.
@@ -78,14 +80,14 @@ spec fn outcome_of(basis: Basis, all: [List<u8>]) -> Outcome {
 
   group = basis.findings.group_at(record, earlier.sum(each => each.size))
   key = key_in(basis.input_key, line)
-  match verdicts.by_the_rules(group, line, key, basis.findings, basis.stored) {
+  match verdicts.by_the_rules(group, line, key, basis.findings, basis.settling) {
     :finished => Outcome { ..so_far, finished: so_far.finished + 1 }
     :doubtful(doubt) => Outcome {
       ..so_far,
       doubtful: so_far.doubtful + 1,
       review: so_far.review + row_for(all.size, doubt, line),
     }
-    :untouched => Outcome {
+    :untouched(_) => Outcome {
       ..so_far,
       untouched: so_far.untouched + 1,
       remaining: so_far.remaining + line,
@@ -168,9 +170,10 @@ fn write_lists(edit tree: TreeWriter, basis: Basis) -> Tally {
   }
 
   var (header, records) = lines.split_header(basis.input, basis.beginning.header_lines)
-  var tally = Tally { counts: Counts { is_settled: basis.stored is not none } }
+  is_retrying = basis.settling?.retries_rejected == true
+  var tally = Tally { counts: Counts { is_settled: basis.settling is not none, is_retrying } }
   tree.add_file(review_name, add => write_review(edit records, edit tally, header, basis, add))
-  if basis.stored is none {
+  if basis.settling is none {
     tree.add_file(resume_name, add => write_remaining(edit records, edit tally, header, basis, add))
   } else {
     tree.add_file(resume_name, add => write_settled_remaining(edit tally, basis, add))
@@ -186,7 +189,7 @@ spec fn Tally.owes_only(self, header: [u8], records: Lines, basis: Basis) -> Boo
   outcome = outcome_of(basis, records.passed)
   is_past_header(records, basis)
     and @outcome() == Outcome { ..outcome, remaining: [] }
-    and if basis.stored is none { outcome.remaining == header }
+    and if basis.settling is none { outcome.remaining == header }
 }
 
 spec fn is_past_header(records: Lines, basis: Basis) -> Bool {
@@ -206,7 +209,7 @@ fn write_review(
     records.continues(old records) and tally.owes_only(header, records, basis)
   }
 
-  claim if succeeds and basis.stored is not none { records.is_done() }
+  claim if succeeds and basis.settling is not none { records.is_done() }
 
   var label = ""  // Reusing this saves an allocation for each row.
   while not records.is_done() {
@@ -231,10 +234,11 @@ fn write_review(
         tally.counts.doubtful += 1
         if doubt is :rejected { tally.counts.rejected += 1 }
       }
-      :untouched => {
-        if basis.stored is none { return }
+      :untouched(grounds) => {
+        if basis.settling is none { return }
         tally.counts.untouched += 1
-        if group is :doubtful { tally.counts.not_stored += 1 }
+        if grounds is :not_stored { tally.counts.not_stored += 1 }
+        if grounds is :retried { tally.counts.retried += 1 }
       }
     }
 
@@ -249,11 +253,11 @@ inline fn verdict_on(record: [u8], group: Group, basis: Basis) -> Verdict {
     record,
     key_in(basis.input_key, record),
     basis.findings,
-    basis.stored,
+    basis.settling,
   )
 
   if group is :finished { return :finished }  // Most records are, and finding a key takes time.
-  verdicts.decide(group, record, basis.input_key.key_of(record), basis.findings, basis.stored)
+  verdicts.decide(group, record, basis.input_key.key_of(record), basis.findings, basis.settling)
 }
 
 fn write_remaining(
@@ -263,7 +267,7 @@ fn write_remaining(
   basis: Basis,
   add: fn([u8]) fails error.Error,
 ) {
-  proved require basis.stored is none and tally.owes_only(header, records, basis)
+  proved require basis.settling is none and tally.owes_only(header, records, basis)
   claim if succeeds {
     records.continues(old records)
       and records.is_done()
@@ -309,7 +313,7 @@ fn write_settled_remaining(edit tally: Tally, basis: Basis, add: fn([u8]) fails 
     invariant tally.remaining == outcome_of(basis, records.passed).remaining
 
     group = basis.findings.group_of(record, records.start())
-    if verdict_on(records.line(), group, basis) is :untouched {
+    if verdict_on(records.line(), group, basis) is :untouched(_) {
       tally.add_to_remaining(records.line(), add)
     }
 

@@ -13,7 +13,12 @@ pub table Doubt | text: Str {
   in_export     | "in export"
 }
 
-pub type Verdict = finished | doubtful(Doubt) | untouched
+// Why a record can go in the resume file.
+pub type Grounds = unread | not_stored | retried
+
+pub type Verdict = finished | doubtful(Doubt) | untouched(Grounds)
+
+pub data Settling { stored: Stored, retries_rejected: Bool }
 
 // The rules as they're stated: divide as usual, and then settle.
 pub spec fn by_the_rules(
@@ -21,26 +26,29 @@ pub spec fn by_the_rules(
   line: [u8],
   key: Key?,
   findings: Findings,
-  stored: Stored?,
+  settling: Settling?,
 ) -> Verdict {
   usual: Verdict = match (group, key) {
     (:finished, _) => :finished
-    (:untouched, _) => :untouched
+    (:untouched, _) => :untouched(:unread)
     (:doubtful, none) => :doubtful(:no_key)
     (:doubtful, some(known)) if findings.matcher.is_shared(known) => :doubtful(:shared_key)
     (:doubtful, some(known)) if findings.rejections.has(known) => :doubtful(:rejected)
     (:doubtful, _) => :doubtful(:no_output)
   }
 
-  (some(known), some(export)) = (key, stored) else return usual
-  lines = export.lines_for(known)
+  (some(known), some(how)) = (key, settling) else return usual
+  lines = how.stored.lines_for(known)
   match group {
     :finished => usual
     :untouched => if lines > 0 { :doubtful(:in_export) } else { usual }
     :doubtful if is_marked(line) => usual
+    :doubtful if how.retries_rejected and usual == :doubtful(:rejected) and lines == 0 => {
+      :untouched(:retried)
+    }
     :doubtful if findings.rejections.has(known) => usual
-    :doubtful if lines == 0 => :untouched
-    :doubtful if lines >= export.records_for(known) => :finished
+    :doubtful if lines == 0 => :untouched(:not_stored)
+    :doubtful if lines >= how.stored.records_for(known) => :finished
     :doubtful => :doubtful(:shared_key)
   }
 }
@@ -48,7 +56,7 @@ pub spec fn by_the_rules(
 // What the rules mean for the lines of the two files.
 pub proof fn settling_is_safe(
   findings: Findings,
-  stored: Stored,
+  settling: Settling,
   export: Export,
   input: Input,
   rows: [List<u8>],
@@ -56,26 +64,38 @@ pub proof fn settling_is_safe(
   record: Size,
   start: Int,
 ) {
-  require stored.is_exact(export, input, rows, records)
+  require settling.stored.is_exact(export, input, rows, records)
   require identical(input.matcher, findings.matcher) and record < records.size
 
   spec group = findings.group_at(record, start)
   spec key = key_in(input.pattern, records[record])
-  spec verdict = by_the_rules(group, records[record], key, findings, stored)
+  spec usual = by_the_rules(group, records[record], key, findings, none)
+  spec verdict = by_the_rules(group, records[record], key, findings, settling)
 
   // Nothing that the database has is imported again.
-  claim if verdict is :untouched and key is some(known) {
+  claim if verdict is :untouched(_) and key is some(known) {
     lines_with(known, export.pattern, rows) == 0
   }
 
-  // Nor is a record that may have been read, if it can't be looked up or was rejected.
-  claim if verdict is :untouched and group is not :untouched {
-    key is some(known) and not findings.rejections.has(known)
+  // Nor is a record that may have been read, if it can't be looked up, or if it was rejected and
+  // the operator didn't ask for that.
+  claim if verdict is :untouched(_) and group is not :untouched {
+    key is some(known) and (settling.retries_rejected or not findings.rejections.has(known))
+  }
+
+  // Unless it's to be tried again, a rejected record stays on the review list.
+  claim if usual == :doubtful(:rejected) {
+    verdict == usual or (settling.retries_rejected and verdict == :untouched(:retried))
+  }
+
+  // No record that shares its key with one that was logged as stored is imported again.
+  claim if usual == :doubtful(:shared_key) and export.has_shared_keys(input, rows, records) {
+    verdict is not :untouched(_)
   }
 
   // No export says anything about a doubtful record that begins with a byte-order mark.
   claim if group is :doubtful and is_marked(records[record]) {
-    verdict is :doubtful(_) and verdict == by_the_rules(group, records[record], key, findings, none)
+    verdict is :doubtful(_) and verdict == usual
   }
 
   // The export only finishes a record if it has a line for every record with that key.
@@ -90,27 +110,41 @@ pub inline fn decide(
   line: [u8],
   key: Key?,
   findings: Findings,
-  stored: Stored?,
+  settling: Settling?,
 ) -> Verdict {
-  claim result == by_the_rules(group, line, key, findings, stored)
+  claim result == by_the_rules(group, line, key, findings, settling)
 
   match group {
     :finished => :finished
-    :doubtful => decide_doubtful(line, key else return :doubtful(:no_key), findings, stored)
+    :doubtful => decide_doubtful(line, key else return :doubtful(:no_key), findings, settling)
     :untouched => {
-      is_stored = key is some(known) and stored?.occurrences(known) is not none
-      if is_stored { :doubtful(:in_export) } else { :untouched }
+      is_stored = key is some(known) and settling?.stored.occurrences(known) is not none
+      if is_stored { :doubtful(:in_export) } else { :untouched(:unread) }
     }
   }
 }
 
-inline fn decide_doubtful(line: [u8], key: Key, findings: Findings, stored: Stored?) -> Verdict {
+inline fn decide_doubtful(
+  line: [u8],
+  key: Key,
+  findings: Findings,
+  settling: Settling?,
+) -> Verdict {
   is_rejected = findings.rejections.has(key)
 
   // An importer may keep a mark or drop it, so there's no telling which key to look for.
-  if stored is some(export) and not is_rejected and not line.starts_with(byte_order_mark) {
-    count = export.occurrences(key) else return :untouched
-    return if count.lines >= count.records { :finished } else { :doubtful(:shared_key) }
+  if settling is some(how) and not line.starts_with(byte_order_mark) {
+    if not is_rejected {
+      count = how.stored.occurrences(key) else return :untouched(:not_stored)
+      return if count.lines >= count.records { :finished } else { :doubtful(:shared_key) }
+    }
+
+    // The database may have a rejected record, if it was a duplicate or a second try stored it.
+    if how.retries_rejected
+        and how.stored.occurrences(key) is none
+        and not findings.matcher.is_ambiguous(key) {
+      return :untouched(:retried)
+    }
   }
 
   if findings.matcher.is_ambiguous(key) { return :doubtful(:shared_key) }
