@@ -263,6 +263,7 @@ fn Stored.count_records(edit self, export: Export, input: Input, first_checked: 
     }
   }
 
+  shared_keys = input.matcher.shared_keys()
   var (_, records) = lines.split_header(input.file, input.header_lines)
   var record: Size = 0
   spec first = records
@@ -277,7 +278,7 @@ fn Stored.count_records(edit self, export: Export, input: Input, first_checked: 
         occurrences.records += 1
       } else if is_finished and record >= first_checked {
         fail export.fault(lack_of("that the output finished", records.line(), line_number))
-      } else if not is_finished and input.matcher.is_ambiguous(key) {
+      } else if not is_finished and shared_keys.has(key) {
         fail export.fault(lack_of("that shares it with a stored one", records.line(), line_number))
       }
     }

@@ -101,6 +101,18 @@ pub fn Matcher.is_ambiguous(self, key: Key) -> Bool {
 // The same for a proof's keys, which can be longer than any that code could hold.
 pub spec fn Matcher.is_shared(self, key: Key) -> Bool { key.size <= 1 << 48 and @is_ambiguous(key) }
 
+// There are usually few, so looking among them is much quicker than asking about every record.
+pub fn Matcher.shared_keys(self) -> Set<Key> {
+  claim every key: Key { result.has(key) == @is_shared(key) }
+
+  var shared = Set<Key>()
+  for key, group in @waiting {
+    if group.outputs > 0 { shared.add(key) }
+  }
+
+  shared
+}
+
 // How many more outputs with this key it would accept.
 pub fn Matcher.outputs_awaited(self, key: Key) -> Int {
   if @waiting.get(key) is some(group) { group.records.size - group.outputs } else { 0 }
