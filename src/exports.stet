@@ -113,6 +113,30 @@ pub fn check_and_count(export: Export, input: Input) -> Stored {
   first_checked = first_checked_record(input.matcher.finished)
   var stored = count_lines(export, wanted_hashes(input, first_checked))
   stored.count_records(export, input, first_checked)
+  prove every export_bytes: List<u8>, input_bytes: List<u8> {
+    if io.holds(export.file.name, export_bytes) and io.holds(input.file.name, input_bytes) {
+      rows = lines_after_mark(export_bytes)
+      records = records_in(input_bytes, input.header_lines)
+      export.has_last_finished(input, rows, records)
+    }
+  }
+
+  prove every export_bytes: List<u8>, input_bytes: List<u8> {
+    if io.holds(export.file.name, export_bytes) and io.holds(input.file.name, input_bytes) {
+      rows = lines_after_mark(export_bytes)
+      records = records_in(input_bytes, input.header_lines)
+      export.has_shared_keys(input, rows, records)
+    }
+  }
+
+  prove every export_bytes: List<u8>, input_bytes: List<u8> {
+    if io.holds(export.file.name, export_bytes) and io.holds(input.file.name, input_bytes) {
+      rows = lines_after_mark(export_bytes)
+      records = records_in(input_bytes, input.header_lines)
+      stored.is_exact(export, input, rows, records)
+    }
+  }
+
   stored
 }
 
