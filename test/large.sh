@@ -37,3 +37,25 @@ test -z "$(grep -v 'in export' settled/review.tsv)"
 in_export=$(wc -l < settled/review.tsv)
 grep -q "^3000000 records: $((2000099 - in_export)) finished" settled/summary.txt
 awk 'NR == 1 || NR == 50 || NR > 2000101' in | cmp - settled/remaining
+
+# The next run rejects every hundredth reading. The database has one of those all the same, as its
+# export's first row, after a byte-order mark.
+mv settled/remaining rest
+code=0
+"$PROGRAM" watch --job next --input rest --header-lines 1 --input-key '{meter},{time},*' \
+  --output log --output-key 'ok {meter} {time}' --rejected-key 'bad {meter} {time}' \
+  awk -F, 'NR > 1 { print (NR % 100 ? "ok" : "bad"), $1, $2 > "log" }' rest || code=$?
+test "$code" = 1
+
+printf '\357\273\277' > export
+awk -F, 'NR == 100 { print $2 "|" $1 }' rest >> export
+awk '$1 == "ok" { print $3 "|" $2 }' log >> export
+
+code=0
+"$PROGRAM" divide --job next --out retry --retry-rejected \
+  --stored export --stored-key '{time}|{meter}' --stored-count 989903 || code=$?
+test "$code" = 1
+
+grep -qx 'Rejected, to be tried again: 9998' retry/summary.txt
+test "$(cut -f 1,2 retry/review.tsv)" = "$(printf '100\trejected')"
+awk 'NR == 1 || (NR > 100 && NR % 100 == 0)' rest | cmp - retry/remaining
