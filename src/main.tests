@@ -21,7 +21,7 @@ fn on_machine(scene: fn()) { scenarios.run(main, autostart: false, scene) }
 // Leaves the files of an import that has ended.
 fn leave_import(
   input: Str,
-  output: Str,
+  output: [u8],
   samples: [Sample],
   ending: Ending?,
   output_start: Size = 0,
@@ -404,7 +404,7 @@ fn leave_simulated_import(
 
   leave_import(
     header + lines.join(""),
-    importer.output[..importer.flushed] + later,
+    concat([importer.output.bytes[..importer.flushed], later]),
     importer.samples,
     if given.witness is :lost { none } else { ending },
     output_start: earlier.size,
@@ -1431,5 +1431,13 @@ test "retrying needs a pattern for rejections, though there may be none" with sc
     // A bad request is reported ahead of a changed input.
     write_file("in", "")
     expect run_command(command + " --out again") == refused
+  })
+}
+
+test "an output line that's torn inside a byte-order mark finishes nothing" with scenarios {
+  on_machine(() => {
+    leave_import("id,kwh\n{mark}a,1\n", "ok {mark}a\n".bytes[..each(4, 5)], [], none)
+    expect run_command("divide --job job").stderr.contains("lines that are incomplete: 1\n")
+    expect read_file("job/result/review.tsv") == "2\tno output\t{mark}a,1\n"
   })
 }
