@@ -86,3 +86,85 @@ Others:
 - **A good export is refused** if its first row is a finished record whose mark the database kept.
 - **A log that's rotated during the run loses its earlier lines,** and the summary may not say so. Its rejections become "no output", which settling resumes with no flag.
 - **An input that's swapped for one of the same size and time,** and swapped back before the run ends, isn't noticed. The run exited with 0, though the importer had read other values.
+
+## 2027-01-09, a second look, at abea297
+The code is the same as above, so those findings stand. This adds two bugs and some gaps, each seen on the built program.
+
+### What I tried
+- Importers whose offsets mislead: two handles on the input, a pool of threads, seeks, `splice`, and a log that's sorted or truncated during the run.
+- The process around the import: `nohup`, a closed terminal, Ctrl-C, Ctrl-Z and Ctrl-\, an ignored SIGCHLD, closed or full streams, odd arguments, a killed helper, and one `watch` inside another.
+- Two jobs dividing into one `--out` at once, a division that's killed, and an input that's edited or an `--out` that's made during one. The results were whole or missing each time.
+- Extreme times and option values, a journal of three million samples (under 1 s to divide), and an importer with 10,000 descriptors and 1,000 threads. Nothing panicked or hung.
+- I tried a full disk only by limiting the size of files, and didn't try a power cut or any user but root.
+
+### Bugs
+Run each in an empty folder.
+
+**1. A jump that the journal shows is trusted, and stored readings go in the resume file.** This importer stores three pieces of the input, and dies with nothing logged. It's sampled once at the first piece.
+
+```sh
+seq -f 'M%06g,08:00,1' 100000 > in
+cat > importer.py <<'END'
+import os, time
+source, db = os.open('in', os.O_RDONLY), open('db', 'wb', 0)
+def store(at):
+    os.lseek(source, at, 0)
+    db.write(os.read(source, 1600))
+time.sleep(1)
+store(0)
+while '"input":1600}' not in open('j/journal').read(): time.sleep(0.005)
+store(400000)
+time.sleep(1)
+store(800000)
+os._exit(1)
+END
+resume-import watch --job j --input in --input-key '{meter},{time},*' \
+  --output log --output-key 'OK {meter} {time}' python3 importer.py
+grep -cFxf db j/result/remaining
+```
+
+Right: no record is untouched. README.md promises that if the importer's "offset jumps by more than it read around that time". The journal has the offset going from 1,600 to 401,600, with about 4 KB read between the two samples, and under 50 KB in the four intervals around them. The last seek is unseen, but the one before should have been the warning. It is, if the importer is sampled twice at the first piece.
+
+Seen: about 75,000 untouched, "it read no further than" about 403,000, and no warning. The resume file has 100 stored readings, to be imported twice. It needs no staged timing: an importer that took 32 KB by `splice` every 80 ms, and died after three or four pieces, had 2,000 to 4,000 stored readings resumed in 12 of 20 runs. With five or eight pieces, it never did.
+
+**2. Records that have a complete output line are listed as "no output".** This importer uses plain reads, logs every reading in order, and succeeds. It looks at the first line by one handle, and loads the file by another.
+
+```sh
+seq -f 'M%g,08:00,1.5' 20000 > in
+cat > importer.py <<'END'
+import time
+source = open('in')
+source.readline()
+log = open('log', 'w', buffering=1)
+for n, row in enumerate(open('in').read().splitlines()):
+    print('OK', *row.split(',')[:2], file=log)
+    if n % 100 == 0: time.sleep(0.005)
+END
+resume-import watch --job j --input in --input-key '{meter},{time},*' \
+  --output log --output-key 'OK {meter} {time}' python3 importer.py
+wc -l log j/result/review.tsv
+```
+
+Right: 20,000 finished, and exit code 0. By README.md's first table, a record is finished if "the output has a complete line with its key", and doubtful only if it has no such line. For output that's ahead of the offsets, the pages only say that no record is then untouched. (A test in src/search.tests expects such a record to be doubtful, but no page says so.)
+
+Seen: "554 finished, 19446 doubtful" and exit code 1. Each row says "no output", though the log has its line, so whoever works through the list may import it again. The summary does say that the importer "wrote records that it seemed not to have read".
+- Four threads that each read their own chunks got 1,000 to 2,000 such rows, in 2 of 5 complete imports of 100,000 readings.
+- So did half of the records when a script ended with `sort -o log log`, and most of those logged after the log was truncated, as by logrotate's `copytruncate`.
+- With a shell script that kept the input open after `read header`, nothing at all was finished, even with `--margin 1G`. An export in the wrong format was then accepted, and every logged reading went in the resume file.
+
+### For the owner to decide
+A reading can be imported twice:
+- **If the helper is killed, a job can be divided while its import goes on.** With a worker started by Python's `subprocess`, the summary said that the importer was killed, and advised a margin. `divide --margin 64K` resumed 27,299 readings, all of which the worker went on to import.
+- **A key that the importer tidies is resumed.** `"M2",08:00,1` and `M3 ,08:00,1` were logged and exported as M2 and M3. The export passed its checks, and both were "not stored". So were all the readings of a UTF-16 input with LF line ends.
+- **Copying an export makes it look new.** One taken during the run and copied afterward is accepted, if it has what was logged. Whatever was stored later and not logged is resumed.
+
+A reading can be lost:
+- **Settling splits a quoted field that spans lines.** Its first line goes in the resume file with the quote still open, and the rest stays under review. Python's `csv` then read that file's three readings as one.
+- **A success that's followed by a rejection, as in a rollback, is finished.** The exit code is 0, even with an export that lacks it, if it's before the last 1,000 finished records.
+- **Another run's lines can finish records.** That's so if two jobs write to one log at once, which isn't refused. It's also so if the watcher was killed and an older log takes the output's name, since only a later time needs vouching for. Both gave exit code 0 with nothing imported.
+
+Others:
+- **An output that never appears isn't mentioned,** as when `--output` is mistyped. Every record is "no output", and moving the real log to that name doesn't help.
+- **With `--append`, an importer that overwrites its log loses its first lines,** rejections included. The summary says nothing if the new log is the longer one.
+- **If a journal's notes that the input changed are damaged,** and the input is restored, there are results again. The summary only counts the damaged lines.
+- **A division that's stopped, even by SIGTERM, leaves a hidden `.partial-tree-of-NAME`** with a copy of the records. It stays until the same `--out` is used again.
