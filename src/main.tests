@@ -1441,3 +1441,16 @@ test "an output line that's torn inside a byte-order mark finishes nothing" with
     expect read_file("job/result/review.tsv") == "2\tno output\t{mark}a,1\n"
   })
 }
+
+test "a reading is finished, whatever carriage returns end its lines" with scenarios {
+  on_machine(() => {
+    input = "kwh,meter,time\r\r\n1.5,M1,08:00\r\r\n2.5,M2,08:00\r\n3.5,M3,08:00\r"
+    is_logged = each(true, false)
+    output = if is_logged { "OK M1 08:00\nOK M2 08:00\r\r\nOK M3 08:00\n" } else { "" }
+    leave_import(input, output, [], none)
+    keys = `--input-key *,{meter},{time} --output-key 'OK {meter} {time}'`
+    expect run_command("divide --job job {keys}").exit_code == if is_logged { 0 } else { 1 }
+    expect settle_readings("08:00|M1\n08:00|M2\n08:00|M3\r\r\r\n", 3, keys).exit_code == 0
+    expect read_file("settled/remaining") == "kwh,meter,time\r\r\n"
+  })
+}
