@@ -232,6 +232,7 @@ fn Meter.id(self) -> Text {
 table Newline | text: Str {
   lf          | "\n"
   cr_lf       | "\r\n"
+  cr_cr_lf    | "\r\r\n"
 }
 
 type Record = reading(Meter, Newline) | keyless(Newline) | blank(Newline)
@@ -1452,5 +1453,48 @@ test "a reading is finished, whatever carriage returns end its lines" with scena
     expect run_command("divide --job job {keys}").exit_code == if is_logged { 0 } else { 1 }
     expect settle_readings("08:00|M1\n08:00|M2\n08:00|M3\r\r\r\n", 3, keys).exit_code == 0
     expect read_file("settled/remaining") == "kwh,meter,time\r\r\n"
+  })
+}
+
+// What the importer did with a reading.
+type Handling = logged | rejected | stored_silently | dropped
+
+// The bytes of a line that say nothing about its reading.
+data Spelling { returns: u8 }
+
+fn Spelling.of(self, text: Str) -> Text { text + "\r".repeat(Int(@returns) % 4) + "\n" }
+
+data SpelledReading { handling: Handling, input: Spelling, output: Spelling, export: Spelling }
+
+test "a reading goes by what became of it, however its lines are spelled" (
+  drawn: List<SpelledReading>,
+  lacks_last_newline: Bool,
+) with scenarios {
+  var input = "", output = "", export = "", review = "", remaining = ""
+  for index, reading in drawn {
+    whole = reading.input.of("kwh,M{index}")
+    is_cut = lacks_last_newline and index == drawn.size - 1
+    record = if is_cut { whole.trim_suffix("\n") } else { whole[..] }
+    input.add(record)
+    if reading.handling is :logged | :stored_silently { export.add(reading.export.of("M{index}")) }
+    match reading.handling {
+      :logged => output.add(reading.output.of("ok M{index}"))
+      :rejected => {
+        output.add(reading.output.of("bad M{index}"))
+        review.add("{index + 1}\trejected\t{whole}")
+      }
+      :stored_silently => {}
+      :dropped => remaining.add(record)
+    }
+  }
+
+  on_machine(() => {
+    leave_import(input, output, [], none, header_lines: 0)
+    write_file("db", export)
+    keys = `--input-key kwh,{id} --output-key '* {id}' --rejected-key 'bad {id}'`
+    result = run_command("{settle_command(export.count("\n"))} {keys}")
+    expect read_file("job/result/review.tsv") == review
+    expect read_file("job/result/remaining") == remaining
+    expect result.exit_code == if review.is_empty() and remaining.is_empty() { 0 } else { 1 }
   })
 }
