@@ -13,6 +13,7 @@
 6. An output written well after the watcher died finishes nothing, unless the operator vouches for it.
 7. A full disk never puts a stored reading in the resume file. This covers only the importers that rule 4 does.
 8. Without `--retry-rejected`, settling never takes a rejected record off the review list.
+9. Records reach the resume file byte for byte, marks and line ends included.
 
 ## Other rules
 - Rule 4 trusts an importer that got records by plain reads to go on that way. Its system calls aren't traced, and README.md says what can't be noticed.
@@ -21,6 +22,7 @@
 - An input that was only touched has changed, and once `watch` has found a change, restoring the input doesn't bring back a resume file. Its ctime isn't compared. So an edit isn't noticed if it's undone, time and all, before the next sample, or if it keeps the size and time and is undone before the run ends.
 - Every line after the header is a record, even a blank one or a trailer. One that has no key, or an empty part in it, is doubtful once it has been read. A quoted field can't span lines.
 - Keys are compared byte for byte. Just one byte-order mark is skipped, at the very start of the export, and an export that has nothing else is empty.
+- A pattern's own line ending is ignored, like a line's.
 - Any doubtful record that begins with a mark stays as it was, even with `--retry-rejected`. It needn't be the first, and the mark needn't be in its key.
 - Output records may come in any order.
 - If several records with one key had been read and fewer outputs have that key, all of them are doubtful, since nothing says which was dropped. Their reason is "shared key" even if another line rejected that key, so the summary doesn't count them as rejected, and `--retry-rejected` doesn't move them. An export that lacks their key is refused, however early in the input they are.

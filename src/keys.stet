@@ -29,7 +29,8 @@ pub table PatternError | message: Str {
 const name_bytes = ascii_set_where(byte => byte is 'a'..='z' | 'A'..='Z' | '0'..='9' | '_')
 
 pub fn Pattern.parse(text: Str) -> Pattern {
-  pieces = parse_pieces(system.raw_name_bytes(text))
+  // What's left out of every line is left out of the pattern too, or it could never fit.
+  pieces = parse_pieces(without_ending(system.raw_name_bytes(text)))
   var named = List<(Text, Size)>()
   for index, piece in pieces {
     if piece is :hole(_, none) and pieces.get(index + 1) is some(:hole(_, _)) {
@@ -98,8 +99,8 @@ fn add_literal(edit pieces: List<Piece>, byte: u8) {
   }
 }
 
-// Returns the key of a line, which may still have its LF or CR LF. Returns none if the line doesn't
-// fit the pattern, or if a part of its key is empty.
+// Returns the key of a line, which may still have its ending. Returns none if the line doesn't fit
+// the pattern, or if a part of its key is empty.
 pub fn Pattern.key_of(self, line: [u8]) -> Key? {
   text = without_ending(line)
   bounds = try @bounds_in(text)
@@ -118,10 +119,7 @@ pub fn Pattern.key_of(self, line: [u8]) -> Key? {
 // Whether the line fits the pattern, even if a part of its key is empty.
 pub fn Pattern.fits(self, line: [u8]) -> Bool { @bounds_in(without_ending(line)) is not none }
 
-fn without_ending(line: [u8]) -> [u8] {
-  text = line.strip_suffix("\n") else return line
-  text.strip_suffix("\r") else text
-}
+fn without_ending(line: [u8]) -> [u8] { (line.strip_suffix("\n") else line).trim_end_chars("\r") }
 
 // Returns the offset where each piece starts, and then the end of the text. It's inline to keep
 // `key_of` quick.

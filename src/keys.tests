@@ -13,6 +13,14 @@ test "keys are found in delimited, logged, JSON and fixed-width lines" {
   expect key(`\*\\{meter}`, `*\M1`) == "M1|"
 }
 
+test "a pattern that spells out a line's carriage returns still fits" {
+  expect key("OK \{meter}\r", each("OK M1\r\r\n", "OK M1\n")) == "M1|"
+}
+
+test "a carriage return in the middle of a line is kept" {
+  expect key(`{a},{b}`, "\r1\r,2\r3\r") == "\r1\r|2\r3|"
+}
+
 test "the two files may have a key's parts in different orders" {
   expect key(`{meter},{time}`, "M1,08:00") == key(`at {time} got {meter}`, "at 08:00 got M1")
 }
