@@ -140,6 +140,21 @@ test "an output from past the only offset that was seen confirms the reach" with
   })
 }
 
+test "a jump just after the first sample leaves nothing untouched" with scenarios {
+  on_machine(() => {
+    // It read 2 MB of other files, and then three pieces of 1,600 bytes. The last wasn't seen.
+    samples = [(2_001_600, 1600), (2_005_600, 401_600), (2_005_600, 401_600)].map(
+      ((bytes_read, input)) => Sample { bytes_read, output: 0, input }
+    )
+    input = List.filled_by(60_000, at => "M{at.zero_pad(6)},08:00,1\n").join("")
+    ending = Ending { fate: :exited(1), total_read: 2_007_200, output_size: 0 }
+    leave_import(input, "", samples, ending, header_lines: 0)
+    summary = run_command("divide --job job").stderr
+    expect summary.starts_with("60000 records: 0 finished, 60000 doubtful, 0 untouched\n")
+    expect summary.contains("--margin")
+  })
+}
+
 test "the output of earlier and later runs finishes nothing" with scenarios {
   on_machine(() => {
     ending = Ending { fate: :exited(1), total_read: 115, output_size: 14 }

@@ -241,6 +241,18 @@ def an_importer_that_was_seen_to_seek():
     assert check_groups()[1] == []
 
 
+def a_jump_at_the_start():
+    """It reads much else, and jumps either just after the first sample of its input, or before."""
+    for job, first_read in [("after", "dd bs=1600 count=1 <&3; sleep 0.25"), ("before", ":")]:
+        line = f"head -c 2000000 /dev/zero; sleep 1; exec 3< in; {first_read}; "
+        line += "dd bs=1600 skip=249 count=1 <&3; sleep 0.6; dd bs=1600 count=1 <&3; sleep 0.6"
+        streams = {"stdout": subprocess.DEVNULL, "stderr": subprocess.DEVNULL}
+        watcher = start(["sh", "-c", line], job, "in", ["--interval", "250ms"], False, **streams)
+        assert watcher.wait() == 1
+        assert lines_of(f"{job}/result/remaining") == [HEADER]
+        assert "--margin" in Path(job, "result/summary.txt").read_text()
+
+
 def the_watcher_is_killed():
     watcher = start([*IMPORTER, "in", "out", "hang=40000"])
     wait_until(Path("hanging").exists)
@@ -332,6 +344,7 @@ for case in [
     plain_reads_give_way_to_uncounted_ones,
     workers_that_are_never_seen,
     an_importer_that_was_seen_to_seek,
+    a_jump_at_the_start,
     the_watcher_is_killed,
     an_export_settles_an_unseen_import,
     a_seek_while_the_disk_is_full,
