@@ -74,6 +74,34 @@ test "an importer that's seen to jump isn't trusted, however much it reads at ot
   expect trail.reach(total + Int(at_the_end), none) is none
 }
 
+test "a jump isn't trusted however early it comes, whatever was read at the start" (
+  at_startup: u16,
+  before_opening: List<u8>,
+  intervals: List<Interval>,
+  place: u8,
+  at_the_end: u16,
+) {
+  steps = intervals + List.filled(3, Interval { input: 0, other: 0 })
+  jump_at = Int(place) % (intervals.size + 1)
+  var trail = Trail.new(), offset = 0, total: Int = at_startup
+
+  // Only a sample from after the start can show that the first offset was reached by a jump.
+  waits: List<u8> = if jump_at == 0 { [0, 0] } else { [] }
+  for other in waits + before_opening {
+    total += other
+    trail.add(Sample { bytes_read: total, output: 0, input: 0 })
+  }
+
+  for at, interval in steps {
+    offset += Int(interval.input) + 1
+    total += Int(interval.input) + 1 + Int(interval.other)
+    if at == jump_at { offset += 2048 }
+    trail.add(Sample { bytes_read: total, output: 0, input: offset })
+  }
+
+  expect trail.reach(total + Int(at_the_end), none) is none
+}
+
 type Event =
   | read_input(u8)
   | read_other(u8)
