@@ -1,6 +1,7 @@
 # Notes
 
 ## Open questions about the spec
+- **Should an importer that reads in order keep its resume file even if its samples show a jump?** The ticket asks both for that and for no jump to be trusted, and two kinds of importer leave just the samples of one that jumps. One's first sample fell in the instant between Linux counting a read and moving the offset, and it then read next to nothing. The other closes the input between batches, and wasn't seen with it until a later batch. Rule 4 outranks the ticket, so they need `--margin` or an export.
 - **Should `--retry-rejected` retry a record whose key is in the export?** The ticket moves every "rejected" record. But one that was rejected as a duplicate, or stored on a second try that wasn't logged, would then be imported twice. Rule 4 outranks the ticket, so that record stays on the review list as "rejected".
 - **Should a record that begins with a byte-order mark also be looked up without it?** As the ticket says, its key stays as it is, and only a doubtful one is held back. So if the export spells that key without the mark, or has it at its very start, where the mark is skipped, an untouched record goes in the resume file though an earlier import stored it. A finished or "shared key" one can get a good export refused.
 

@@ -16,7 +16,11 @@ pub data Abridgment {
   trusts_count: Bool,          // what all of the samples said of the final count
 }
 
+const at_launch = Sample { bytes_read: 0, output: 0, input: 0 }
+
 pub type Trail {
+  // The last two samples from before the input offset first moved.
+  lead_in: [Sample; 2] = [at_launch, at_launch],
   // Only the samples at the furthest input offset so far. A lower one may be a second reader's, or
   // come after a rewind, so it doesn't limit what was read.
   pub readonly samples: List<Sample> = [],
@@ -32,6 +36,8 @@ pub fn Trail.new() -> Trail { Trail {} }
 
 pub fn Trail.add(edit self, sample: Sample) {
   claim @furthest == max(old @furthest, sample.input)
+
+  if sample.input == 0 and @samples.is_empty() { @lead_in = [@lead_in[1], sample] }
 
   // An importer that maps its input, or reads it with pread, stays at offset 0 throughout.
   if sample.input == 0 or sample.input < @furthest { return }
@@ -149,6 +155,9 @@ fn Trail.is_explained_by(self, total_read: Size) -> Bool {
 
 // Whether each offset was within the reach that the samples before it gave. The final count can't
 // tell, since a long run's other reads would make up for any jump.
+//
+// What an importer reads as it starts up would do that too, so nothing from before the first offset
+// can explain a later one, even though that first sample may have come up a buffer short.
 fn Trail.has_no_jump(self, total_read: Size) -> Bool {
   var before_last_move: Size = 0
   for at, sample in @samples {
@@ -162,7 +171,8 @@ fn Trail.has_no_jump(self, total_read: Size) -> Bool {
       total_read
     }
 
-    if sample.input > counted_reach(@samples[before_last_move..at], read_by_then) { return false }
+    earlier = if at == 0 { @lead_in[..] } else { @samples[before_last_move..at] }
+    if earlier.all(each => reach_after(each, read_by_then) < sample.input) { return false }
     before_last_move = max(at - 1, 0)
   }
 

@@ -51,6 +51,11 @@ test "a final count is no use if it doesn't explain an earlier move, or an earli
   expect trail_of([(1200, 100), (1200, 200), (1300, 300)]).reach(1300, none) == 300
 }
 
+test "a first sample that came up short is only forgiven if the importer reads on" {
+  expect trail_of([(1000, 0), (1200, 100), (1200, 200)]).reach(1200, none) is none
+  expect trail_of([(1000, 0), (1200, 100), (1200, 200), (1300, 300)]).reach(1300, none) == 300
+}
+
 // What the importer reads between two samples, from the input and from anything else.
 data Interval { input: u8, other: u8 }
 
@@ -111,7 +116,7 @@ type Event =
   | sample_in_reaping   // A worker's count is missed, on its way to its parent's.
 
 test "an importer never gets past its reach, whenever it's sampled" (events: List<Event>) {
-  var trail = Trail.new(), offset = 0, furthest = 0, total = 0
+  var trail = Trail.new(), offset = 0, furthest = 0, total = 0, is_first_short = false
   for event in events {
     match event {
       :read_input(size) => (offset, total) = (offset + size, total + size)
@@ -123,6 +128,7 @@ test "an importer never gets past its reach, whenever it's sampled" (events: Lis
       }
       :sample => trail.add(Sample { bytes_read: total, output: 0, input: offset })
       :sample_in_read(size) => {
+        if trail.samples.is_empty() and offset > 0 and size > 0 { is_first_short = true }
         trail.add(Sample { bytes_read: total + size, output: 0, input: offset })
         (offset, total) = (offset + size, total + size)
         trail.add(Sample { bytes_read: total, output: 0, input: offset })
@@ -139,6 +145,7 @@ test "an importer never gets past its reach, whenever it's sampled" (events: Lis
   if trail.reach(total, none) is some(reach) { expect reach >= furthest }
   expect trail.reach(total, 0) is some(vouched) and vouched >= furthest
 
-  // All of its reads are counted, so there's no reason to give up on it.
-  expect trail.reach(total, none) is not none or trail.samples.size < 2
+  // All of its reads are counted, so there's no reason to give up on it. But if the first sample of
+  // its input came up short, the samples are just those of an importer that jumped from there.
+  expect trail.reach(total, none) is not none or trail.samples.size < 2 or is_first_short
 }
