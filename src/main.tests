@@ -1513,3 +1513,38 @@ test "a reading goes by what became of it, however its lines are spelled" (
     expect result.exit_code == if review.is_empty() and remaining.is_empty() { 0 } else { 1 }
   })
 }
+
+test "a byte-order mark hides no rejection, and no row of an export" with scenarios {
+  on_machine(() => {
+    input = "{mark}M1,08:00,1.5\nM2,08:00,-1\nM3,08:00,3.5\nM4,08:00,4.5\r\r\n"
+    output = "{mark}REFUSED M2 08:00\nINSERTED {mark}M1 08:00\n"
+    leave_import(input, output, [], none, header_lines: 0)
+    command = `divide --job job --input-key {meter},{time},* --output-key '* {meter} {time}'`
+      + ` --rejected-key 'REFUSED {meter} {time}'`
+    expect run_command(command).stderr
+      .starts_with("4 records: 1 finished, 3 doubtful, 0 untouched\nRejected by the importer: 1\n")
+
+    write_file("db", "{mark}M1|08:00\n{mark}M3|08:00\r\r\n")
+    export = `--stored db --stored-key {meter}|{time} --stored-count 2`
+    result = run_command("{command} --out settled {export}")
+    expect result.exit_code == 1 and result.stderr.starts_with("""
+      4 records: 2 finished, 1 doubtful, 1 untouched
+      Rejected by the importer: 1
+      Settled by the export: 1 stored, 1 not stored
+
+      """)
+    expect read_file("settled/remaining") == "M4,08:00,4.5\r\r\n"
+    expect read_file("settled/review.tsv") == "2\trejected\tM2,08:00,-1\n"
+  })
+}
+
+test "an untouched record is found in the export without its mark" with scenarios {
+  on_machine(() => {
+    ending = Ending { fate: :killed(9), total_read: 115, output_size: 10 }
+    leave_import("id,kwh\na,1\nb,2\n{mark}c,3\n{mark}d,4\n", "ok a\nok b\n", two_samples, ending)
+    write_file("db", "a\nb\nc\n")
+    expect run_command(settle_command(3)).exit_code == 1
+    expect read_file("job/result/review.tsv") == "4\tin export\t{mark}c,3\n"
+    expect read_file("job/result/remaining") == "id,kwh\n{mark}d,4\n"
+  })
+}
