@@ -1474,30 +1474,50 @@ test "a reading is finished, whatever carriage returns end its lines" with scena
 // What the importer did with a reading.
 type Handling = logged | rejected | stored_silently | dropped
 
-// The bytes of a line that say nothing about its reading.
-data Spelling { returns: u8 }
+// The bytes of a line that say nothing about its reading. A mark may be anywhere in it.
+data Spelling { returns: u8, begins_with_mark: Bool, mark_places: List<u8> }
 
-fn Spelling.of(self, text: Str) -> Text { text + "\r".repeat(Int(@returns) % 4) + "\n" }
+fn Spelling.of(self, text: Str) -> Text {
+  plain = text + "\r".repeat(Int(@returns) % 4) + "\n"
+  var line = if @begins_with_mark { copy mark } else { "" }
+  for at, char in plain.char_list() {
+    line.add(mark.repeat(@mark_places.count(place => Int(place) % plain.size == at)))
+    line.push_char(char)
+  }
+
+  line
+}
 
 data SpelledReading { handling: Handling, input: Spelling, output: Spelling, export: Spelling }
 
 test "a reading goes by what became of it, however its lines are spelled" (
-  drawn: List<SpelledReading>,
+  handled: List<SpelledReading>,
+  unread: List<SpelledReading>,  // An earlier import may have stored these.
   lacks_last_newline: Bool,
 ) with scenarios {
-  var input = "", output = "", export = "", review = "", remaining = ""
-  for index, reading in drawn {
+  // A first record with a mark after a carriage return would be refused.
+  var input = "kwh,first\n", output = "ok first\n", export = "", review = "", remaining = ""
+  var reach = input.size
+  for index, reading in handled + unread {
     whole = reading.input.of("kwh,M{index}")
-    is_cut = lacks_last_newline and index == drawn.size - 1
+    is_cut = lacks_last_newline and index == handled.size + unread.size - 1
     record = if is_cut { whole.trim_suffix("\n") } else { whole[..] }
     input.add(record)
-    if reading.handling is :logged | :stored_silently { export.add(reading.export.of("M{index}")) }
+    is_stored = reading.handling is :logged | :stored_silently
+    if is_stored { export.add(reading.export.of("M{index}")) }
+    if index >= handled.size {
+      if is_stored { review.add("{index + 2}\tin export\t{whole}") } else { remaining.add(record) }
+      continue
+    }
+
+    reach = input.size
     match reading.handling {
       :logged => output.add(reading.output.of("ok M{index}"))
       :rejected => {
         output.add(reading.output.of("bad M{index}"))
-        review.add("{index + 1}\trejected\t{whole}")
+        review.add("{index + 2}\trejected\t{whole}")
       }
+      _ if record.starts_with(mark) => review.add("{index + 2}\tno output\t{whole}")
       :stored_silently => {}
       :dropped => remaining.add(record)
     }
@@ -1505,9 +1525,9 @@ test "a reading goes by what became of it, however its lines are spelled" (
 
   on_machine(() => {
     leave_import(input, output, [], none, header_lines: 0)
-    write_file("db", export)
+    write_file("db", export + "first\n")
     keys = `--input-key kwh,{id} --output-key '* {id}' --rejected-key 'bad {id}'`
-    result = run_command("{settle_command(export.count("\n"))} {keys}")
+    result = run_command("{settle_command(export.count("\n") + 1)} {keys} --margin {reach}")
     expect read_file("job/result/review.tsv") == review
     expect read_file("job/result/remaining") == remaining
     expect result.exit_code == if review.is_empty() and remaining.is_empty() { 0 } else { 1 }
