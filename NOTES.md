@@ -3,7 +3,6 @@
 ## Open questions about the spec
 - **Should an importer that reads in order keep its resume file even if its samples show a jump?** The ticket asks both for that and for no jump to be trusted, and two kinds of importer leave just the samples of one that jumps. One's first sample fell in the instant between Linux counting a read and moving the offset, and it then read next to nothing. The other closes the input between batches, and wasn't seen with it until a later batch. Rule 4 outranks the ticket, so they need `--margin` or an export.
 - **Should `--retry-rejected` retry a record whose key is in the export?** The ticket moves every "rejected" record. But one that was rejected as a duplicate, or stored on a second try that wasn't logged, would then be imported twice. Rule 4 outranks the ticket, so that record stays on the review list as "rejected".
-- **Should a record that begins with a byte-order mark also be looked up without it?** As the ticket says, its key stays as it is, and only a doubtful one is held back. So if the export spells that key without the mark, or has it at its very start, where the mark is skipped, an untouched record goes in the resume file though an earlier import stored it. A finished or "shared key" one can get a good export refused.
 
 ## Rules that must always hold
 1. Every input record lands in exactly one group: finished, doubtful or untouched.
@@ -22,8 +21,8 @@
 - There's no attaching to an importer that's already running.
 - An input that was only touched has changed, and once `watch` has found a change, restoring the input doesn't bring back a resume file. Its ctime isn't compared. So an edit isn't noticed if it's undone, time and all, before the next sample, or if it keeps the size and time and is undone before the run ends.
 - Every line after the header is a record, even a blank one or a trailer. One that has no key, or an empty part in it, is doubtful once it has been read. A quoted field can't span lines.
-- Keys are compared byte for byte. Just one byte-order mark is skipped, at the very start of the export, and an export that has nothing else is empty.
-- A pattern's own line ending is ignored, like a line's.
+- Keys are compared byte for byte, once marks are left out. An export that has nothing but one mark is empty.
+- A pattern's own marks and line ending are left out, like a line's. A mark takes up none of a part's width. The check for a lone carriage return still sees marks.
 - Any doubtful record that begins with a mark stays as it was, even with `--retry-rejected`. It needn't be the first, and the mark needn't be in its key.
 - Output records may come in any order.
 - If several records with one key had been read and fewer outputs have that key, all of them are doubtful, since nothing says which was dropped. Their reason is "shared key" even if another line rejected that key, so the summary doesn't count them as rejected, and `--retry-rejected` doesn't move them. An export that lacks their key is refused, however early in the input they are.

@@ -217,6 +217,7 @@ fn count_lines(export: Export, wanted: Set<u64>) -> Stored {
     }
   }
 
+  // An empty export may still have a byte-order mark, which would pass for an incomplete line.
   var rows = Lines.after_mark(export.file), stored = Stored { by_key: Map() }, count = 0
   spec first = rows
   while not rows.is_done() {

@@ -50,13 +50,14 @@ test "an empty export is good if nothing is finished" {
   expect cause_for(["a"], [false], "", 0) is none
 }
 
-test "a byte-order mark is skipped at the export's very start, and nowhere else" {
+test "byte-order marks are left out of any row, and an export of just one is empty" {
   expect stored_for(["a"], [true], "\u{feff}|a\n", 1).of("a")
     == Occurrences { lines: 1, records: 1 }
+  expect stored_for(["a"], [true], "\u{feff}\u{feff}|a\n\u{feff}|a\u{feff}\n", 2).of("a")
+    == Occurrences { lines: 2, records: 1 }
   expect cause_for(["a"], [], "\u{feff}", 0) is none
-  expect cause_for(["a"], [], each("\u{feff}\u{feff}|a\n", "\u{feff}\n", "\u{fefe}|a\n"), 1)
+  expect cause_for(["a"], [], each("\u{feff}\n", "|\u{feff}\n", "\u{fefe}|a\n"), 1)
     == "line 1 has no key"
-  expect cause_for(["a"], [], "\u{feff}|a\n\u{feff}|b\n", 2) == "line 2 has no key"
 }
 
 test "a line that's incomplete or has no key is named" {

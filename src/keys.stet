@@ -1,5 +1,6 @@
 // Recognizes a record's key, by a pattern such as `{meter},{time},*` that describes a whole line.
 import system
+import ./lines { byte_order_mark }
 
 // The parts of a key, in the order of their names, each followed by a line feed. No line contains
 // one, so different parts never make the same key.
@@ -30,7 +31,7 @@ const name_bytes = ascii_set_where(byte => byte is 'a'..='z' | 'A'..='Z' | '0'..
 
 pub fn Pattern.parse(text: Str) -> Pattern {
   // What's left out of every line is left out of the pattern too, or it could never fit.
-  pieces = parse_pieces(without_ending(system.raw_name_bytes(text)))
+  pieces = with_text_of(system.raw_name_bytes(text), pattern => parse_pieces(pattern))
   var named = List<(Text, Size)>()
   for index, piece in pieces {
     if piece is :hole(_, none) and pieces.get(index + 1) is some(:hole(_, _)) {
@@ -101,8 +102,23 @@ fn add_literal(edit pieces: List<Piece>, byte: u8) {
 
 // Returns the key of a line, which may still have its ending. Returns none if the line doesn't fit
 // the pattern, or if a part of its key is empty.
-pub fn Pattern.key_of(self, line: [u8]) -> Key? {
-  text = without_ending(line)
+pub fn Pattern.key_of(self, line: [u8]) -> Key? { with_text_of(line, text => @key_in_text(text)) }
+
+// Whether the line fits the pattern, even if a part of its key is empty.
+pub fn Pattern.fits(self, line: [u8]) -> Bool {
+  with_text_of(line, text => @bounds_in(text) is not none)
+}
+
+// Passes on what's fitted to a pattern, which is the line without its byte-order marks and its
+// ending. Few lines have a mark, so only those are copied.
+inline fn with_text_of<T: Owned, E>(line: [u8], use: fn([u8]) -> T fails E) -> T {
+  if not line.has(byte_order_mark[0]) { return use(without_ending(line)) }
+  use(without_ending(line.replace(byte_order_mark, "")))
+}
+
+fn without_ending(line: [u8]) -> [u8] { (line.strip_suffix("\n") else line).trim_end_chars("\r") }
+
+fn Pattern.key_in_text(self, text: [u8]) -> Key? {
   bounds = try @bounds_in(text)
   var key = Key()
   key.reserve(@key_pieces.sum(index => bounds[index + 1] - bounds[index] + 1))
@@ -115,11 +131,6 @@ pub fn Pattern.key_of(self, line: [u8]) -> Key? {
 
   key
 }
-
-// Whether the line fits the pattern, even if a part of its key is empty.
-pub fn Pattern.fits(self, line: [u8]) -> Bool { @bounds_in(without_ending(line)) is not none }
-
-fn without_ending(line: [u8]) -> [u8] { (line.strip_suffix("\n") else line).trim_end_chars("\r") }
 
 // Returns the offset where each piece starts, and then the end of the text. It's inline to keep
 // `key_of` quick.

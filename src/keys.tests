@@ -13,8 +13,12 @@ test "keys are found in delimited, logged, JSON and fixed-width lines" {
   expect key(`\*\\{meter}`, `*\M1`) == "M1|"
 }
 
-test "a pattern that spells out a line's carriage returns still fits" {
-  expect key("OK \{meter}\r", each("OK M1\r\r\n", "OK M1\n")) == "M1|"
+test "a pattern that spells out a line's mark or carriage returns still fits" {
+  expect key("\u{feff}OK \{meter}\r", each("\u{feff}OK M1\r\r\n", "OK M1\n")) == "M1|"
+}
+
+test "a mark takes up none of a width, and characters like it are kept" {
+  expect key(`{a:2}{b:3}`, "\u{feff}M\u{feff}1\u{fefe}") == "M1|\u{fefe}|"
 }
 
 test "a carriage return in the middle of a line is kept" {

@@ -1338,7 +1338,8 @@ test "a doubtful record that begins with a byte-order mark stays as it was" with
   })
 }
 
-test "an export has to have a shared key, and needn't have a marked one" with scenarios {
+test "an export has to have a shared key, and a marked record's is spelled without it"
+    with scenarios {
   on_machine(() => {
     input = "{mark}M1,08:00,1.5\nM2,08:00,2.5\nM2,08:00,2.6\nM3,08:00,3.5\n"
     leave_import(input, "ok M1\nok M2\n", [], none, header_lines: 0)
@@ -1354,11 +1355,10 @@ test "an export has to have a shared key, and needn't have a marked one" with sc
     result = run_command(settle_command(2))
     expect result.exit_code == 1
       and result.stderr.starts_with(
-        "4 records: 0 finished, 3 doubtful, 1 untouched\nSettled by the export: 0 stored, 1 not stored\n"
+        "4 records: 1 finished, 2 doubtful, 1 untouched\nSettled by the export: 0 stored, 1 not stored\n"
       )
     expect read_file("job/result/remaining") == "M3,08:00,3.5\n"
     expect read_file("job/result/review.tsv") == """
-      1\tno output\t{mark}M1,08:00,1.5
       2\tshared key\tM2,08:00,2.5
       3\tshared key\tM2,08:00,2.6
 

@@ -132,7 +132,7 @@ inline fn decide_doubtful(
 ) -> Verdict {
   is_rejected = findings.rejections.has(key)
 
-  // An importer may keep a mark or drop it, so there's no telling which key to look for.
+  // An importer may take a leading mark for data, and store it in a form that no lookup would find.
   if settling is some(how) and not line.starts_with(byte_order_mark) {
     if not is_rejected {
       count = how.stored.occurrences(key) else return :untouched(:not_stored)
