@@ -1568,3 +1568,26 @@ test "an untouched record is found in the export without its mark" with scenario
     expect read_file("job/result/remaining") == "id,kwh\n{mark}d,4\n"
   })
 }
+
+test "a log that was moved away is missed, and counts once it's back" with scenarios {
+  on_machine(() => {
+    write_file("in", "meter,time,kwh\nM1,08:00,1.5\nM2,08:00,-1\nM3,08:00,3.5\n")
+    Exec.register("load", Script { steps: [:sleep(3s)], code: 1 })
+    process = start_command(
+      `watch --job job --input in --header-lines 1 --input-key {meter},{time},* --output out `
+        + `--output-key 'OK {meter} {time}' --rejected-key 'REJECTED {meter} {time} *' load`
+    )
+    log = "OK M1 08:00\nREJECTED M2 08:00 negative\nOK M3 08:00\n"
+    wait(1s)
+    write_file("out", log)
+    wait(1s)
+    remove_file("out")
+    expect process.wait_for_exit(1m) == 4 and process.stderr().contains("/here/out")
+    expect settle_readings("08:00:00|M1\n08:00:00|M3\n", 2).exit_code == 4
+    expect read_file("job/result/summary.txt") is none and read_file("settled/summary.txt") is none
+
+    write_file("out", log)
+    expect run_command("divide --job job --out again --trust-output").stderr
+      .starts_with("3 records: 2 finished, 1 doubtful, 0 untouched\nRejected by the importer: 1\n")
+  })
+}
