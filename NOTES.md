@@ -35,7 +35,8 @@
 - An untouched record that's in the export is "in export" even if its key was rejected, and it doesn't contradict the reach.
 - An output that isn't empty is refused without `--append`. What it held before the run, or gains after it, finishes nothing. Nor does a line that continues an earlier run's torn one. If the watcher died too, the run's end isn't known, so all of the later lines count, once the output has passed the rule of 10 seconds or been vouched for.
 - That rule also covers an ending that has the output's size but no hash. It compares the two files' modification times, after the search. An output "had held something" if it did at the beginning or in any sample. A changed input is reported ahead of it, and the summary only mentions `--trust-output` where it was needed.
-- An output that has gone missing is an error, unless it was never seen to hold anything. So is one that no longer has what the run wrote, until that's put back. The watcher syncs and hashes that part when the importer ends, and warns if it can't.
+- What the output was seen to hold is the most in any sample: the importer's offset in it, or its size while the importer doesn't have it open. The summary counts any of that which it has since lost. A changed input is reported ahead of a missing output.
+- An output that no longer has what the run wrote is an error, until that's put back. The watcher syncs and hashes that part when the importer ends, and warns if it can't.
 - A margin is added to the reach that the final count gives, even if that isn't trusted alone. If the watcher died, or saw a mapping or an ignored SIGCHLD, there's no count, and it's added to the furthest offset that was seen.
 - For `divide`, it's a bad request if `--job` isn't a folder with a journal, or if the folder above `--out` doesn't exist. That folder isn't made.
 - A job's folder is for one run, and can't be divided while its importer is running.

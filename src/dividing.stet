@@ -162,7 +162,11 @@ pub fn divide(journal_path: Path, to: Path, choices: Choices) -> Report {
     fail refusal
   }
 
-  output = open_output(history)
+  output = open_output(history) catch e {
+    fingerprint.check_contents(input, beginning.fingerprint)  // A change is reported first.
+    fail e
+  }
+
   findings = find(input, output, history, patterns, choices.margin)
   check_output(output, history)
   is_late = needs_vouching(history, output.stat())
@@ -303,7 +307,7 @@ fn check_output(output: io.File, history: Journal) {
 // another run's. /dev/null, which stands in for one that was never made, has none.
 fn needs_vouching(history: Journal, output: system.Stat) -> Bool {
   is_in_doubt = match history.ending {
-    some(ending) if ending.output_size is none => history.has_seen_output
+    some(ending) if ending.output_size is none => output_seen(history) > 0
     some(ending) => ending.output_sha256 is none
     none => true
   }
@@ -322,7 +326,7 @@ fn output_end(history: Journal) -> Size {
 
 // The size that the output is known to have reached.
 fn output_seen(history: Journal) -> Size {
-  sampled = history.trail.samples.last()?.output else 0
+  sampled = history.trail.longest_output
   max(max(history.ending?.output_size else 0, sampled), history.beginning.output_start)
 }
 

@@ -41,7 +41,6 @@ pub data Journal {
   beginning: Beginning,
   trail: Trail,
   last_written: FileTime,
-  has_seen_output: Bool,            // The output held something, at the beginning or in any sample.
   ending: Ending? = none,           // none if the watcher didn't outlive the importer
   has_input_changed: Bool = false,  // It may have been put back since.
   damaged_lines: Int = 0,
@@ -60,7 +59,7 @@ pub type Writer {
   size: Size,
   trail: Trail = Trail.new(),  // of every sample, saved or not
   has_lost_samples: Bool = false,
-  parked_line: Text = "",  // a sample that's in the room for now, since the file couldn't grow
+  parked_lines: Text = "",  // samples that are in the room for now, since the file couldn't grow
 }
 
 // Fails with `exists` if there's a journal already, and any other failure leaves none. The caller
@@ -80,23 +79,31 @@ pub fn begin(path: Path, beginning: Beginning) -> Writer {
 }
 
 // The sample survives a kill at once, and a power cut after the next `sync`. If it can't be added
-// without taking from the room, this fails. The furthest sample is then parked in the room until
-// another entry needs that, since a margin is counted from it if the watcher dies.
+// without taking from the room, this fails, and parks a stand-in there until another entry needs
+// it.
 pub fn Writer.add_sample(edit self, sample: Sample) {
   @trail.add(sample)
-  lines = @parked_line + line_of(:sample(sample))
+  lines = @parked_lines + line_of(:sample(sample))
   {
     @grow_to(@entries_end + lines.size + kept_room)
     @write(lines)
   } catch e {
     @has_lost_samples = true
-    @parked_line = line_of(:sample(@trail.samples.last() else sample))
-    @write(@parked_line)
+    @parked_lines = @stand_in(sample)
+    @write(@parked_lines)
     fail e
   }
 
   @entries_end += lines.size
-  @parked_line = ""
+  @parked_lines = ""
+}
+
+// What a division needs of the lost samples, if the watcher dies: the furthest one, which a margin
+// is counted from, and the most that the output held. That has no input offset, so it makes no
+// window.
+fn Writer.stand_in(self, latest: Sample) -> Text {
+  output = line_of(:sample(Sample { ..latest, output: @trail.longest_output, input: 0 }))
+  if @trail.samples.last() is some(furthest) { line_of(:sample(furthest)) + output } else { output }
 }
 
 pub fn Writer.sync(self) { @file.sync() }
@@ -121,7 +128,7 @@ fn Writer.grow_to(edit self, size: Size) {
   @size = size
 }
 
-// The padding clears a parked sample, or whatever a failed write has left.
+// The padding clears parked samples, or whatever a failed write has left.
 fn Writer.write(self, line: Str) {
   @file.write_at(@entries_end, line.pad_end(@size - @entries_end))
 }
@@ -132,18 +139,9 @@ pub fn load(path: Path) -> Journal {
   var lines = file.reader()
   first = lines.read_line() else fail Unreadable {}
   some(:began(beginning)) = entry_of(first) else fail Unreadable {}
-  var journal = Journal {
-    beginning,
-    trail: Trail.new(),
-    last_written: file.stat().modified,
-    has_seen_output: beginning.output_start > 0,
-  }
-
+  var journal = Journal { beginning, trail: Trail.new(), last_written: file.stat().modified }
   lines.each_line(line => match entry_of(line) {
-    some(:sample(sample)) => {
-      journal.trail.add(sample)
-      if sample.output > 0 { journal.has_seen_output = true }
-    }
+    some(:sample(sample)) => journal.trail.add(sample)
     some(:input_changed) => journal.has_input_changed = true
     some(:ended(ending)) => journal.ending = ending
     some(:began(_)) => fail Unreadable {}
@@ -152,7 +150,6 @@ pub fn load(path: Path) -> Journal {
 
   if journal.ending?.abridgment is some(abridgment) {
     journal.trail = journal.trail.completed_by(abridgment)
-    if abridgment.last_samples.any(sample => sample.output > 0) { journal.has_seen_output = true }
   }
 
   journal

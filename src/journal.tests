@@ -128,7 +128,7 @@ type Step =
   | fill_disk(u8)      // leaves a few bytes
   | free_disk
 
-test "a full disk changes nothing that the reach depends on" (
+test "a full disk changes nothing that the reach depends on, nor the output's known size" (
   steps: List<Step>,
   is_counted: Bool,
   is_watcher_killed: Bool,
@@ -162,6 +162,7 @@ test "a full disk changes nothing that the reach depends on" (
   if not is_watcher_killed { writer.end(Ending { ..ending, total_read }) }
   journal = load("journal")
   expect journal.damaged_lines == 0 and journal.trail.samples.last() == whole.samples.last()
+  expect journal.trail.longest_output == whole.longest_output
   expect journal.trail.reach(total_read, none) == whole.reach(total_read, none)
   expect journal.trail.reach(total_read, margin) == whole.reach(total_read, margin)
   if not is_watcher_killed {

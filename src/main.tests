@@ -1653,3 +1653,12 @@ test "a full disk doesn't hide what a missing output was seen to hold" with scen
     check_missing_output("+", true, if is_watcher_killed { 5 } else { 2 })
   })
 }
+
+test "a changed input is reported ahead of a missing output" with scenarios {
+  on_machine(() => {
+    leave_import(readings, "", [Sample { bytes_read: 0, output: 5, input: 0 }], none)
+    remove_file("out")
+    edit_input_in_secret(readings.replace("5", "6"))
+    expect run_command("divide --job job").exit_code == 3
+  })
+}

@@ -14,6 +14,7 @@ pub data Window { output_end: Size, input_end: Size }
 pub data Abridgment {
   last_samples: List<Sample>,  // at most four, from the one before the offset's last move
   trusts_count: Bool,          // what all of the samples said of the final count
+  longest_output: Size = 0,
 }
 
 const at_launch = Sample { bytes_read: 0, output: 0, input: 0 }
@@ -25,6 +26,7 @@ pub type Trail {
   // come after a rewind, so it doesn't limit what was read.
   pub readonly samples: List<Sample> = [],
   pub readonly furthest: Size = 0,
+  pub readonly longest_output: Size = 0,  // in any sample, even one that isn't kept
   // If samples are missing, those that are left can't judge the final count, so an abridgment has.
   pub readonly verdict: Bool? = none,
 }
@@ -36,7 +38,9 @@ pub fn Trail.new() -> Trail { Trail {} }
 
 pub fn Trail.add(edit self, sample: Sample) {
   claim @furthest == max(old @furthest, sample.input)
+  claim @longest_output == max(old @longest_output, sample.output)
 
+  @longest_output = max(@longest_output, sample.output)
   if sample.input == 0 and @samples.is_empty() { @lead_in = [@lead_in[1], sample] }
 
   // An importer that maps its input, or reads it with pread, stays at offset 0 throughout.
@@ -56,12 +60,17 @@ pub fn Trail.abridge(self, total_read: Size?) -> Abridgment {
   Abridgment {
     last_samples: kept.filter_map(at => @samples.get(at)),
     trusts_count: total_read is some(total) and @trusts_count(total),
+    longest_output: @longest_output,
   }
 }
 
 // Ends the samples that were saved with an abridgment of them all.
 pub fn Trail.completed_by(self, abridgment: Abridgment) -> Trail {
-  var trail = Trail { verdict: abridgment.trusts_count }
+  var trail = Trail {
+    longest_output: max(@longest_output, abridgment.longest_output),
+    verdict: abridgment.trusts_count,
+  }
+
   for sample in @samples {
     if abridgment.last_samples.first() is some(first) and sample.input >= first.input { break }
     trail.add(sample)
