@@ -1662,3 +1662,18 @@ test "a changed input is reported ahead of a missing output" with scenarios {
     expect run_command("divide --job job").exit_code == 3
   })
 }
+
+test "logged readings are finished, though the importer seemed to rest at the header"
+    with scenarios {
+  on_machine(() => {
+    input = "meter,time,kwh\nM1,08:00,1.5\nM2,08:00,2.5\nM3,08:00,3.5\nM2,08:00,2.6\n"
+    output = "ok M1\nok M2\nok M3\nok M2\n"
+    samples = [0, output.size].map(written => Sample { bytes_read: 15, output: written, input: 15 })
+    ending = Ending { fate: :exited(0), total_read: 15, output_size: output.size }
+    leave_import(input, output, samples, ending)
+    result = run_command("divide --job job{each("", " --margin 0", " --margin 1G")}")
+    expect result.exit_code == 0 and result.stderr.starts_with("4 records: 4 finished")
+    expect result.stderr.contains("it wrote records that it seemed not to have read")
+    expect not result.stderr.contains("no record was waiting for")
+  })
+}

@@ -253,6 +253,21 @@ def a_jump_at_the_start():
         assert "--margin" in Path(job, "result/summary.txt").read_text()
 
 
+def a_log_that_is_ahead_of_the_offsets():
+    """One importer loads the file by a second handle, and the other sorts its log at the end."""
+    log = "awk -F, 'NR > 1 { print \"stored\", $2, \"of\", $1 }' in > ahead; mv ahead out"
+    second_handle = f"exec 3< in; read header <&3; sleep 0.3; {log}; sleep 0.5"
+    sorting = f"{shlex.join(IMPORTER)} in out pause=50000; sort -r -o out out"
+    assert start(["sh", "-c", second_handle], "second-handle").wait() == 0
+    os.remove("out")
+    watcher = start(["sh", "-c", sorting])
+    wait_until(Path("paused").exists)
+    wait_for_samples(watcher)
+    Path("go-on").touch()
+    assert watcher.wait() == 0
+    assert "seemed not to have read" in Path("job/result/summary.txt").read_text()
+
+
 def the_watcher_is_killed():
     watcher = start([*IMPORTER, "in", "out", "hang=40000"])
     wait_until(Path("hanging").exists)
@@ -345,6 +360,7 @@ for case in [
     workers_that_are_never_seen,
     an_importer_that_was_seen_to_seek,
     a_jump_at_the_start,
+    a_log_that_is_ahead_of_the_offsets,
     the_watcher_is_killed,
     an_export_settles_an_unseen_import,
     a_seek_while_the_disk_is_full,
