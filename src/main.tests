@@ -1677,3 +1677,52 @@ test "logged readings are finished, though the importer seemed to rest at the he
     expect not result.stderr.contains("no record was waiting for")
   })
 }
+
+// These samples may be anything, as they are for an importer whose reads can't be seen.
+test "whatever the offsets say, a key that has a line for each of its records is finished" (
+  meters: List<Meter>,
+  logged: List<(Meter, Bool)>,
+  steps: List<(u8, u8)>,
+  further: u8?,
+  margin: u8?,
+) with scenarios {
+  input = header + meters.map(meter => "{meter.id()},1\n").join("")
+  output =
+    logged.map(((meter, is_ok)) => "{if is_ok { "ok" } else { "bad" }} {meter.id()}\n").join("")
+  var samples = List<Sample>(), written: Size = 0, offset: Size = 0
+  for (more_output, more_input) in steps {
+    (written, offset) = (written + Int(more_output) % 16, offset + Int(more_input) % 8)
+    samples.push(Sample { bytes_read: offset, output: written, input: offset })
+  }
+
+  total_read: Size? = further.map(more => offset + Int(more) % 8)
+  on_machine(() => {
+    leave_import(input, output, samples, Ending {
+      fate: :exited(0),
+      total_read,
+      output_size: output.size,
+    })
+
+    option = if margin is some(bytes) { "--margin {bytes % 16}" } else { "" }
+    result = run_command("divide --job job --rejected-key 'bad \{id}' {option}")
+    review = read_file("job/result/review.tsv") else panic("there's no review list")
+    var whole_match = ""
+    for index, meter in meters {
+      successes = logged.count(line => line == (meter, true))
+      if successes >= meters.count(record => record == meter) {
+        expect not review.contains("\t{meter.id()},")
+        expect read_file("job/result/remaining") is some(remaining)
+          and not remaining.contains("\n{meter.id()},")
+      } else {
+        other = if logged.has((meter, false)) { "rejected" } else { "no output" }
+        reason = if successes > 0 { "shared key" } else { other }
+        whole_match.add("{index + 2}\t{reason}\t{meter.id()},1\n")
+      }
+    }
+
+    if result.stderr.contains("it wrote records that it seemed not to have read") {
+      expect review == whole_match and read_file("job/result/remaining") == header
+      expect result.exit_code == if review.is_empty() { 0 } else { 1 }
+    }
+  })
+}
