@@ -247,13 +247,27 @@ fn find(
   }
 
   (_, records) = lines.split_header(input, history.beginning.header_lines)
-  outputs = Lines.of(output, history.beginning.output_start, output_end(history))
   reach = history.trail.reach(history.ending?.total_read, margin)
 
   // Linux doesn't count every way of reading. So unless the operator vouches for the reach, either
   // the offsets or the output have to show that the importer got records by reads that it counts.
   needs_confirming = margin is none and not history.trail.shows_progress(records.start())
-  search.run(patterns, records, outputs, history.trail.windows(), reach, needs_confirming)
+  {
+    outputs = output_lines(output, history)
+    found = search.run(patterns, records, outputs, history.trail.windows(), reach, needs_confirming)
+    if not found.is_contradicted { return found }
+  }
+
+  // The offsets were wrong, so the search starts over without them. The block above has freed the
+  // first one's memory.
+  (_, all_records) = lines.split_header(input, history.beginning.header_lines)
+  whole =
+    search.run(patterns, all_records, output_lines(output, history), [], none, needs_confirming)
+  Findings { ..whole, reach, is_contradicted: true }
+}
+
+fn output_lines(output: io.File, history: Journal) -> Lines {
+  Lines.of(output, history.beginning.output_start, output_end(history))
 }
 
 fn read_export(

@@ -33,7 +33,8 @@ pub data Findings {
   unused: Unused,
   reach: Int?,
   // The output has a record that, by the offsets, the importer couldn't yet have read. So it reads
-  // in a way that they don't show, or the margin is too small.
+  // in a way that they don't show, or the margin is too small. A search that finds this has passed
+  // over some lines, and has to be run again with no windows and no reach.
   is_contradicted: Bool,
   // The reach had to be confirmed by an output for a record past all of the windows, and wasn't.
   is_unconfirmed: Bool,

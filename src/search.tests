@@ -49,6 +49,7 @@ test "the offsets tell apart records that share a key" {
 
 test "with no reach, nothing is untouched" { expect groups("abc", "+b\n", reach: none) == "dfd" }
 
+// `dividing.find` then searches again, which finishes the second record that has a line.
 test "an output that the offsets can't explain leaves nothing untouched" {
   expect groups("abcd", "+a\n+c\n", reach: 4) == "fddd"
   expect groups("abcd", "+a\n+b\n", 12, [Window { output_end: 6, input_end: 4 }]) == "fddd"
