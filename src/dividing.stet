@@ -246,6 +246,11 @@ fn find(
     result.reach == history.trail.reach(history.ending?.total_read, margin)
   }
 
+  // Searching again doesn't make the offsets right.
+  claim if succeeds and (any search.run returned searched { searched.is_contradicted }) {
+    result.is_contradicted
+  }
+
   (_, records) = lines.split_header(input, history.beginning.header_lines)
   reach = history.trail.reach(history.ending?.total_read, margin)
 

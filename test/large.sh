@@ -59,3 +59,13 @@ test "$code" = 1
 grep -qx 'Rejected, to be tried again: 9998' retry/summary.txt
 test "$(cut -f 1,2 retry/review.tsv)" = "$(printf '100\trejected')"
 awk 'NR == 1 || (NR > 100 && NR % 100 == 0)' rest | cmp - retry/remaining
+
+# An importer rests at the header, and its log has every reading. It waits for a sample of that.
+awk -F, 'NR > 1 { print "ok", $1, $2 }' in > whole
+"$PROGRAM" watch --job ahead --input in --header-lines 1 --input-key '{meter},{time},*' \
+  --output ahead.log --output-key 'ok {meter} {time}' \
+  sh -c 'exec 3< in; read header <&3; mv whole ahead.log
+    until grep -q "\"input\":15}" ahead/journal; do sleep 0.1; done; sleep 0.5'
+
+grep -q '^3000000 records: 3000000 finished' ahead/result/summary.txt
+grep -q 'seemed not to have read' ahead/result/summary.txt
