@@ -2,7 +2,6 @@
 
 ## Open questions about the spec
 - **Should an importer that reads in order keep its resume file even if its samples show a jump?** The ticket asks both for that and for no jump to be trusted, and two kinds of importer leave just the samples of one that jumps. One's first sample fell in the instant between Linux counting a read and moving the offset, and it then read next to nothing. The other closes the input between batches, and wasn't seen with it until a later batch. Rule 4 outranks the ticket, so they need `--margin` or an export.
-- **Should `--retry-rejected` retry a record whose key is in the export?** The ticket moves every "rejected" record. But one that was rejected as a duplicate, or stored on a second try that wasn't logged, would then be imported twice. Rule 4 outranks the ticket, so that record stays on the review list as "rejected".
 
 ## Rules that must always hold
 1. Every input record lands in exactly one group: finished, doubtful or untouched.
@@ -25,9 +24,10 @@
 - A pattern's own marks and line ending are left out, like a line's. A mark takes up none of a part's width. The check for a lone carriage return still sees marks.
 - Any doubtful record that begins with a mark stays as it was, even with `--retry-rejected`. It needn't be the first, and the mark needn't be in its key.
 - Output records may come in any order.
-- If several records with one key had been read and fewer outputs have that key, all of them are doubtful, since nothing says which was dropped. Their reason is "shared key" even if another line rejected that key, so the summary doesn't count them as rejected, and `--retry-rejected` doesn't move them. An export that lacks their key is refused, however early in the input they are.
+- If several unfinished records with one key had been read and fewer outputs have that key, all of them are doubtful, since nothing says which was dropped. Their reason is "shared key" even if another line rejected that key, so the summary doesn't count them as rejected, and `--retry-rejected` doesn't move them. An export that lacks their key is refused, however early in the input they are.
 - If several records with one key are "rejected", `--retry-rejected` moves them all, even if just one line rejected that key.
 - A rejection accounts for one record, as a success does. If a key has more of the two than it had records by then, a later record with that key contradicts the reach, and the summary counts the surplus among the lines that no record was waiting for. A rejection doesn't confirm a reach, and a record that has a success of its own is finished though it was rejected too.
+- If the output contradicts the reach, the summary's counts of unused lines are from matching the whole of both files. It says that the importer wrote records that it seemed not to have read, even if all are finished.
 - A line that fits `--rejected-key` with an empty part finishes nothing and rejects nothing.
 - An export is checked after the output, and a bad request is reported ahead of a changed input. One with the very time of the journal is accepted. A blank line in it has no key.
 - An export that's given is checked even if nothing is doubtful. The job doesn't remember it.
