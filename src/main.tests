@@ -1,66 +1,21 @@
-// These tests run the real main on a simulated machine.
+// These tests run the real main on a simulated machine. end_to_end/ has more, by subject.
 import codec
 import exec { Script }
-import file_details
-import io
+import sha256
+import system { FileTime }
 import server/scenarios {
   CommandResult, check_all_or_nothing, check_concurrent, main_host, power_loss, read_file,
   remove_file, run_command, start_command, wait, write_file,
 }
-import sha256
-import system { FileTime }
-import ./fingerprint
-import ./journal { Beginning, Ending }
+import ./journal { Ending }
 import ./positions { Sample }
-
-// The records start at offsets 7, 11, 15, 19 and 23.
-const readings = "id,kwh\na,1\nb,2\nc,3\nd,4\ne,5\n"
-
-fn on_machine(scene: fn()) { scenarios.run(main, autostart: false, scene) }
-
-// Leaves the files of an import that has ended.
-fn leave_import(
-  input: Str,
-  output: [u8],
-  samples: [Sample],
-  ending: Ending?,
-  output_start: Size = 0,
-  header_lines: Size = 1,
-) {
-  write_file("in", input)
-  write_file("out", output)
-  main_host().run_function(() => {
-    write_journal(samples, ending, output_start, header_lines) catch e { panic("{e}") }
-  })
+import ./end_to_end/helpers {
+  Meter, copy_input, edit_input_in_secret, header, leave_crash, leave_import, mark, readings,
+  set_free_bytes, set_modified, settle_command, settle_readings, two_samples, watch_command,
+  watch_import_with, watch_readings,
 }
 
-fn write_journal(samples: [Sample], ending: Ending?, output_start: Size, header_lines: Size) {
-  io.make_folders("job")
-  var writer = journal.begin("job/journal", Beginning {
-    input: "/here/in",
-    input_key: `{id},*`,
-    header_lines,
-    fingerprint: fingerprint.of(io.open("in")),
-    output: "/here/out",
-    output_key: `ok {id}`,
-    output_start,
-  })
-
-  for sample in samples { writer.add_sample(sample) }
-  if ending is some(known) { writer.end(known) }
-  writer.sync()
-}
-
-const two_samples = [
-  Sample { bytes_read: 111, output: 0, input: 11 },
-  Sample { bytes_read: 115, output: 5, input: 15 },
-]
-
-// The importer read c after the last sample, and died as it wrote b.
-fn leave_crash() {
-  ending = Ending { fate: :killed(9), total_read: 119, output_size: 9 }
-  leave_import(readings, "ok a\nok b", two_samples, ending)
-}
+pub fn on_machine(scene: fn()) { scenarios.run(main, autostart: false, scene) }
 
 test "a crashed import is divided" with scenarios {
   on_machine(() => {
@@ -181,40 +136,6 @@ test "a missing output is only taken as empty if it was never seen" with scenari
   })
 }
 
-test "a pattern can be corrected afterward" with scenarios {
-  on_machine(() => {
-    leave_import("id,kwh\na,1\n", "done:a\n", [], none)
-    expect run_command("divide --job job").stderr.contains("don't fit the pattern: 1")
-    expect run_command(`divide --job job --out fixed --output-key done:{id}`).exit_code == 0
-  })
-}
-
-test "a bad request is refused, and earlier results are kept" with scenarios {
-  on_machine(() => {
-    leave_crash()
-    write_file("kept/review.tsv", "my notes")
-    options = each(
-      "--out kept",
-      "--margin lots",
-      "--input-key *",
-      `--output-key {other}`,
-      "--rejected-key *",
-      `--rejected-key {other}`,
-      "--stored out",
-      "--stored out --stored-count 0",
-      `--stored out --stored-key {id}`,
-      `--stored-key {id} --stored-count 0`,
-      `--stored absent --stored-key {id} --stored-count 0`,
-      `--stored kept --stored-key {id} --stored-count 0`,
-      `--stored out --stored-key * --stored-count 0`,
-      `--stored out --stored-key {other} --stored-count 0`,
-      `--stored out --stored-key {id} --stored-count=-1`,
-    )
-    expect run_command("divide --job job {options}").exit_code == 2
-    expect read_file("kept/review.tsv") == "my notes" and read_file("job/result/remaining") is none
-  })
-}
-
 test "whatever fails, the results are whole or missing" with scenarios {
   on_machine(() => {
     if each(true, false) {
@@ -233,15 +154,6 @@ test "two divisions at once act as if one ran after the other" with scenarios {
     second = each("divide --job job --margin 4", "divide --job job --out other")
     check_concurrent("divide --job job", second, busy: ["is in use"])
   })
-}
-
-// With so few, generated records often share a key.
-type Meter = a | b | c | d | e | f | g | h | marked
-
-const mark = "\u{feff}"
-
-fn Meter.id(self) -> Text {
-  if self is :marked { mark + @name } else { @name }
 }
 
 table Newline | text: Str {
@@ -272,8 +184,6 @@ data Circumstances {
   is_earlier_run_torn: Bool,
   later_run: List<Meter>,
 }
-
-const header = "id,n\n"
 
 fn Record.meter(self) -> Meter? {
   if self is :reading(meter, _) { meter } else { none }
@@ -547,9 +457,6 @@ test "however an import dies, an export settles it as the model does" (
   })
 }
 
-const watch_command =
-  `watch --job job --input in --input-key {id},* --output out --output-key +{id}`
-
 test "an importer that /proc says nothing about leaves nothing untouched" with scenarios {
   on_machine(() => {
     write_file("in", readings)
@@ -567,41 +474,6 @@ test "an importer that /proc says nothing about leaves nothing untouched" with s
 
       """
     expect Exec.calls == [["load", "--fast", "in"]]
-  })
-}
-
-test "a mistake is refused before the importer starts" with scenarios {
-  on_machine(() => {
-    write_file("in", readings)
-    write_file("old", "+a\n")
-    options = each(
-      "--input absent",
-      "--input .",
-      "--output in --append",
-      "--output old",
-      "--output .",
-      `--output-key {other}`,
-      "--rejected-key *",
-      `--rejected-key {other}`,
-      "--interval 0s",
-      `--rejected-key=-{id} --retry-rejected`,
-    )
-    expect run_command("{watch_command} {options} load").exit_code == 2
-    expect read_file("job/journal") is none and Exec.calls.is_empty()
-  })
-}
-
-test "an importer that can't start leaves the job free for another try" with scenarios {
-  on_machine(() => {
-    write_file("in", "")
-    Exec.only_scripts = true
-    Exec.register("load", Script {})
-    expect run_command("{watch_command} lode") == CommandResult {
-      exit_code: 2,
-      stderr: "resume-import: can't run lode: no such file or folder\n",
-    }
-
-    expect run_command("{watch_command} load").exit_code == 0
   })
 }
 
@@ -636,24 +508,6 @@ test "the journal can be divided after a power cut in the middle of the import" 
     expect read_file("job/result/remaining") == "id,kwh\nc,3\nd,4\ne,5\n"
   })
 }
-
-// Writes the input with a time of its own, as `cp -p` does.
-fn copy_input(contents: Str, time: FileTime = FileTime.from_nanos(7)) {
-  write_file("in", contents)
-  set_modified("in", time)
-}
-
-fn set_modified(path: Path, time: FileTime) {
-  main_host().run_function(() => file_details.set_times(path, time, time) catch e { panic("{e}") })
-}
-
-fn modified(path: Path) -> FileTime {
-  stat = main_host().run_function(() => io.stat(path) catch e { panic("{e}") })
-  stat?.modified else panic("the file is missing")
-}
-
-// If the size stays the same too, only the hash shows this.
-fn edit_input_in_secret(contents: Str) { copy_input(contents, modified("in")) }
 
 test "an input that changed during the run stays changed, though it's restored" with scenarios {
   on_machine(() => {
@@ -704,16 +558,6 @@ test "no change to the input during the run is forgotten" (
       expect read_file("job/result/remaining") is none and read_file("again/remaining") is none
     }
   })
-}
-
-// Watches "load", which has to take over a second, and leaves `output`. Returns the summary.
-fn watch_import_with(output: Str) -> Text? {
-  write_file("in", readings)
-  process = start_command("{watch_command} --header-lines 1 load")
-  wait(1s)
-  write_file("out", output)
-  expect process.wait_for_exit(1m) == 1
-  read_file("job/result/summary.txt")
 }
 
 test "a later run's output in place of this one's finishes nothing" with scenarios {
@@ -969,8 +813,6 @@ test "vouching doesn't bring back an output that's known to be gone" with scenar
   })
 }
 
-fn set_free_bytes(count: Int) { main_host().edit_disk(disk => disk.free_bytes = count) }
-
 test "a disk that's full when the importer dies doesn't lose the ending" with scenarios {
   on_machine(() => {
     write_file("in", readings)
@@ -1082,60 +924,6 @@ test "the latest sample on a full disk survives a power cut" with scenarios {
   })
 }
 
-test "a mistyped folder is a bad request, and is named" with scenarios {
-  on_machine(() => {
-    leave_crash()
-    write_file("monday/notes.txt", "no journal here\n")
-    (options, path) = each(
-      ("--job job --out x/y/z", "x/y"),
-      ("--job tuesday", "tuesday"),
-      ("--job monday", "monday"),
-    )
-    result = run_command("divide {options}")
-    expect result.exit_code == 2 and result.stderr.contains(path)
-  })
-}
-
-test "whatever the two paths lead to, divide either works or names the wrong one" with scenarios {
-  job = each("job", "job/", "empty", "in", "absent", "absent/job", "in/job", "/absent")
-  out = each(
-    "new",
-    "new/",
-    "empty/new",
-    "empty/new/",
-    "absent/new",
-    "a/b/c",
-    "in/new",
-    "/absent/new",
-  )
-  on_machine(() => {
-    leave_crash()
-    main_host().run_function(() => io.make_folders("empty") catch e { panic("{e}") })
-    result = run_command("divide --job {job} --out {out}")
-    wrong = [job].filter(path => not path.starts_with("job"))
-      + [out].filter(path => not path.trim_prefix("empty/").starts_with("new"))
-    if wrong.is_empty() {
-      expect result.exit_code == 1 and read_file("{out.trim_suffix("/")}/remaining") is not none
-    } else {
-      expect result.exit_code == 2 and wrong.any(path => result.stderr.contains(path))
-    }
-  })
-}
-
-// Watches "load", which has to take over a second, and leaves `output`. Keys have two parts.
-fn watch_readings(input: Str, output: Str, output_key: Str, rejected_key: Str) -> CommandResult {
-  write_file("in", "meter,time,kwh\n" + input)
-  keys =
-    `--input-key {meter},{time},*` + " --output-key '{output_key}' --rejected-key '{rejected_key}'"
-  process = start_command("watch --job job --input in --header-lines 1 --output out {keys} load")
-  wait(1s)
-  write_file("out", output)
-  CommandResult {
-    exit_code: process.wait_for_exit(1m) else panic("it hung"),
-    stderr: process.stderr(),
-  }
-}
-
 test "a rejection finishes nothing, though it fits the output's pattern too" with scenarios {
   on_machine(() => {
     Exec.register("load", Script { steps: [:sleep(2s)], code: 1 })
@@ -1173,12 +961,6 @@ test "divide can supply the pattern for rejections, and only counts rows with th
 
       """
   })
-}
-
-fn settle_readings(rows: Str, count: Int, flag: Str = "") -> CommandResult {
-  write_file("db", rows)
-  export = `--stored db --stored-key {time}|{meter}`
-  run_command("divide --job job --out settled {export} --stored-count {count} {flag}")
 }
 
 test "an export settles the review list, once it has passed its checks" with scenarios {
@@ -1229,10 +1011,6 @@ test "an export can finish every record" with scenarios {
     expect result.exit_code == 0 and not result.stderr.contains("Review")
     expect result.stderr.contains("Settled by the export: 3 stored, 0 not stored\n")
   })
-}
-
-fn settle_command(count: Int) -> Text {
-  "divide --job job --stored db --stored-key \{id} --stored-count {count}"
 }
 
 test "an untouched record that's in the export isn't imported again" with scenarios {

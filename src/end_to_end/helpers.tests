@@ -1,0 +1,130 @@
+// What the tests in this folder share. They run the real main on a simulated machine.
+import file_details
+import io
+import system { FileTime }
+import server/scenarios {
+  CommandResult, main_host, read_file, run_command, start_command, wait, write_file,
+}
+import ../fingerprint
+import ../journal { Beginning, Ending }
+import ../positions { Sample }
+
+// The records start at offsets 7, 11, 15, 19 and 23.
+pub const readings = "id,kwh\na,1\nb,2\nc,3\nd,4\ne,5\n"
+
+pub const mark = "\u{feff}"
+
+// With so few, generated records often share a key.
+pub type Meter = a | b | c | d | e | f | g | h | marked
+
+pub fn Meter.id(self) -> Text {
+  if self is :marked { mark + @name } else { @name }
+}
+
+pub const header = "id,n\n"
+
+// Leaves the files of an import that has ended.
+pub fn leave_import(
+  input: Str,
+  output: [u8],
+  samples: [Sample],
+  ending: Ending?,
+  output_start: Size = 0,
+  header_lines: Size = 1,
+) {
+  write_file("in", input)
+  write_file("out", output)
+  main_host().run_function(() => {
+    write_journal(samples, ending, output_start, header_lines) catch e { panic("{e}") }
+  })
+}
+
+fn write_journal(samples: [Sample], ending: Ending?, output_start: Size, header_lines: Size) {
+  io.make_folders("job")
+  var writer = journal.begin("job/journal", Beginning {
+    input: "/here/in",
+    input_key: `{id},*`,
+    header_lines,
+    fingerprint: fingerprint.of(io.open("in")),
+    output: "/here/out",
+    output_key: `ok {id}`,
+    output_start,
+  })
+
+  for sample in samples { writer.add_sample(sample) }
+  if ending is some(known) { writer.end(known) }
+  writer.sync()
+}
+
+pub const two_samples = [
+  Sample { bytes_read: 111, output: 0, input: 11 },
+  Sample { bytes_read: 115, output: 5, input: 15 },
+]
+
+// The importer read c after the last sample, and died as it wrote b.
+pub fn leave_crash() {
+  ending = Ending { fate: :killed(9), total_read: 119, output_size: 9 }
+  leave_import(readings, "ok a\nok b", two_samples, ending)
+}
+
+pub const watch_command =
+  `watch --job job --input in --input-key {id},* --output out --output-key +{id}`
+
+// Watches "load", which has to take over a second, and leaves `output`. Returns the summary.
+pub fn watch_import_with(output: Str) -> Text? {
+  write_file("in", readings)
+  process = start_command("{watch_command} --header-lines 1 load")
+  wait(1s)
+  write_file("out", output)
+  expect process.wait_for_exit(1m) == 1
+  read_file("job/result/summary.txt")
+}
+
+// Watches "load", which has to take over a second, and leaves `output`. Keys have two parts.
+pub fn watch_readings(
+  input: Str,
+  output: Str,
+  output_key: Str,
+  rejected_key: Str,
+) -> CommandResult {
+  write_file("in", "meter,time,kwh\n" + input)
+  keys =
+    `--input-key {meter},{time},*` + " --output-key '{output_key}' --rejected-key '{rejected_key}'"
+  process = start_command("watch --job job --input in --header-lines 1 --output out {keys} load")
+  wait(1s)
+  write_file("out", output)
+  CommandResult {
+    exit_code: process.wait_for_exit(1m) else panic("it hung"),
+    stderr: process.stderr(),
+  }
+}
+
+pub fn settle_command(count: Int) -> Text {
+  "divide --job job --stored db --stored-key \{id} --stored-count {count}"
+}
+
+pub fn settle_readings(rows: Str, count: Int, flag: Str = "") -> CommandResult {
+  write_file("db", rows)
+  export = `--stored db --stored-key {time}|{meter}`
+  run_command("divide --job job --out settled {export} --stored-count {count} {flag}")
+}
+
+// Writes the input with a time of its own, as `cp -p` does.
+pub fn copy_input(contents: Str, time: FileTime = FileTime.from_nanos(7)) {
+  write_file("in", contents)
+  set_modified("in", time)
+}
+
+// If the size stays the same too, only the hash shows this.
+pub fn edit_input_in_secret(contents: Str) { copy_input(contents, modified("in")) }
+
+pub fn set_modified(path: Path, time: FileTime) {
+  main_host().run_function(() => file_details.set_times(path, time, time) catch e { panic("{e}") })
+}
+
+fn modified(path: Path) -> FileTime {
+  stat = main_host().run_function(() => io.stat(path) catch e { panic("{e}") })
+  stat?.modified else panic("the file is missing")
+}
+
+pub fn set_free_bytes(count: Int) { main_host().edit_disk(disk => disk.free_bytes = count) }
