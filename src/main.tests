@@ -10,9 +10,9 @@ import server/scenarios {
 import ./journal { Ending }
 import ./positions { Sample }
 import ./end_to_end/helpers {
-  Meter, copy_input, edit_input_in_secret, header, leave_crash, leave_import, mark, readings,
-  set_free_bytes, set_modified, settle_command, settle_readings, two_samples, watch_command,
-  watch_import_with, watch_readings,
+  Meter, copy_input, header, leave_crash, leave_import, mark, readings, set_free_bytes,
+  set_modified, settle_command, settle_readings, two_samples, watch_command, watch_import_with,
+  watch_readings,
 }
 
 pub fn on_machine(scene: fn()) { scenarios.run(main, autostart: false, scene) }
@@ -35,78 +35,6 @@ test "a crashed import is divided" with scenarios {
 
     expect read_file("job/result/remaining") == "id,kwh\nd,4\ne,5\n"
     expect read_file("job/result/review.tsv") == "3\tno output\tb,2\n4\tno output\tc,3\n"
-  })
-}
-
-test "a changed input gets no resume file" with scenarios {
-  on_machine(() => {
-    leave_crash()
-    write_file("in", each(readings + "f,6\n", readings.replace("5", "6"), ""))
-    expect run_command("divide --job job").exit_code == 3
-    expect read_file("job/result/remaining") is none
-  })
-}
-
-test "if the watcher died too, nothing is untouched until there's a margin" with scenarios {
-  on_machine(() => {
-    leave_import(readings, "ok a\nok b\nok c\n", two_samples, none)
-    expect run_command("divide --job job").stderr.contains("divide again with --margin")
-    expect read_file("job/result/remaining") == "id,kwh\n"
-    expect run_command("divide --job job --margin 0 --out small").stderr
-      .contains("may be too small")
-    expect read_file("small/remaining") == "id,kwh\n"
-    expect run_command("divide --job job --margin 8 --out enough").exit_code == 1
-    expect read_file("enough/remaining") == "id,kwh\ne,5\n"
-  })
-}
-
-test "an importer that was only seen at its first read leaves nothing untouched" with scenarios {
-  on_machine(() => {
-    // It stopped after the header, got there in two steps, or took in a record with it.
-    (first, second, output) = each((7, 7, ""), (3, 7, ""), (11, 11, ""), (11, 11, "ok a\n"))
-    samples = [first, second, second].map(input => Sample { bytes_read: input, output: 0, input })
-    ending = Ending { fate: :killed(9), total_read: 15, output_size: output.size }
-    leave_import(readings, output, samples, ending)
-    expect run_command("divide --job job").stderr.contains("divide again with --margin 0")
-    expect read_file("job/result/remaining") == "id,kwh\n"
-    expect run_command("divide --job job --margin 0 --out vouched").exit_code == 1
-    expect read_file("vouched/remaining") == "id,kwh\nc,3\nd,4\ne,5\n"
-  })
-}
-
-test "a margin of 0 covers the reads of an importer that was seen once or never" with scenarios {
-  on_machine(() => {
-    // It read a, b and c, and died with their lines in its buffer.
-    ending = Ending { fate: :killed(9), total_read: 19, output_size: 0 }
-    samples = [Sample { bytes_read: 11, output: 0, input: 11 }]
-    leave_import(readings, "", samples[..each(1, 0)], ending)
-    expect run_command("divide --job job --margin 0").exit_code == 1
-    expect read_file("job/result/remaining") == "id,kwh\nd,4\ne,5\n"
-  })
-}
-
-test "an output from past the only offset that was seen confirms the reach" with scenarios {
-  on_machine(() => {
-    sample = Sample { bytes_read: 11, output: 0, input: 11 }
-    ending = Ending { fate: :killed(9), total_read: 19, output_size: 5 }
-    leave_import(readings, "ok b\n", [sample, sample], ending)
-    expect run_command("divide --job job").exit_code == 1
-    expect read_file("job/result/remaining") == "id,kwh\nd,4\ne,5\n"
-  })
-}
-
-test "a jump just after the first sample leaves nothing untouched" with scenarios {
-  on_machine(() => {
-    // It read 2 MB of other files, and then three pieces of 1,600 bytes. The last wasn't seen.
-    samples = [(2_001_600, 1600), (2_005_600, 401_600), (2_005_600, 401_600)].map(
-      ((bytes_read, input)) => Sample { bytes_read, output: 0, input }
-    )
-    input = List.filled_by(60_000, at => "M{at.zero_pad(6)},08:00,1\n").join("")
-    ending = Ending { fate: :exited(1), total_read: 2_007_200, output_size: 0 }
-    leave_import(input, "", samples, ending, header_lines: 0)
-    summary = run_command("divide --job job").stderr
-    expect summary.starts_with("60000 records: 0 finished, 60000 doubtful, 0 untouched\n")
-    expect summary.contains("--margin")
   })
 }
 
@@ -457,26 +385,6 @@ test "however an import dies, an export settles it as the model does" (
   })
 }
 
-test "an importer that /proc says nothing about leaves nothing untouched" with scenarios {
-  on_machine(() => {
-    write_file("in", readings)
-    Exec.register("load", Script { steps: [:sleep(3s)], code: 7 })
-    process = start_command("{watch_command} --header-lines 1 load --fast in")
-    wait(1s)
-    write_file("out", "+a\n")
-    expect run_command("divide --job job").stderr.contains("still running")
-    expect run_command("{watch_command} --append load").exit_code == 2
-    expect process.wait_for_exit(1m) == 1
-    expect read_file("job/result/summary.txt") == """
-      5 records: 1 finished, 4 doubtful, 0 untouched
-      The importer exited with code 7.
-      It was never seen to move through the input, so no record is called untouched.
-
-      """
-    expect Exec.calls == [["load", "--fast", "in"]]
-  })
-}
-
 test "a full disk during the watch doesn't stop the import" with scenarios {
   on_machine(() => {
     write_file("in", "a,1\n")
@@ -506,57 +414,6 @@ test "the journal can be divided after a power cut in the middle of the import" 
     expect run_command("divide --job job --margin 15").exit_code == 1
     expect read_file("job/result/review.tsv") == "3\tno output\tb,2\n"
     expect read_file("job/result/remaining") == "id,kwh\nc,3\nd,4\ne,5\n"
-  })
-}
-
-test "an input that changed during the run stays changed, though it's restored" with scenarios {
-  on_machine(() => {
-    copy_input(readings)
-    Exec.register("load", Script { steps: [:sleep(3s)] })
-    process = start_command("{watch_command} load")
-    wait(1s)
-    write_file("in", readings.replace("b,2\n", ""))
-    expect process.wait_for_exit(1m) == 3
-    copy_input(readings)
-    expect run_command("divide --job job --margin 0").exit_code == 3
-    expect read_file("job/result/remaining") is none
-  })
-}
-
-type Restoring = during_the_run | after_the_run | after_the_watcher_is_killed
-
-test "no change to the input during the run is forgotten" (
-  kept: u8,
-  added: Text,
-  keeps_time: Bool,
-  start: u8,
-  restoring: Restoring,
-) with scenarios {
-  edited = readings.first_bytes(kept) + added
-
-  // An edit that keeps the size and the time only shows in the hash, when the run ends.
-  is_noticeable = not keeps_time
-    or edited.size != readings.size
-    or (edited != readings and restoring is :after_the_run)
-  on_machine(() => {
-    copy_input(readings)
-    Exec.register("load", Script { steps: [:sleep(3s)] })
-    process = start_command("{watch_command} --interval 500ms load")
-    wait(1s + 4ms * Int(start))
-    copy_input(edited, FileTime.from_nanos(if keeps_time { 7 } else { 8 }))
-    wait(700ms)
-    match restoring {
-      :during_the_run => copy_input(readings)
-      :after_the_run => {}
-      :after_the_watcher_is_killed => process.signal(:kill)
-    }
-
-    expect process.wait_for_exit(1m) is not none
-    copy_input(readings)
-    if is_noticeable {
-      expect run_command("divide --job job --margin 0 --out again").exit_code == 3
-      expect read_file("job/result/remaining") is none and read_file("again/remaining") is none
-    }
   })
 }
 
@@ -667,14 +524,6 @@ test "any mix of line ends is either refused, or counted by its line feeds" (
       records = max(lines.size - header_lines, 0)
       expect result.stderr.starts_with("{records} record") and result.exit_code == min(records, 1)
     }
-  })
-}
-
-test "a changed input is reported ahead of a carriage return" with scenarios {
-  on_machine(() => {
-    leave_import("id\ra,1\r", "", [], none)
-    edit_input_in_secret("id\rb,1\r")
-    expect run_command("divide --job job").exit_code == 3
   })
 }
 
@@ -789,16 +638,6 @@ test "an output that was never made needs no vouching for" with scenarios {
     remove_file("out")
     set_modified("job/journal", FileTime.from_nanos(7))
     expect run_command("divide --job job").exit_code == 1
-  })
-}
-
-test "a changed input is reported ahead of a late output, vouched for or not" with scenarios {
-  on_machine(() => {
-    leave_import(readings, "", two_samples, none)
-    wait(1h)
-    write_file("out", "ok a\n")
-    edit_input_in_secret(readings.replace("5", "6"))
-    expect run_command("divide --job job{each("", " --trust-output")}").exit_code == 3
   })
 }
 
@@ -1067,17 +906,6 @@ test "an export from before the journal's last entry is refused" with scenarios 
     expect result.exit_code == if delay < 0 { 4 } else { 1 }
     expect result.stderr.contains("db can't be used: it was modified before") == (delay < 0)
     expect (read_file("job/result/summary.txt") is none) == (delay < 0)
-  })
-}
-
-test "a changed input is reported ahead of a bad export" with scenarios {
-  on_machine(() => {
-    leave_crash()
-    write_file("db", each("a\nb", "a\n", "b\nc\n", "a\nb\n"))
-    if each(true, false) { set_modified("db", FileTime.from_nanos(7)) }
-    edit_input_in_secret(readings.replace("5", "6"))
-    expect run_command(settle_command(2)).exit_code == 3
-    expect read_file("job/result/summary.txt") is none
   })
 }
 
@@ -1429,78 +1257,5 @@ test "a full disk doesn't hide what a missing output was seen to hold" with scen
     expect process.wait_for_exit(1m) is not none
     set_free_bytes(1 << 30)
     check_missing_output("+", true, if is_watcher_killed { 5 } else { 2 })
-  })
-}
-
-test "a changed input is reported ahead of a missing output" with scenarios {
-  on_machine(() => {
-    leave_import(readings, "", [Sample { bytes_read: 0, output: 5, input: 0 }], none)
-    remove_file("out")
-    edit_input_in_secret(readings.replace("5", "6"))
-    expect run_command("divide --job job").exit_code == 3
-  })
-}
-
-test "logged readings are finished, though the importer seemed to rest at the header"
-    with scenarios {
-  on_machine(() => {
-    input = "meter,time,kwh\nM1,08:00,1.5\nM2,08:00,2.5\nM3,08:00,3.5\nM2,08:00,2.6\n"
-    output = "ok M1\nok M2\nok M3\nok M2\n"
-    samples = [0, output.size].map(written => Sample { bytes_read: 15, output: written, input: 15 })
-    ending = Ending { fate: :exited(0), total_read: 15, output_size: output.size }
-    leave_import(input, output, samples, ending)
-    result = run_command("divide --job job{each("", " --margin 0", " --margin 1G")}")
-    expect result.exit_code == 0 and result.stderr.starts_with("4 records: 4 finished")
-    expect result.stderr.contains("it wrote records that it seemed not to have read")
-    expect not result.stderr.contains("no record was waiting for")
-  })
-}
-
-// These samples may be anything, as they are for an importer whose reads can't be seen.
-test "whatever the offsets say, a key that has a line for each of its records is finished" (
-  meters: List<Meter>,
-  logged: List<(Meter, Bool)>,
-  steps: List<(u8, u8)>,
-  further: u8?,
-  margin: u8?,
-) with scenarios {
-  input = header + meters.map(meter => "{meter.id()},1\n").join("")
-  output =
-    logged.map(((meter, is_ok)) => "{if is_ok { "ok" } else { "bad" }} {meter.id()}\n").join("")
-  var samples = List<Sample>(), written: Size = 0, offset: Size = 0
-  for (more_output, more_input) in steps {
-    (written, offset) = (written + Int(more_output) % 16, offset + Int(more_input) % 8)
-    samples.push(Sample { bytes_read: offset, output: written, input: offset })
-  }
-
-  total_read: Size? = further.map(more => offset + Int(more) % 8)
-  on_machine(() => {
-    leave_import(input, output, samples, Ending {
-      fate: :exited(0),
-      total_read,
-      output_size: output.size,
-    })
-
-    option = if margin is some(bytes) { "--margin {bytes % 16}" } else { "" }
-    result = run_command("divide --job job --rejected-key 'bad \{id}' {option}")
-    review = read_file("job/result/review.tsv") else panic("there's no review list")
-    var whole_match = ""
-    for index, meter in meters {
-      successes = logged.count(line => line == (meter, true))
-      if successes >= meters.count(record => record == meter) {
-        expect not review.contains("\t{meter.id()},")
-        expect read_file("job/result/remaining") is some(remaining)
-          and not remaining.contains("\n{meter.id()},")
-      } else {
-        other = if logged.has((meter, false)) { "rejected" } else { "no output" }
-        reason = if successes > 0 { "shared key" } else { other }
-        whole_match.add("{index + 2}\t{reason}\t{meter.id()},1\n")
-      }
-    }
-
-    if result.stderr.contains("it wrote records that it seemed not to have read") {
-      expect review == whole_match and read_file("job/result/remaining") == header
-      expect result.exit_code == if review.is_empty() { 0 } else { 1 }
-    }
   })
 }

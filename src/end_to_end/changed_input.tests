@@ -1,0 +1,108 @@
+// An input that has changed since the journal began.
+import exec { Script }
+import system { FileTime }
+import server/scenarios { read_file, remove_file, run_command, start_command, wait, write_file }
+import ../main { on_machine }
+import ../positions { Sample }
+import ./helpers {
+  copy_input, edit_input_in_secret, leave_crash, leave_import, readings, set_modified,
+  settle_command, two_samples, watch_command,
+}
+
+test "a changed input gets no resume file" with scenarios {
+  on_machine(() => {
+    leave_crash()
+    write_file("in", each(readings + "f,6\n", readings.replace("5", "6"), ""))
+    expect run_command("divide --job job").exit_code == 3
+    expect read_file("job/result/remaining") is none
+  })
+}
+
+test "an input that changed during the run stays changed, though it's restored" with scenarios {
+  on_machine(() => {
+    copy_input(readings)
+    Exec.register("load", Script { steps: [:sleep(3s)] })
+    process = start_command("{watch_command} load")
+    wait(1s)
+    write_file("in", readings.replace("b,2\n", ""))
+    expect process.wait_for_exit(1m) == 3
+    copy_input(readings)
+    expect run_command("divide --job job --margin 0").exit_code == 3
+    expect read_file("job/result/remaining") is none
+  })
+}
+
+type Restoring = during_the_run | after_the_run | after_the_watcher_is_killed
+
+test "no change to the input during the run is forgotten" (
+  kept: u8,
+  added: Text,
+  keeps_time: Bool,
+  start: u8,
+  restoring: Restoring,
+) with scenarios {
+  edited = readings.first_bytes(kept) + added
+
+  // An edit that keeps the size and the time only shows in the hash, when the run ends.
+  is_noticeable = not keeps_time
+    or edited.size != readings.size
+    or (edited != readings and restoring is :after_the_run)
+  on_machine(() => {
+    copy_input(readings)
+    Exec.register("load", Script { steps: [:sleep(3s)] })
+    process = start_command("{watch_command} --interval 500ms load")
+    wait(1s + 4ms * Int(start))
+    copy_input(edited, FileTime.from_nanos(if keeps_time { 7 } else { 8 }))
+    wait(700ms)
+    match restoring {
+      :during_the_run => copy_input(readings)
+      :after_the_run => {}
+      :after_the_watcher_is_killed => process.signal(:kill)
+    }
+
+    expect process.wait_for_exit(1m) is not none
+    copy_input(readings)
+    if is_noticeable {
+      expect run_command("divide --job job --margin 0 --out again").exit_code == 3
+      expect read_file("job/result/remaining") is none and read_file("again/remaining") is none
+    }
+  })
+}
+
+test "a changed input is reported ahead of a carriage return" with scenarios {
+  on_machine(() => {
+    leave_import("id\ra,1\r", "", [], none)
+    edit_input_in_secret("id\rb,1\r")
+    expect run_command("divide --job job").exit_code == 3
+  })
+}
+
+test "a changed input is reported ahead of a missing output" with scenarios {
+  on_machine(() => {
+    leave_import(readings, "", [Sample { bytes_read: 0, output: 5, input: 0 }], none)
+    remove_file("out")
+    edit_input_in_secret(readings.replace("5", "6"))
+    expect run_command("divide --job job").exit_code == 3
+  })
+}
+
+test "a changed input is reported ahead of a late output, vouched for or not" with scenarios {
+  on_machine(() => {
+    leave_import(readings, "", two_samples, none)
+    wait(1h)
+    write_file("out", "ok a\n")
+    edit_input_in_secret(readings.replace("5", "6"))
+    expect run_command("divide --job job{each("", " --trust-output")}").exit_code == 3
+  })
+}
+
+test "a changed input is reported ahead of a bad export" with scenarios {
+  on_machine(() => {
+    leave_crash()
+    write_file("db", each("a\nb", "a\n", "b\nc\n", "a\nb\n"))
+    if each(true, false) { set_modified("db", FileTime.from_nanos(7)) }
+    edit_input_in_secret(readings.replace("5", "6"))
+    expect run_command(settle_command(2)).exit_code == 3
+    expect read_file("job/result/summary.txt") is none
+  })
+}
