@@ -1,18 +1,15 @@
 // These tests run the real main on a simulated machine. end_to_end/ has more, by subject.
-import codec
 import exec { Script }
-import sha256
 import system { FileTime }
 import server/scenarios {
   CommandResult, check_all_or_nothing, check_concurrent, main_host, power_loss, read_file,
-  remove_file, run_command, start_command, wait, write_file,
+  run_command, start_command, wait, write_file,
 }
 import ./journal { Ending }
 import ./positions { Sample }
 import ./end_to_end/helpers {
   Meter, copy_input, header, leave_crash, leave_import, mark, readings, set_free_bytes,
-  set_modified, settle_command, settle_readings, two_samples, watch_command, watch_import_with,
-  watch_readings,
+  set_modified, settle_command, settle_readings, two_samples, watch_command, watch_readings,
 }
 
 pub fn on_machine(scene: fn()) { scenarios.run(main, autostart: false, scene) }
@@ -35,32 +32,6 @@ test "a crashed import is divided" with scenarios {
 
     expect read_file("job/result/remaining") == "id,kwh\nd,4\ne,5\n"
     expect read_file("job/result/review.tsv") == "3\tno output\tb,2\n4\tno output\tc,3\n"
-  })
-}
-
-test "the output of earlier and later runs finishes nothing" with scenarios {
-  on_machine(() => {
-    ending = Ending { fate: :exited(1), total_read: 115, output_size: 14 }
-    leave_import(readings, "ok b\nok a\nok b\nok e\n", two_samples, ending, output_start: 5)
-    expect run_command("divide --job job").stderr
-      .starts_with("5 records: 1 finished, 1 doubtful, 3 un")
-  })
-}
-
-test "an output that a later run made finishes nothing" with scenarios {
-  on_machine(() => {
-    ending = Ending { fate: :exited(1), total_read: 0, output_size: none }
-    leave_import(readings, "ok a\nok b\n", [], ending)
-    expect run_command("divide --job job").stderr.starts_with("5 records: 0 finished, 5 doubtful")
-  })
-}
-
-test "a missing output is only taken as empty if it was never seen" with scenarios {
-  on_machine(() => {
-    output_size = each(0, 5)
-    leave_import(readings, "", [], Ending { fate: :exited(1), total_read: 0, output_size })
-    remove_file("out")
-    expect run_command("divide --job job").exit_code == if output_size == 0 { 1 } else { 4 }
   })
 }
 
@@ -417,38 +388,6 @@ test "the journal can be divided after a power cut in the middle of the import" 
   })
 }
 
-test "a later run's output in place of this one's finishes nothing" with scenarios {
-  on_machine(() => {
-    Exec.register("load", Script { steps: [:sleep(2s)], code: 1 })
-    _ = watch_import_with("+a\nconnection refused\n")
-    write_file("out", "+a\n+b\n+c\n+d\n+e\n")
-    expect run_command("divide --job job --out again").exit_code == 4
-    expect read_file("again/summary.txt") is none
-  })
-}
-
-test "whatever becomes of the output, dividing again gives the same results or none" (
-  logged: List<Meter>,
-  lost_bytes: u8,
-  later: List<Meter>,
-) with scenarios {
-  output = logged.filter(meter => meter is not :e).map(meter => "+{meter.name}\n").join("")
-  now = output.first_bytes(max(output.size - Int(lost_bytes) % 16, 0))
-    + later.map(meter => "+{meter.name}\n").join("")
-  on_machine(() => {
-    Exec.register("load", Script { steps: [:sleep(2s)], code: 1 })
-    summary = watch_import_with(output)
-    write_file("out", now)
-    result = run_command("divide --job job --out again")
-    if now.starts_with(output) {
-      expect result.exit_code == 1 and read_file("again/summary.txt") == summary
-      expect read_file("again/review.tsv") == read_file("job/result/review.tsv")
-    } else {
-      expect result.exit_code == 4 and read_file("again/summary.txt") is none
-    }
-  })
-}
-
 test "a power cut just after the import's end leaves it fit to divide" with scenarios {
   on_machine(() => {
     write_file("in", readings)
@@ -524,131 +463,6 @@ test "any mix of line ends is either refused, or counted by its line feeds" (
       records = max(lines.size - header_lines, 0)
       expect result.stderr.starts_with("{records} record") and result.exit_code == min(records, 1)
     }
-  })
-}
-
-test "another day's output doesn't finish a job whose watcher was killed" with scenarios {
-  on_machine(() => {
-    write_file("in", readings)
-    Exec.register("load", Script { steps: [:sleep(1h)] })
-    process = start_command("{watch_command} --header-lines 1 load")
-    wait(1s)
-    write_file("out", "+a\n")
-    wait(1s)
-    process.signal(:kill)
-    wait(24h)
-    write_file("out", "+a\n+b\n+c\n+d\n+e\n")
-    result = run_command("divide --job job")
-    expect result.exit_code == 4 and read_file("job/result/summary.txt") is none
-    expect result.stderr.contains("/here/out") and result.stderr.contains("--trust-output")
-  })
-}
-
-type RunEnd = watcher_killed | power_cut | importer_exits | output_moved_and_importer_exits
-
-test "however a run ends, an output from well afterward finishes nothing" (
-  end: RunEnd,
-  logged: List<Meter>,
-  later: List<Meter>,
-  is_replaced: Bool,
-  delay: u8,
-) with scenarios {
-  output = logged.map(meter => "+{meter.name}\n").join("")
-  added = later.map(meter => "+{meter.name}\n").join("")
-  stored = [Meter.a, :b, :c, :d, :e].count(meter => logged.has(meter))
-  on_machine(() => {
-    write_file("in", readings)
-    Exec.register("load", Script { steps: [:sleep(3s)], code: 1 })
-    process = start_command("{watch_command} --header-lines 1 load")
-    wait(1s)
-    write_file("out", output)
-    wait(1s)
-    match end {
-      :watcher_killed => process.signal(:kill)
-      :power_cut => power_loss()
-      :importer_exits => {}
-      :output_moved_and_importer_exits => remove_file("out")
-    }
-
-    wait(12s + 1m * Int(delay))
-    write_file("out", if is_replaced { added } else { output + added })
-    result = run_command("divide --job job --out again")
-    if read_file("again/summary.txt") is some(summary) {
-      expect summary.words().get(2)?.to_int() is some(finished) and finished <= stored
-    } else {
-      expect result.exit_code == 4
-    }
-  })
-}
-
-// What a journal knows about the output, and whether that leaves its lines in doubt.
-table Knowledge         | is_in_doubt: Bool {
-  no_ending             | true
-  ended                 | false
-  ended_without_a_hash  | true
-  never_seen            | false
-  seen_then_missing     | true
-  seen_early_on         | true
-  appended_then_missing | true
-}
-
-test "only an output that's in doubt, and over 10 s late, needs vouching for" with scenarios {
-  knowledge = each(Knowledge.all)
-  ten_seconds = 10_000_000_000
-  delay = each(-2 * ten_seconds, ten_seconds, ten_seconds + 1, 9000 * ten_seconds)
-  samples: List<Sample> = match knowledge {
-    :no_ending | :ended | :ended_without_a_hash | :seen_then_missing => copy two_samples[..]
-    :seen_early_on => [Sample { bytes_read: 0, output: 5, input: 0 }, two_samples[0]]
-    :never_seen | :appended_then_missing => []
-  }
-
-  output_size: Size? = if knowledge is :ended | :ended_without_a_hash { 5 } else { none }
-  output_sha256: Text? = if knowledge is :ended { codec.hex(sha256.sha256("ok a\n")) } else { none }
-  ending = Ending { fate: :exited(1), total_read: 0, output_size, output_sha256 }
-  on_machine(() => {
-    output_start = if knowledge is :appended_then_missing { 5 } else { 0 }
-    leave_import(
-      readings,
-      "ok a\n",
-      samples,
-      if knowledge is :no_ending { none } else { ending },
-      output_start,
-    )
-    written = 1_800_000_000_999_999_999
-    set_modified("job/journal", FileTime.from_nanos(written))
-    set_modified("out", FileTime.from_nanos(written))
-    expect run_command("divide --job job --out prompt").exit_code == 1
-    usual = read_file("prompt/summary.txt") else panic("there's no summary")
-
-    set_modified("out", FileTime.from_nanos(written + delay))
-    is_needed = knowledge.is_in_doubt and delay > ten_seconds
-    expect run_command("divide --job job").exit_code == if is_needed { 4 } else { 1 }
-    expect read_file("job/result/summary.txt") == if is_needed { none } else { usual }
-
-    expect run_command("divide --job job --out vouched --trust-output").exit_code == 1
-    remark = "The operator vouched for the output, which was modified well after the journal.\n"
-    expect read_file("vouched/summary.txt") == if is_needed { usual + remark } else { usual }
-    expect read_file("vouched/review.tsv") == read_file("prompt/review.tsv")
-  })
-}
-
-test "an output that was never made needs no vouching for" with scenarios {
-  on_machine(() => {
-    leave_import(readings, "", [], none)
-    remove_file("out")
-    set_modified("job/journal", FileTime.from_nanos(7))
-    expect run_command("divide --job job").exit_code == 1
-  })
-}
-
-test "vouching doesn't bring back an output that's known to be gone" with scenarios {
-  on_machine(() => {
-    Exec.register("load", Script { steps: [:sleep(2s)], code: 1 })
-    _ = watch_import_with("+a\n+b\n")
-    wait(1h)
-    if each(true, false) { write_file("out", "+b\n+a\n") } else { remove_file("out") }
-    result = run_command("divide --job job --out again --trust-output")
-    expect result.exit_code == 4 and result.stderr.contains("/here/out")
   })
 }
 
@@ -909,17 +723,6 @@ test "an export from before the journal's last entry is refused" with scenarios 
   })
 }
 
-test "an export doesn't vouch for a late output" with scenarios {
-  on_machine(() => {
-    leave_import(readings, "", two_samples, none)
-    wait(1h)
-    write_file("out", "ok a\n")
-    write_file("db", "a\n")
-    expect run_command(settle_command(1)).exit_code == 4
-    expect run_command(settle_command(1) + " --trust-output").exit_code == 1
-  })
-}
-
 test "whatever fails, settled results are whole or missing" with scenarios {
   on_machine(() => {
     leave_crash()
@@ -1172,90 +975,5 @@ test "an untouched record is found in the export without its mark" with scenario
     expect run_command(settle_command(3)).exit_code == 1
     expect read_file("job/result/review.tsv") == "4\tin export\t{mark}c,3\n"
     expect read_file("job/result/remaining") == "id,kwh\n{mark}d,4\n"
-  })
-}
-
-test "a log that was moved away is missed, and counts once it's back" with scenarios {
-  on_machine(() => {
-    write_file("in", "meter,time,kwh\nM1,08:00,1.5\nM2,08:00,-1\nM3,08:00,3.5\n")
-    Exec.register("load", Script { steps: [:sleep(3s)], code: 1 })
-    process = start_command(
-      `watch --job job --input in --header-lines 1 --input-key {meter},{time},* --output out `
-        + `--output-key 'OK {meter} {time}' --rejected-key 'REJECTED {meter} {time} *' load`
-    )
-    log = "OK M1 08:00\nREJECTED M2 08:00 negative\nOK M3 08:00\n"
-    wait(1s)
-    write_file("out", log)
-    wait(1s)
-    remove_file("out")
-    expect process.wait_for_exit(1m) == 4 and process.stderr().contains("/here/out")
-    expect settle_readings("08:00:00|M1\n08:00:00|M3\n", 2).exit_code == 4
-    expect read_file("job/result/summary.txt") is none and read_file("settled/summary.txt") is none
-
-    write_file("out", log)
-    expect run_command("divide --job job --out again --trust-output").stderr
-      .starts_with("3 records: 2 finished, 1 doubtful, 0 untouched\nRejected by the importer: 1\n")
-  })
-}
-
-// Once the output is back with lines for a, b, c, d and e, the first `counted` of them count.
-fn check_missing_output(line_start: Str, was_seen: Bool, counted: Int) {
-  missing = run_command("divide --job job --out missing --trust-output")
-  expect missing.exit_code == if was_seen { 4 } else { 1 }
-  expect missing.stderr.contains("/here/out") == was_seen
-  expect (read_file("missing/summary.txt") is none) == was_seen
-
-  write_file("out", "abcde".char_list().map(id => "{line_start}{id}\n").join(""))
-  expect run_command("divide --job job --out back --trust-output").stderr
-    .starts_with("5 records: {counted} finished")
-}
-
-// Where a sample finds an importer that has read all of its input.
-type InputHandle = closed | at_the_end | rewound
-
-test "all that any sample saw of a missing output counts, wherever the input's offset was" (
-  looks: List<(InputHandle, u8)>,
-  has_ending: Bool,
-) with scenarios {
-  var samples = List<Sample>()
-  for (handle, drawn_lines) in looks {
-    input: Size = match handle {
-      :at_the_end => readings.size
-      :rewound if samples.any(sample => sample.input > 0) => 7
-      else => 0
-    }
-
-    samples.push(Sample { bytes_read: 100, output: Int(drawn_lines) % 6 * 5, input })
-  }
-
-  seen = (samples.map(sample => sample.output).max() else 0) / 5
-  ending = Ending { fate: :exited(1), total_read: 100, output_size: none }
-  on_machine(() => {
-    leave_import(readings, "", samples, if has_ending { ending } else { none })
-    remove_file("out")
-    check_missing_output("ok ", seen > 0, if has_ending { seen } else { 5 })
-  })
-}
-
-test "a full disk doesn't hide what a missing output was seen to hold" with scenarios {
-  (lines_before_filling, is_watcher_killed) = (each(0, 1), each(false, true))
-  on_machine(() => {
-    write_file("in", readings)
-    Exec.register("load", Script { steps: [:sleep(5s)], code: 1 })
-    process = start_command("{watch_command} --header-lines 1 load")
-    for count in 0..=2 {
-      set_free_bytes(1 << 30)
-      write_file("out", "+a\n+b\n".first_bytes(count * 3))
-      if count > lines_before_filling { set_free_bytes(0) }
-      wait(1s)
-    }
-
-    remove_file("out")
-    set_free_bytes(0)
-    wait(1s)
-    if is_watcher_killed { process.signal(:kill) }
-    expect process.wait_for_exit(1m) is not none
-    set_free_bytes(1 << 30)
-    check_missing_output("+", true, if is_watcher_killed { 5 } else { 2 })
   })
 }

@@ -1,0 +1,101 @@
+// An output that was never made, or was moved away.
+import exec { Script }
+import server/scenarios { read_file, remove_file, run_command, start_command, wait, write_file }
+import ../journal { Ending }
+import ../main { on_machine }
+import ../positions { Sample }
+import ./helpers { leave_import, readings, set_free_bytes, settle_readings, watch_command }
+
+// Once the output is back with lines for a, b, c, d and e, the first `counted` of them count.
+fn check_missing_output(line_start: Str, was_seen: Bool, counted: Int) {
+  missing = run_command("divide --job job --out missing --trust-output")
+  expect missing.exit_code == if was_seen { 4 } else { 1 }
+  expect missing.stderr.contains("/here/out") == was_seen
+  expect (read_file("missing/summary.txt") is none) == was_seen
+
+  write_file("out", "abcde".char_list().map(id => "{line_start}{id}\n").join(""))
+  expect run_command("divide --job job --out back --trust-output").stderr
+    .starts_with("5 records: {counted} finished")
+}
+
+test "a missing output is only taken as empty if it was never seen" with scenarios {
+  on_machine(() => {
+    output_size = each(0, 5)
+    leave_import(readings, "", [], Ending { fate: :exited(1), total_read: 0, output_size })
+    remove_file("out")
+    expect run_command("divide --job job").exit_code == if output_size == 0 { 1 } else { 4 }
+  })
+}
+
+test "a log that was moved away is missed, and counts once it's back" with scenarios {
+  on_machine(() => {
+    write_file("in", "meter,time,kwh\nM1,08:00,1.5\nM2,08:00,-1\nM3,08:00,3.5\n")
+    Exec.register("load", Script { steps: [:sleep(3s)], code: 1 })
+    process = start_command(
+      `watch --job job --input in --header-lines 1 --input-key {meter},{time},* --output out `
+        + `--output-key 'OK {meter} {time}' --rejected-key 'REJECTED {meter} {time} *' load`
+    )
+    log = "OK M1 08:00\nREJECTED M2 08:00 negative\nOK M3 08:00\n"
+    wait(1s)
+    write_file("out", log)
+    wait(1s)
+    remove_file("out")
+    expect process.wait_for_exit(1m) == 4 and process.stderr().contains("/here/out")
+    expect settle_readings("08:00:00|M1\n08:00:00|M3\n", 2).exit_code == 4
+    expect read_file("job/result/summary.txt") is none and read_file("settled/summary.txt") is none
+
+    write_file("out", log)
+    expect run_command("divide --job job --out again --trust-output").stderr
+      .starts_with("3 records: 2 finished, 1 doubtful, 0 untouched\nRejected by the importer: 1\n")
+  })
+}
+
+// Where a sample finds an importer that has read all of its input.
+type InputHandle = closed | at_the_end | rewound
+
+test "all that any sample saw of a missing output counts, wherever the input's offset was" (
+  looks: List<(InputHandle, u8)>,
+  has_ending: Bool,
+) with scenarios {
+  var samples = List<Sample>()
+  for (handle, drawn_lines) in looks {
+    input: Size = match handle {
+      :at_the_end => readings.size
+      :rewound if samples.any(sample => sample.input > 0) => 7
+      else => 0
+    }
+
+    samples.push(Sample { bytes_read: 100, output: Int(drawn_lines) % 6 * 5, input })
+  }
+
+  seen = (samples.map(sample => sample.output).max() else 0) / 5
+  ending = Ending { fate: :exited(1), total_read: 100, output_size: none }
+  on_machine(() => {
+    leave_import(readings, "", samples, if has_ending { ending } else { none })
+    remove_file("out")
+    check_missing_output("ok ", seen > 0, if has_ending { seen } else { 5 })
+  })
+}
+
+test "a full disk doesn't hide what a missing output was seen to hold" with scenarios {
+  (lines_before_filling, is_watcher_killed) = (each(0, 1), each(false, true))
+  on_machine(() => {
+    write_file("in", readings)
+    Exec.register("load", Script { steps: [:sleep(5s)], code: 1 })
+    process = start_command("{watch_command} --header-lines 1 load")
+    for count in 0..=2 {
+      set_free_bytes(1 << 30)
+      write_file("out", "+a\n+b\n".first_bytes(count * 3))
+      if count > lines_before_filling { set_free_bytes(0) }
+      wait(1s)
+    }
+
+    remove_file("out")
+    set_free_bytes(0)
+    wait(1s)
+    if is_watcher_killed { process.signal(:kill) }
+    expect process.wait_for_exit(1m) is not none
+    set_free_bytes(1 << 30)
+    check_missing_output("+", true, if is_watcher_killed { 5 } else { 2 })
+  })
+}
