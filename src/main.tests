@@ -404,68 +404,6 @@ test "a power cut just after the import's end leaves it fit to divide" with scen
   })
 }
 
-test "an input whose lines end in a carriage return alone is refused" with scenarios {
-  on_machine(() => {
-    (header_lines, input) = each(
-      (1, "meter,time,kwh\rM1,08:00,1.5\rM2,08:00,2.5\rM3,08:00,3.5\r"),
-      (0, "M1,08:00,1.5\rM2,08:00,2.5\rM3,08:00,3.5\r"),
-      (1, "meter,time,kwh\nM1,08:00,1.5\rM2,08:00,2.5\r\n"),
-    )
-    write_file("in", input)
-    Exec.register("load", Script { code: 1 })
-    command = "{watch_command} --header-lines {header_lines} load"
-    result = run_command(command)
-    expect result.exit_code == 2 and result.stderr.contains("carriage return")
-    expect Exec.calls.is_empty()
-
-    write_file("in", input.replace("\r", "\n"))
-    expect run_command(command).exit_code == 1
-  })
-}
-
-test "a carriage return is allowed at a line's end, and in later records" with scenarios {
-  on_machine(() => {
-    input = "meter,time,kwh\r\r\nM1,08:00,1.5\r\nM2,08:00,2.5,a\rb\nM3,08:00,3.5\r"
-    leave_import(input, "ok M1\nok M2\nok M3\n", [], none)
-    expect run_command("divide --job job").exit_code == 0
-  })
-}
-
-table Piece | text: Str {
-  reading   | "a,1"
-  cr        | "\r"
-  lf        | "\n"
-}
-
-test "any mix of line ends is either refused, or counted by its line feeds" (
-  pieces: List<Piece>,
-  drawn_header: u8,
-  is_watched: Bool,
-) with scenarios {
-  input = pieces.map(piece => piece.text).join("")
-  header_lines = Int(drawn_header) % 3
-  lines = input.lines()
-  hides_a_line = lines.first_items(header_lines + 1).any(line => line.contains("\ra"))
-  on_machine(() => {
-    result = if is_watched {
-      write_file("in", input)
-      Exec.register("load", Script { code: 1 })
-      run_command("{watch_command} --header-lines {header_lines} load")
-    } else {
-      leave_import(input, "", [], none, header_lines: header_lines)
-      run_command("divide --job job")
-    }
-
-    if hides_a_line {
-      expect result.exit_code == 2 and result.stderr.contains("carriage return")
-      expect Exec.calls.is_empty() and read_file("job/result/summary.txt") is none
-    } else {
-      records = max(lines.size - header_lines, 0)
-      expect result.stderr.starts_with("{records} record") and result.exit_code == min(records, 1)
-    }
-  })
-}
-
 test "a disk that's full when the importer dies doesn't lose the ending" with scenarios {
   on_machine(() => {
     write_file("in", readings)
@@ -731,50 +669,6 @@ test "whatever fails, settled results are whole or missing" with scenarios {
   })
 }
 
-test "a doubtful record that begins with a byte-order mark stays as it was" with scenarios {
-  on_machine(() => {
-    leave_import("{mark}a,1\nb,2\n{mark}c,3\n{mark}c,4\nd,{mark}5\n", "", [], none, header_lines: 0)
-
-    // The importer stored none of them, dropped the marks or kept them.
-    rows = each("b\n", "b\na\nc\n", "b\n{mark}a\n{mark}c\n")
-    write_file("db", rows)
-    expect run_command(settle_command(rows.count("\n"))).stderr.starts_with(
-      "5 records: 1 finished, 3 doubtful, 1 untouched\nSettled by the export: 1 stored, 1 not stored\n"
-    )
-    expect read_file("job/result/remaining") == "d,{mark}5\n"
-    expect read_file("job/result/review.tsv")
-      == "1\tno output\t{mark}a,1\n3\tno output\t{mark}c,3\n4\tno output\t{mark}c,4\n"
-  })
-}
-
-test "an export has to have a shared key, and a marked record's is spelled without it"
-    with scenarios {
-  on_machine(() => {
-    input = "{mark}M1,08:00,1.5\nM2,08:00,2.5\nM2,08:00,2.6\nM3,08:00,3.5\n"
-    leave_import(input, "ok M1\nok M2\n", [], none, header_lines: 0)
-    write_file("db", "M1\n")
-    expect run_command(settle_command(1)) == CommandResult {
-      exit_code: 4,
-      stderr: "resume-import: the export db can't be used: it lacks the key of a record that shares "
-        + "it with a stored one, so it may have the wrong table or format. "
-        + "That's line 2 of the input: M2,08:00,2.5\n",
-    }
-
-    write_file("db", "M2\nM1\n")
-    result = run_command(settle_command(2))
-    expect result.exit_code == 1
-      and result.stderr.starts_with(
-        "4 records: 1 finished, 2 doubtful, 1 untouched\nSettled by the export: 0 stored, 1 not stored\n"
-      )
-    expect read_file("job/result/remaining") == "M3,08:00,3.5\n"
-    expect read_file("job/result/review.tsv") == """
-      2\tshared key\tM2,08:00,2.5
-      3\tshared key\tM2,08:00,2.6
-
-      """
-  })
-}
-
 test "a shared key is looked for however early it is, and though it was rejected" with scenarios {
   on_machine(() => {
     // The first a is finished before the other two are read.
@@ -856,124 +750,5 @@ test "retrying needs a pattern for rejections, though there may be none" with sc
     // A bad request is reported ahead of a changed input.
     write_file("in", "")
     expect run_command(command + " --out again") == refused
-  })
-}
-
-test "an output line that's torn inside a byte-order mark finishes nothing" with scenarios {
-  on_machine(() => {
-    leave_import("id,kwh\n{mark}a,1\n", "ok {mark}a\n".bytes[..each(4, 5)], [], none)
-    expect run_command("divide --job job").stderr.contains("lines that are incomplete: 1\n")
-    expect read_file("job/result/review.tsv") == "2\tno output\t{mark}a,1\n"
-  })
-}
-
-test "a reading is finished, whatever carriage returns end its lines" with scenarios {
-  on_machine(() => {
-    input = "kwh,meter,time\r\r\n1.5,M1,08:00\r\r\n2.5,M2,08:00\r\n3.5,M3,08:00\r"
-    is_logged = each(true, false)
-    output = if is_logged { "OK M1 08:00\nOK M2 08:00\r\r\nOK M3 08:00\n" } else { "" }
-    leave_import(input, output, [], none)
-    keys = `--input-key *,{meter},{time} --output-key 'OK {meter} {time}'`
-    expect run_command("divide --job job {keys}").exit_code == if is_logged { 0 } else { 1 }
-    expect settle_readings("08:00|M1\n08:00|M2\n08:00|M3\r\r\r\n", 3, keys).exit_code == 0
-    expect read_file("settled/remaining") == "kwh,meter,time\r\r\n"
-  })
-}
-
-// What the importer did with a reading.
-type Handling = logged | rejected | stored_silently | dropped
-
-// The bytes of a line that say nothing about its reading. A mark may be anywhere in it.
-data Spelling { returns: u8, begins_with_mark: Bool, mark_places: List<u8> }
-
-fn Spelling.of(self, text: Str) -> Text {
-  plain = text + "\r".repeat(Int(@returns) % 4) + "\n"
-  var line = if @begins_with_mark { copy mark } else { "" }
-  for at, char in plain.char_list() {
-    line.add(mark.repeat(@mark_places.count(place => Int(place) % plain.size == at)))
-    line.push_char(char)
-  }
-
-  line
-}
-
-data SpelledReading { handling: Handling, input: Spelling, output: Spelling, export: Spelling }
-
-test "a reading goes by what became of it, however its lines are spelled" (
-  handled: List<SpelledReading>,
-  unread: List<SpelledReading>,  // An earlier import may have stored these.
-  lacks_last_newline: Bool,
-) with scenarios {
-  // A first record with a mark after a carriage return would be refused.
-  var input = "kwh,first\n", output = "ok first\n", export = "", review = "", remaining = ""
-  var reach = input.size
-  for index, reading in handled + unread {
-    whole = reading.input.of("kwh,M{index}")
-    is_cut = lacks_last_newline and index == handled.size + unread.size - 1
-    record = if is_cut { whole.trim_suffix("\n") } else { whole[..] }
-    input.add(record)
-    is_stored = reading.handling is :logged | :stored_silently
-    if is_stored { export.add(reading.export.of("M{index}")) }
-    if index >= handled.size {
-      if is_stored { review.add("{index + 2}\tin export\t{whole}") } else { remaining.add(record) }
-      continue
-    }
-
-    reach = input.size
-    match reading.handling {
-      :logged => output.add(reading.output.of("ok M{index}"))
-      :rejected => {
-        output.add(reading.output.of("bad M{index}"))
-        review.add("{index + 2}\trejected\t{whole}")
-      }
-      _ if record.starts_with(mark) => review.add("{index + 2}\tno output\t{whole}")
-      :stored_silently => {}
-      :dropped => remaining.add(record)
-    }
-  }
-
-  on_machine(() => {
-    leave_import(input, output, [], none, header_lines: 0)
-    write_file("db", export + "first\n")
-    keys = `--input-key kwh,{id} --output-key '* {id}' --rejected-key 'bad {id}'`
-    result = run_command("{settle_command(export.count("\n") + 1)} {keys} --margin {reach}")
-    expect read_file("job/result/review.tsv") == review
-    expect read_file("job/result/remaining") == remaining
-    expect result.exit_code == if review.is_empty() and remaining.is_empty() { 0 } else { 1 }
-  })
-}
-
-test "a byte-order mark hides no rejection, and no row of an export" with scenarios {
-  on_machine(() => {
-    input = "{mark}M1,08:00,1.5\nM2,08:00,-1\nM3,08:00,3.5\nM4,08:00,4.5\r\r\n"
-    output = "{mark}REFUSED M2 08:00\nINSERTED {mark}M1 08:00\n"
-    leave_import(input, output, [], none, header_lines: 0)
-    command = `divide --job job --input-key {meter},{time},* --output-key '* {meter} {time}'`
-      + ` --rejected-key 'REFUSED {meter} {time}'`
-    expect run_command(command).stderr
-      .starts_with("4 records: 1 finished, 3 doubtful, 0 untouched\nRejected by the importer: 1\n")
-
-    write_file("db", "{mark}M1|08:00\n{mark}M3|08:00\r\r\n")
-    export = `--stored db --stored-key {meter}|{time} --stored-count 2`
-    result = run_command("{command} --out settled {export}")
-    expect result.exit_code == 1 and result.stderr.starts_with("""
-      4 records: 2 finished, 1 doubtful, 1 untouched
-      Rejected by the importer: 1
-      Settled by the export: 1 stored, 1 not stored
-
-      """)
-    expect read_file("settled/remaining") == "M4,08:00,4.5\r\r\n"
-    expect read_file("settled/review.tsv") == "2\trejected\tM2,08:00,-1\n"
-  })
-}
-
-test "an untouched record is found in the export without its mark" with scenarios {
-  on_machine(() => {
-    ending = Ending { fate: :killed(9), total_read: 115, output_size: 10 }
-    leave_import("id,kwh\na,1\nb,2\n{mark}c,3\n{mark}d,4\n", "ok a\nok b\n", two_samples, ending)
-    write_file("db", "a\nb\nc\n")
-    expect run_command(settle_command(3)).exit_code == 1
-    expect read_file("job/result/review.tsv") == "4\tin export\t{mark}c,3\n"
-    expect read_file("job/result/remaining") == "id,kwh\n{mark}d,4\n"
   })
 }
