@@ -1,0 +1,132 @@
+// Settling the review list by an export of the database.
+import exec { Script }
+import system { FileTime }
+import server/scenarios { CommandResult, read_file, run_command, write_file }
+import ../journal { Ending }
+import ../main { on_machine }
+import ../positions { Sample }
+import ./helpers {
+  leave_crash, leave_import, readings, set_modified, settle_command, settle_readings, two_samples,
+  watch_readings,
+}
+
+test "an export settles the review list, once it has passed its checks" with scenarios {
+  on_machine(() => {
+    Exec.register("load", Script { steps: [:sleep(2s)], code: 1 })
+    watched = watch_readings(
+      "M1,08:00,1.5\nM2,08:00,-1\nM3,08:00,3.5\nM4,08:00,4.5\nM5,08:00,5.5\nM5,08:00,5.6\n"
+        + "M6,08:00,6.5\nEND\n",
+      "OK M1 08:00\nREJECTED M2 08:00 negative\n",
+      `OK {meter} {time}`,
+      `REJECTED {meter} {time} *`,
+    )
+    expect watched.exit_code == 1 and watched.stderr.contains("Rejected")
+    expect settle_readings("08:00|M1\n08:00|M9\n08:00|M5\n", 4) == CommandResult {
+      exit_code: 4,
+      stderr: "resume-import: the export db can't be used: it has 3 lines, but --stored-count is 4\n",
+    }
+
+    seconds = settle_readings("08:00:00|M9\n08:00:00|M5\n08:00:00|M4\n08:00:00|M1\n", 4)
+    expect seconds.exit_code == 4 and seconds.stderr.ends_with("2 of the input: M1,08:00,1.5\n")
+    expect settle_readings("08:00|M9\n08:00|M5\n08:00|M4\n08:00|M1\n", 4).exit_code == 1
+    expect read_file("settled/remaining") == "meter,time,kwh\nM3,08:00,3.5\nM6,08:00,6.5\n"
+    expect read_file("settled/review.tsv") == """
+      3\trejected\tM2,08:00,-1
+      6\tshared key\tM5,08:00,5.5
+      7\tshared key\tM5,08:00,5.6
+      9\tno key\tEND
+
+      """
+    expect read_file("settled/summary.txt") == """
+      8 records: 2 finished, 4 doubtful, 2 untouched
+      Rejected by the importer: 1
+      Settled by the export: 1 stored, 2 not stored
+      The importer exited with code 1.
+      It was never seen to move through the input, so the export had to decide.
+
+      """
+  })
+}
+
+test "an export can finish every record" with scenarios {
+  on_machine(() => {
+    Exec.register("load", Script { steps: [:sleep(2s)], code: 1 })
+    input = "M1,08:00,1.5\nM1,08:00,1.6\nM2,08:00,2.5"
+    watched = watch_readings(input, "", `OK {meter} {time}`, `BAD {meter} {time}`)
+    expect watched.exit_code == 1 and watched.stderr.contains("Review")
+    result = settle_readings("08:00|M1\r\n08:00|M2\r\n08:00|M1\r\n", 3)
+    expect result.exit_code == 0 and not result.stderr.contains("Review")
+    expect result.stderr.contains("Settled by the export: 3 stored, 0 not stored\n")
+  })
+}
+
+test "an untouched record that's in the export isn't imported again" with scenarios {
+  on_machine(() => {
+    leave_crash()
+    write_file("db", "d\nc\na\n")
+    expect run_command(settle_command(3)) == CommandResult {
+      exit_code: 1,
+      stderr: """
+        5 records: 2 finished, 1 doubtful, 2 untouched
+        Settled by the export: 1 stored, 1 not stored
+        The importer was killed by signal 9.
+        It was seen at input offset 15 of 27, and it read no further than 19.
+        Output lines that are incomplete: 1
+        Resume with job/result/remaining
+        Review job/result/review.tsv
+
+        """,
+    }
+
+    expect read_file("job/result/remaining") == "id,kwh\nb,2\ne,5\n"
+    expect read_file("job/result/review.tsv") == "5\tin export\td,4\n"
+  })
+}
+
+test "settling needs no reach, and no remark denies what it found" with scenarios {
+  on_machine(() => {
+    // The reach is unknown, unconfirmed or contradicted.
+    (samples, total_read): (List<Sample>, Size?) = each(
+      (copy two_samples[..], none),
+      ([two_samples[0], two_samples[0]], 111),
+      (copy two_samples[..], 115),
+    )
+    output = if total_read == 115 { "ok d\n" } else { "" }
+    ending = total_read.map(_ => Ending { fate: :killed(9), total_read, output_size: output.size })
+    leave_import(readings, output, samples, ending)
+    expect run_command("divide --job job --out usual").stderr.contains("is called untouched")
+    write_file("db", "d\n")
+    summary = run_command(settle_command(1)).stderr
+    expect summary.starts_with("5 records: 1 finished, 0 doubtful, 4 untouched\n")
+    expect summary.count("untouched") == 1 and not summary.contains("margin")
+  })
+}
+
+test "an export from before the journal's last entry is refused" with scenarios {
+  on_machine(() => {
+    leave_crash()
+    write_file("db", "a\n")
+    written = 1_900_000_000_000_000_000
+    delay = each(-1, 0, 1)
+    set_modified("job/journal", FileTime.from_nanos(written))
+    set_modified("db", FileTime.from_nanos(written + delay))
+    result = run_command(settle_command(1))
+    expect result.exit_code == if delay < 0 { 4 } else { 1 }
+    expect result.stderr.contains("db can't be used: it was modified before") == (delay < 0)
+    expect (read_file("job/result/summary.txt") is none) == (delay < 0)
+  })
+}
+
+test "a shared key is looked for however early it is, and though it was rejected" with scenarios {
+  on_machine(() => {
+    // The first a is finished before the other two are read.
+    later = List.filled_by(1001, at => "k{at}")
+    input = "id,kwh\na,1\na,2\na,3\n" + later.map(id => "{id},1\n").join("")
+    output = "ok a\nok a\n{each("", "-a\n")}" + later.map(id => "ok {id}\n").join("")
+    leave_import(input, output, [Sample { bytes_read: 11, output: 5, input: 11 }], none)
+    write_file("db", later.join("\n") + "\n")
+    result = run_command(settle_command(1001) + ` --rejected-key=-{id}`)
+    expect result.exit_code == 4 and result.stderr.ends_with("line 3 of the input: a,2\n")
+    expect read_file("job/result/summary.txt") is none
+  })
+}
