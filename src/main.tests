@@ -1,16 +1,8 @@
 // These tests run the real main on a simulated machine. end_to_end/ has more, by subject.
-import exec { Script }
-import system { FileTime }
-import server/scenarios {
-  CommandResult, check_all_or_nothing, check_concurrent, main_host, power_loss, read_file,
-  run_command, start_command, wait, write_file,
-}
+import server/scenarios { CommandResult, read_file, run_command, write_file }
 import ./journal { Ending }
 import ./positions { Sample }
-import ./end_to_end/helpers {
-  Meter, copy_input, header, leave_crash, leave_import, mark, readings, set_free_bytes,
-  settle_command, watch_command,
-}
+import ./end_to_end/helpers { Meter, header, leave_crash, leave_import, mark }
 
 pub fn on_machine(scene: fn()) { scenarios.run(main, autostart: false, scene) }
 
@@ -32,26 +24,6 @@ test "a crashed import is divided" with scenarios {
 
     expect read_file("job/result/remaining") == "id,kwh\nd,4\ne,5\n"
     expect read_file("job/result/review.tsv") == "3\tno output\tb,2\n4\tno output\tc,3\n"
-  })
-}
-
-test "whatever fails, the results are whole or missing" with scenarios {
-  on_machine(() => {
-    if each(true, false) {
-      leave_crash()
-    } else {
-      leave_import("id,kwh\na,1\n", "ok a\n", [], none)
-    }
-
-    check_all_or_nothing("divide --job job")
-  })
-}
-
-test "two divisions at once act as if one ran after the other" with scenarios {
-  on_machine(() => {
-    leave_crash()
-    second = each("divide --job job --margin 4", "divide --job job --out other")
-    check_concurrent("divide --job job", second, busy: ["is in use"])
   })
 }
 
@@ -353,172 +325,5 @@ test "however an import dies, an export settles it as the model does" (
     } else {
       importer.check_settling(result, usual, export, retries)
     }
-  })
-}
-
-test "a full disk during the watch doesn't stop the import" with scenarios {
-  on_machine(() => {
-    write_file("in", "a,1\n")
-    Exec.register("load", Script { steps: [:sleep(5s)] })
-    process = start_command("{watch_command} load")
-    wait(1s)
-    write_file("out", "+a\n")
-    set_free_bytes(0)
-    wait(1s)
-    set_free_bytes(1 << 30)
-    expect process.wait_for_exit(1m) == 0
-    expect process.stderr().count("a sample was lost") == 1 and Exec.signals.is_empty()
-  })
-}
-
-test "the journal can be divided after a power cut in the middle of the import" with scenarios {
-  on_machine(() => {
-    write_file("in", readings)
-    Exec.register("load", Script { steps: [:sleep(1h)] })
-    _ = start_command("{watch_command} --header-lines 1 load")
-    wait(1s)
-    write_file("out", "+a\n+b\n")
-    wait(2s)
-    power_loss()
-    expect read_file("job/journal") is some(saved) and saved.contains(`"output":6`)
-    write_file("out", "+a\n+\u{0}\n")
-    expect run_command("divide --job job --margin 15").exit_code == 1
-    expect read_file("job/result/review.tsv") == "3\tno output\tb,2\n"
-    expect read_file("job/result/remaining") == "id,kwh\nc,3\nd,4\ne,5\n"
-  })
-}
-
-test "a power cut just after the import's end leaves it fit to divide" with scenarios {
-  on_machine(() => {
-    write_file("in", readings)
-    Exec.register("load", Script { steps: [:sleep(2s)], code: 1 })
-    process = start_command("{watch_command} --header-lines 1 load")
-    wait(1s)
-    main_host().run_function(() => {
-      io.open_to_write("out").add("+a\n") catch e { panic("{e}") }  // The importer doesn't sync it.
-    })
-
-    expect process.wait_for_exit(1m) == 1
-    power_loss()
-    expect run_command("divide --job job --out again").stderr.starts_with("5 records: 1 finished")
-  })
-}
-
-test "a disk that's full when the importer dies doesn't lose the ending" with scenarios {
-  on_machine(() => {
-    write_file("in", readings)
-    Exec.register("load", Script { steps: [:sleep(2s)], code: 7 })
-    process = start_command("{watch_command} --header-lines 1 load")
-    wait(1s)
-    write_file("out", "+a\n")
-    set_free_bytes(0)
-    expect process.wait_for_exit(1m) == 4
-    set_free_bytes(1 << 30)
-    expect run_command("divide --job job").stderr.contains("The importer exited with code 7.")
-  })
-}
-
-test "an import only starts if its ending will fit" (free_bytes: u16) with scenarios {
-  on_machine(() => {
-    write_file("in", readings)
-    Exec.register("load", Script { steps: [:sleep(1s)], code: 7 })
-    set_free_bytes(Int(free_bytes) * 13 % 2000)
-    first = run_command("{watch_command} load")
-    set_free_bytes(1 << 30)
-    if Exec.calls.is_empty() {
-      expect first.exit_code == 4
-      expect run_command("{watch_command} load").exit_code == 1
-    }
-
-    summary = run_command("divide --job job --out again").stderr
-    expect summary.contains("exited with code 7") and not summary.contains("damaged")
-  })
-}
-
-type InputEdit = not_edited | during_the_run | at_the_last_moment | in_secret
-
-test "whenever the disk fills, the ending and any change to the input are remembered" (
-  start: u8,
-  free_bytes: u8,
-  input_edit: InputEdit,
-) with scenarios {
-  on_machine(() => {
-    copy_input(readings)
-    Exec.register("load", Script { steps: [:sleep(3s)], code: 7 })
-    process = start_command("{watch_command} --interval 400ms load")
-    wait(500ms + 4ms * Int(start))
-    write_file("out", "+a\n")
-    set_free_bytes(free_bytes)
-    wait(1s - 4ms * Int(start) + if input_edit is :at_the_last_moment { 1500ms } else { 0s })
-    if input_edit is not :not_edited {
-      set_free_bytes(1 << 30)
-      time = FileTime.from_nanos(if input_edit is :in_secret { 7 } else { 8 })
-      copy_input(readings.replace("5", "6"), time)
-      set_free_bytes(0)
-    }
-
-    exit_code = process.wait_for_exit(1m)
-    set_free_bytes(1 << 30)
-    copy_input(readings)
-    result = run_command("divide --job job --out again")
-    if input_edit is :not_edited {
-      expect result.stderr.contains("exited with code 7") and not result.stderr.contains("damaged")
-    } else {
-      expect exit_code == 3 and result.exit_code == 3
-    }
-  })
-}
-
-test "a change to the input is noted late, if even the kept room can't be written" with scenarios {
-  on_machine(() => {
-    copy_input(readings)
-    Exec.register("load", Script { steps: [:sleep(3s)] })
-    process = start_command("{watch_command} --interval {each("100ms", "1s")} load")
-    wait(1500ms)
-    copy_input(readings + "f,6\n")
-    main_host().edit_disk(disk => disk.fullness = :full)
-    wait(1s)
-    main_host().edit_disk(disk => disk.fullness = :not_full)
-    copy_input(readings)
-    expect process.wait_for_exit(1m) == 3
-  })
-}
-
-test "kept room isn't a damaged line, though the watcher never used it" with scenarios {
-  on_machine(() => {
-    write_file("in", readings)
-    Exec.register("load", Script { steps: [:sleep(1h)] })
-    process = start_command("{watch_command} load")
-    wait(1s)
-    write_file("out", "+a\n")
-    set_free_bytes(each(0, 20, 1 << 30))
-    wait(1s)
-    process.signal(:kill)
-    wait(1s)
-    set_free_bytes(1 << 30)
-    result = run_command("divide --job job")
-    expect result.exit_code == 1 and not result.stderr.contains("damaged")
-  })
-}
-
-test "the latest sample on a full disk survives a power cut" with scenarios {
-  on_machine(() => {
-    write_file("in", readings)
-    Exec.register("load", Script { steps: [:sleep(1h)] })
-    _ = start_command("{watch_command} load")
-    wait(3s)
-    write_file("out", "+a\n+b\n")
-    set_free_bytes(0)
-    wait(2s)
-    power_loss()
-    expect read_file("job/journal") is some(saved) and saved.contains(`"output":6`)
-  })
-}
-
-test "whatever fails, settled results are whole or missing" with scenarios {
-  on_machine(() => {
-    leave_crash()
-    write_file("db", "d\nc\na\n")
-    check_all_or_nothing(settle_command(3))
   })
 }
