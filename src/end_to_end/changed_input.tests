@@ -1,15 +1,16 @@
 // An input that has changed since the journal began.
-import exec { Script }
 import system { FileTime }
-import server/scenarios { read_file, remove_file, run_command, start_command, wait, write_file }
+import server/scenarios { read_file, remove_file, run_command, wait, write_file }
 import ../main { on_machine }
 import ../positions { Sample }
 import ./helpers {
   copy_input, edit_input_in_secret, leave_crash, leave_import, readings, set_modified,
-  settle_command, two_samples, watch_command,
+  settle_command, start_import, two_samples,
 }
 
-test "a changed input gets no resume file" with scenarios {
+with scenarios
+
+test "a changed input gets no resume file" {
   on_machine(() => {
     leave_crash()
     write_file("in", each(readings + "f,6\n", readings.replace("5", "6"), ""))
@@ -18,11 +19,10 @@ test "a changed input gets no resume file" with scenarios {
   })
 }
 
-test "an input that changed during the run stays changed, though it's restored" with scenarios {
+test "an input that changed during the run stays changed, though it's restored" {
   on_machine(() => {
     copy_input(readings)
-    Exec.register("load", Script { steps: [:sleep(3s)] })
-    process = start_command("{watch_command} load")
+    process = start_import(3s)
     wait(1s)
     write_file("in", readings.replace("b,2\n", ""))
     expect process.wait_for_exit(1m) == 3
@@ -40,7 +40,7 @@ test "no change to the input during the run is forgotten" (
   keeps_time: Bool,
   start: u8,
   restoring: Restoring,
-) with scenarios {
+) {
   edited = readings.first_bytes(kept) + added
 
   // An edit that keeps the size and the time only shows in the hash, when the run ends.
@@ -49,8 +49,7 @@ test "no change to the input during the run is forgotten" (
     or (edited != readings and restoring is :after_the_run)
   on_machine(() => {
     copy_input(readings)
-    Exec.register("load", Script { steps: [:sleep(3s)] })
-    process = start_command("{watch_command} --interval 500ms load")
+    process = start_import(3s, options: "--interval 500ms")
     wait(1s + 4ms * Int(start))
     copy_input(edited, FileTime.from_nanos(if keeps_time { 7 } else { 8 }))
     wait(700ms)
@@ -69,7 +68,7 @@ test "no change to the input during the run is forgotten" (
   })
 }
 
-test "a changed input is reported ahead of a carriage return" with scenarios {
+test "a changed input is reported ahead of a carriage return" {
   on_machine(() => {
     leave_import("id\ra,1\r", "", [], none)
     edit_input_in_secret("id\rb,1\r")
@@ -77,7 +76,7 @@ test "a changed input is reported ahead of a carriage return" with scenarios {
   })
 }
 
-test "a changed input is reported ahead of a missing output" with scenarios {
+test "a changed input is reported ahead of a missing output" {
   on_machine(() => {
     leave_import(readings, "", [Sample { bytes_read: 0, output: 5, input: 0 }], none)
     remove_file("out")
@@ -86,7 +85,7 @@ test "a changed input is reported ahead of a missing output" with scenarios {
   })
 }
 
-test "a changed input is reported ahead of a late output, vouched for or not" with scenarios {
+test "a changed input is reported ahead of a late output, vouched for or not" {
   on_machine(() => {
     leave_import(readings, "", two_samples, none)
     wait(1h)
@@ -96,7 +95,7 @@ test "a changed input is reported ahead of a late output, vouched for or not" wi
   })
 }
 
-test "a changed input is reported ahead of a bad export" with scenarios {
+test "a changed input is reported ahead of a bad export" {
   on_machine(() => {
     leave_crash()
     write_file("db", each("a\nb", "a\n", "b\nc\n", "a\nb\n"))

@@ -1,13 +1,15 @@
 // A disk that fills before or during the import.
 import exec { Script }
 import system { FileTime }
-import server/scenarios {
-  main_host, power_loss, read_file, run_command, start_command, wait, write_file,
-}
+import server/scenarios { main_host, power_loss, read_file, run_command, wait, write_file }
 import ../main { on_machine }
-import ./helpers { copy_input, readings, set_free_bytes, watch_command }
+import ./helpers {
+  copy_input, readings, set_free_bytes, start_and_log, start_import, watch_command,
+}
 
-test "an import only starts if its ending will fit" (free_bytes: u16) with scenarios {
+with scenarios
+
+test "an import only starts if its ending will fit" (free_bytes: u16) {
   on_machine(() => {
     write_file("in", readings)
     Exec.register("load", Script { steps: [:sleep(1s)], code: 7 })
@@ -24,11 +26,10 @@ test "an import only starts if its ending will fit" (free_bytes: u16) with scena
   })
 }
 
-test "a full disk during the watch doesn't stop the import" with scenarios {
+test "a full disk during the watch doesn't stop the import" {
   on_machine(() => {
     write_file("in", "a,1\n")
-    Exec.register("load", Script { steps: [:sleep(5s)] })
-    process = start_command("{watch_command} load")
+    process = start_import(5s)
     wait(1s)
     write_file("out", "+a\n")
     set_free_bytes(0)
@@ -39,13 +40,9 @@ test "a full disk during the watch doesn't stop the import" with scenarios {
   })
 }
 
-test "a disk that's full when the importer dies doesn't lose the ending" with scenarios {
+test "a disk that's full when the importer dies doesn't lose the ending" {
   on_machine(() => {
-    write_file("in", readings)
-    Exec.register("load", Script { steps: [:sleep(2s)], code: 7 })
-    process = start_command("{watch_command} --header-lines 1 load")
-    wait(1s)
-    write_file("out", "+a\n")
+    process = start_and_log("+a\n", 2s, code: 7)
     set_free_bytes(0)
     expect process.wait_for_exit(1m) == 4
     set_free_bytes(1 << 30)
@@ -59,11 +56,10 @@ test "whenever the disk fills, the ending and any change to the input are rememb
   start: u8,
   free_bytes: u8,
   input_edit: InputEdit,
-) with scenarios {
+) {
   on_machine(() => {
     copy_input(readings)
-    Exec.register("load", Script { steps: [:sleep(3s)], code: 7 })
-    process = start_command("{watch_command} --interval 400ms load")
+    process = start_import(3s, code: 7, options: "--interval 400ms")
     wait(500ms + 4ms * Int(start))
     write_file("out", "+a\n")
     set_free_bytes(free_bytes)
@@ -87,11 +83,10 @@ test "whenever the disk fills, the ending and any change to the input are rememb
   })
 }
 
-test "a change to the input is noted late, if even the kept room can't be written" with scenarios {
+test "a change to the input is noted late, if even the kept room can't be written" {
   on_machine(() => {
     copy_input(readings)
-    Exec.register("load", Script { steps: [:sleep(3s)] })
-    process = start_command("{watch_command} --interval {each("100ms", "1s")} load")
+    process = start_import(3s, options: "--interval {each("100ms", "1s")}")
     wait(1500ms)
     copy_input(readings + "f,6\n")
     main_host().edit_disk(disk => disk.fullness = :full)
@@ -102,11 +97,10 @@ test "a change to the input is noted late, if even the kept room can't be writte
   })
 }
 
-test "kept room isn't a damaged line, though the watcher never used it" with scenarios {
+test "kept room isn't a damaged line, though the watcher never used it" {
   on_machine(() => {
     write_file("in", readings)
-    Exec.register("load", Script { steps: [:sleep(1h)] })
-    process = start_command("{watch_command} load")
+    process = start_import(1h)
     wait(1s)
     write_file("out", "+a\n")
     set_free_bytes(each(0, 20, 1 << 30))
@@ -119,11 +113,10 @@ test "kept room isn't a damaged line, though the watcher never used it" with sce
   })
 }
 
-test "the latest sample on a full disk survives a power cut" with scenarios {
+test "the latest sample on a full disk survives a power cut" {
   on_machine(() => {
     write_file("in", readings)
-    Exec.register("load", Script { steps: [:sleep(1h)] })
-    _ = start_command("{watch_command} load")
+    _ = start_import(1h)
     wait(3s)
     write_file("out", "+a\n+b\n")
     set_free_bytes(0)

@@ -1,13 +1,16 @@
 // What the tests in this folder share. They run the real main on a simulated machine.
+import exec { Script }
 import file_details
 import io
 import system { FileTime }
 import server/scenarios {
-  CommandResult, main_host, read_file, run_command, start_command, wait, write_file,
+  CommandResult, HostProcess, main_host, run_command, start_command, wait, write_file,
 }
 import ../fingerprint
 import ../journal { Beginning, Ending }
 import ../positions { Sample }
+
+with scenarios
 
 // The records start at offsets 7, 11, 15, 19 and 23.
 pub const readings = "id,kwh\na,1\nb,2\nc,3\nd,4\ne,5\n"
@@ -70,29 +73,34 @@ pub fn leave_crash() {
 pub const watch_command =
   `watch --job job --input in --input-key {id},* --output out --output-key +{id}`
 
-// Watches "load", which has to take over a second, and leaves `output`. Returns the summary.
-pub fn watch_import_with(output: Str) -> Text? {
-  write_file("in", readings)
-  process = start_command("{watch_command} --header-lines 1 load")
-  wait(1s)
-  write_file("out", output)
-  expect process.wait_for_exit(1m) == 1
-  read_file("job/result/summary.txt")
+// These options replace that command's patterns with ones whose keys have two parts.
+pub const meter_keys = `--input-key {meter},{time},* --output-key 'OK {meter} {time}' `
+  + `--rejected-key 'REJECTED {meter} {time} *'`
+
+// Starts to watch an importer that does nothing for `duration`, and then exits with `code`.
+pub fn start_import(duration: Duration, code: Int = 0, options: Str = "") -> HostProcess {
+  Exec.register("load", Script { steps: [:sleep(duration)], code })
+  start_command("{watch_command} {options} load")
 }
 
-// Watches "load", which has to take over a second, and leaves `output`. Keys have two parts.
-pub fn watch_readings(
-  input: Str,
+// The same for an input with a header. It returns a second later, once `output` has been logged.
+pub fn start_and_log(
   output: Str,
-  output_key: Str,
-  rejected_key: Str,
-) -> CommandResult {
-  write_file("in", "meter,time,kwh\n" + input)
-  keys =
-    `--input-key {meter},{time},*` + " --output-key '{output_key}' --rejected-key '{rejected_key}'"
-  process = start_command("watch --job job --input in --header-lines 1 --output out {keys} load")
+  duration: Duration,
+  code: Int = 0,
+  input: Str = readings,
+  options: Str = "",
+) -> HostProcess {
+  write_file("in", input)
+  process = start_import(duration, code, "--header-lines 1 {options}")
   wait(1s)
   write_file("out", output)
+  process
+}
+
+// Watches an importer that logs `output` and then fails.
+pub fn watch_import(output: Str, input: Str = readings, options: Str = "") -> CommandResult {
+  process = start_and_log(output, 2s, 1, input, options)
   CommandResult {
     exit_code: process.wait_for_exit(1m) else panic("it hung"),
     stderr: process.stderr(),

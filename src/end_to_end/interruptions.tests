@@ -1,20 +1,19 @@
 // Kills, power cuts and failing disks, and two divisions at once.
-import exec { Script }
 import io
 import server/scenarios {
-  check_all_or_nothing, check_concurrent, main_host, power_loss, read_file, run_command,
-  start_command, wait, write_file,
+  check_all_or_nothing, check_concurrent, main_host, power_loss, read_file, run_command, wait,
+  write_file,
 }
 import ../main { on_machine }
-import ./helpers { leave_crash, leave_import, readings, settle_command, watch_command }
+import ./helpers {
+  leave_crash, leave_import, readings, settle_command, start_and_log, start_import,
+}
 
-test "the journal can be divided after a power cut in the middle of the import" with scenarios {
+with scenarios
+
+test "the journal can be divided after a power cut in the middle of the import" {
   on_machine(() => {
-    write_file("in", readings)
-    Exec.register("load", Script { steps: [:sleep(1h)] })
-    _ = start_command("{watch_command} --header-lines 1 load")
-    wait(1s)
-    write_file("out", "+a\n+b\n")
+    _ = start_and_log("+a\n+b\n", 1h)
     wait(2s)
     power_loss()
     expect read_file("job/journal") is some(saved) and saved.contains(`"output":6`)
@@ -25,11 +24,10 @@ test "the journal can be divided after a power cut in the middle of the import" 
   })
 }
 
-test "a power cut just after the import's end leaves it fit to divide" with scenarios {
+test "a power cut just after the import's end leaves it fit to divide" {
   on_machine(() => {
     write_file("in", readings)
-    Exec.register("load", Script { steps: [:sleep(2s)], code: 1 })
-    process = start_command("{watch_command} --header-lines 1 load")
+    process = start_import(2s, code: 1, options: "--header-lines 1")
     wait(1s)
     main_host().run_function(() => {
       io.open_to_write("out").add("+a\n") catch e { panic("{e}") }  // The importer doesn't sync it.
@@ -41,7 +39,7 @@ test "a power cut just after the import's end leaves it fit to divide" with scen
   })
 }
 
-test "whatever fails, the results are whole or missing" with scenarios {
+test "whatever fails, the results are whole or missing" {
   on_machine(() => {
     if each(true, false) {
       leave_crash()
@@ -53,7 +51,7 @@ test "whatever fails, the results are whole or missing" with scenarios {
   })
 }
 
-test "whatever fails, settled results are whole or missing" with scenarios {
+test "whatever fails, settled results are whole or missing" {
   on_machine(() => {
     leave_crash()
     write_file("db", "d\nc\na\n")
@@ -61,7 +59,7 @@ test "whatever fails, settled results are whole or missing" with scenarios {
   })
 }
 
-test "two divisions at once act as if one ran after the other" with scenarios {
+test "two divisions at once act as if one ran after the other" {
   on_machine(() => {
     leave_crash()
     second = each("divide --job job --margin 4", "divide --job job --out other")

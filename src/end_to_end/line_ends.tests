@@ -4,7 +4,9 @@ import server/scenarios { read_file, run_command, write_file }
 import ../main { on_machine }
 import ./helpers { leave_import, settle_readings, watch_command }
 
-test "an input whose lines end in a carriage return alone is refused" with scenarios {
+with scenarios
+
+test "an input whose lines end in a carriage return alone is refused" {
   on_machine(() => {
     (header_lines, input) = each(
       (1, "meter,time,kwh\rM1,08:00,1.5\rM2,08:00,2.5\rM3,08:00,3.5\r"),
@@ -23,7 +25,7 @@ test "an input whose lines end in a carriage return alone is refused" with scena
   })
 }
 
-test "a carriage return is allowed at a line's end, and in later records" with scenarios {
+test "a carriage return is allowed at a line's end, and in later records" {
   on_machine(() => {
     input = "meter,time,kwh\r\r\nM1,08:00,1.5\r\nM2,08:00,2.5,a\rb\nM3,08:00,3.5\r"
     leave_import(input, "ok M1\nok M2\nok M3\n", [], none)
@@ -41,7 +43,7 @@ test "any mix of line ends is either refused, or counted by its line feeds" (
   pieces: List<Piece>,
   drawn_header: u8,
   is_watched: Bool,
-) with scenarios {
+) {
   input = pieces.map(piece => piece.text).join("")
   header_lines = Int(drawn_header) % 3
   lines = input.lines()
@@ -66,7 +68,7 @@ test "any mix of line ends is either refused, or counted by its line feeds" (
   })
 }
 
-test "a reading is finished, whatever carriage returns end its lines" with scenarios {
+test "a reading is finished, whatever carriage returns end its lines" {
   on_machine(() => {
     input = "kwh,meter,time\r\r\n1.5,M1,08:00\r\r\n2.5,M2,08:00\r\n3.5,M3,08:00\r"
     is_logged = each(true, false)

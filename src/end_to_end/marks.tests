@@ -4,7 +4,9 @@ import ../journal { Ending }
 import ../main { on_machine }
 import ./helpers { leave_import, mark, settle_command, two_samples }
 
-test "a byte-order mark hides no rejection, and no row of an export" with scenarios {
+with scenarios
+
+test "a byte-order mark hides no rejection, and no row of an export" {
   on_machine(() => {
     input = "{mark}M1,08:00,1.5\nM2,08:00,-1\nM3,08:00,3.5\nM4,08:00,4.5\r\r\n"
     output = "{mark}REFUSED M2 08:00\nINSERTED {mark}M1 08:00\n"
@@ -28,7 +30,7 @@ test "a byte-order mark hides no rejection, and no row of an export" with scenar
   })
 }
 
-test "an output line that's torn inside a byte-order mark finishes nothing" with scenarios {
+test "an output line that's torn inside a byte-order mark finishes nothing" {
   on_machine(() => {
     leave_import("id,kwh\n{mark}a,1\n", "ok {mark}a\n".bytes[..each(4, 5)], [], none)
     expect run_command("divide --job job").stderr.contains("lines that are incomplete: 1\n")
@@ -36,7 +38,7 @@ test "an output line that's torn inside a byte-order mark finishes nothing" with
   })
 }
 
-test "a doubtful record that begins with a byte-order mark stays as it was" with scenarios {
+test "a doubtful record that begins with a byte-order mark stays as it was" {
   on_machine(() => {
     leave_import("{mark}a,1\nb,2\n{mark}c,3\n{mark}c,4\nd,{mark}5\n", "", [], none, header_lines: 0)
 
@@ -52,7 +54,7 @@ test "a doubtful record that begins with a byte-order mark stays as it was" with
   })
 }
 
-test "an untouched record is found in the export without its mark" with scenarios {
+test "an untouched record is found in the export without its mark" {
   on_machine(() => {
     ending = Ending { fate: :killed(9), total_read: 115, output_size: 10 }
     leave_import("id,kwh\na,1\nb,2\n{mark}c,3\n{mark}d,4\n", "ok a\nok b\n", two_samples, ending)
@@ -63,8 +65,7 @@ test "an untouched record is found in the export without its mark" with scenario
   })
 }
 
-test "an export has to have a shared key, and a marked record's is spelled without it"
-    with scenarios {
+test "an export has to have a shared key, and a marked record's is spelled without it" {
   on_machine(() => {
     input = "{mark}M1,08:00,1.5\nM2,08:00,2.5\nM2,08:00,2.6\nM3,08:00,3.5\n"
     leave_import(input, "ok M1\nok M2\n", [], none, header_lines: 0)
@@ -114,7 +115,7 @@ test "a reading goes by what became of it, however its lines are spelled" (
   handled: List<SpelledReading>,
   unread: List<SpelledReading>,  // An earlier import may have stored these.
   lacks_last_newline: Bool,
-) with scenarios {
+) {
   // A first record with a mark after a carriage return would be refused.
   var input = "kwh,first\n", output = "ok first\n", export = "", review = "", remaining = ""
   var reach = input.size

@@ -1,10 +1,13 @@
 // An output that was never made, or was moved away.
-import exec { Script }
-import server/scenarios { read_file, remove_file, run_command, start_command, wait, write_file }
+import server/scenarios { read_file, remove_file, run_command, wait, write_file }
 import ../journal { Ending }
 import ../main { on_machine }
 import ../positions { Sample }
-import ./helpers { leave_import, readings, set_free_bytes, settle_readings, watch_command }
+import ./helpers {
+  leave_import, meter_keys, readings, set_free_bytes, settle_readings, start_and_log, start_import,
+}
+
+with scenarios
 
 // Once the output is back with lines for a, b, c, d and e, the first `counted` of them count.
 fn check_missing_output(line_start: Str, was_seen: Bool, counted: Int) {
@@ -18,7 +21,7 @@ fn check_missing_output(line_start: Str, was_seen: Bool, counted: Int) {
     .starts_with("5 records: {counted} finished")
 }
 
-test "a missing output is only taken as empty if it was never seen" with scenarios {
+test "a missing output is only taken as empty if it was never seen" {
   on_machine(() => {
     output_size = each(0, 5)
     leave_import(readings, "", [], Ending { fate: :exited(1), total_read: 0, output_size })
@@ -27,17 +30,11 @@ test "a missing output is only taken as empty if it was never seen" with scenari
   })
 }
 
-test "a log that was moved away is missed, and counts once it's back" with scenarios {
+test "a log that was moved away is missed, and counts once it's back" {
   on_machine(() => {
-    write_file("in", "meter,time,kwh\nM1,08:00,1.5\nM2,08:00,-1\nM3,08:00,3.5\n")
-    Exec.register("load", Script { steps: [:sleep(3s)], code: 1 })
-    process = start_command(
-      `watch --job job --input in --header-lines 1 --input-key {meter},{time},* --output out `
-        + `--output-key 'OK {meter} {time}' --rejected-key 'REJECTED {meter} {time} *' load`
-    )
+    input = "meter,time,kwh\nM1,08:00,1.5\nM2,08:00,-1\nM3,08:00,3.5\n"
     log = "OK M1 08:00\nREJECTED M2 08:00 negative\nOK M3 08:00\n"
-    wait(1s)
-    write_file("out", log)
+    process = start_and_log(log, 3s, code: 1, input: input, options: meter_keys)
     wait(1s)
     remove_file("out")
     expect process.wait_for_exit(1m) == 4 and process.stderr().contains("/here/out")
@@ -56,7 +53,7 @@ type InputHandle = closed | at_the_end | rewound
 test "all that any sample saw of a missing output counts, wherever the input's offset was" (
   looks: List<(InputHandle, u8)>,
   has_ending: Bool,
-) with scenarios {
+) {
   var samples = List<Sample>()
   for (handle, drawn_lines) in looks {
     input: Size = match handle {
@@ -77,12 +74,11 @@ test "all that any sample saw of a missing output counts, wherever the input's o
   })
 }
 
-test "a full disk doesn't hide what a missing output was seen to hold" with scenarios {
+test "a full disk doesn't hide what a missing output was seen to hold" {
   (lines_before_filling, is_watcher_killed) = (each(0, 1), each(false, true))
   on_machine(() => {
     write_file("in", readings)
-    Exec.register("load", Script { steps: [:sleep(5s)], code: 1 })
-    process = start_command("{watch_command} --header-lines 1 load")
+    process = start_import(5s, code: 1, options: "--header-lines 1")
     for count in 0..=2 {
       set_free_bytes(1 << 30)
       write_file("out", "+a\n+b\n".first_bytes(count * 3))

@@ -1,20 +1,19 @@
 // An output that has other runs' lines, or that was modified late and may have them.
 import codec
-import exec { Script }
 import sha256
 import system { FileTime }
-import server/scenarios {
-  power_loss, read_file, remove_file, run_command, start_command, wait, write_file,
-}
+import server/scenarios { power_loss, read_file, remove_file, run_command, wait, write_file }
 import ../journal { Ending }
 import ../main { on_machine }
 import ../positions { Sample }
 import ./helpers {
-  Meter, leave_import, readings, set_modified, settle_command, two_samples, watch_command,
-  watch_import_with,
+  Meter, leave_import, readings, set_modified, settle_command, start_and_log, two_samples,
+  watch_import,
 }
 
-test "the output of earlier and later runs finishes nothing" with scenarios {
+with scenarios
+
+test "the output of earlier and later runs finishes nothing" {
   on_machine(() => {
     ending = Ending { fate: :exited(1), total_read: 115, output_size: 14 }
     leave_import(readings, "ok b\nok a\nok b\nok e\n", two_samples, ending, output_start: 5)
@@ -23,7 +22,7 @@ test "the output of earlier and later runs finishes nothing" with scenarios {
   })
 }
 
-test "an output that a later run made finishes nothing" with scenarios {
+test "an output that a later run made finishes nothing" {
   on_machine(() => {
     ending = Ending { fate: :exited(1), total_read: 0, output_size: none }
     leave_import(readings, "ok a\nok b\n", [], ending)
@@ -31,10 +30,9 @@ test "an output that a later run made finishes nothing" with scenarios {
   })
 }
 
-test "a later run's output in place of this one's finishes nothing" with scenarios {
+test "a later run's output in place of this one's finishes nothing" {
   on_machine(() => {
-    Exec.register("load", Script { steps: [:sleep(2s)], code: 1 })
-    _ = watch_import_with("+a\nconnection refused\n")
+    expect watch_import("+a\nconnection refused\n").exit_code == 1
     write_file("out", "+a\n+b\n+c\n+d\n+e\n")
     expect run_command("divide --job job --out again").exit_code == 4
     expect read_file("again/summary.txt") is none
@@ -45,13 +43,13 @@ test "whatever becomes of the output, dividing again gives the same results or n
   logged: List<Meter>,
   lost_bytes: u8,
   later: List<Meter>,
-) with scenarios {
+) {
   output = logged.filter(meter => meter is not :e).map(meter => "+{meter.name}\n").join("")
   now = output.first_bytes(max(output.size - Int(lost_bytes) % 16, 0))
     + later.map(meter => "+{meter.name}\n").join("")
   on_machine(() => {
-    Exec.register("load", Script { steps: [:sleep(2s)], code: 1 })
-    summary = watch_import_with(output)
+    expect watch_import(output).exit_code == 1
+    summary = read_file("job/result/summary.txt")
     write_file("out", now)
     result = run_command("divide --job job --out again")
     if now.starts_with(output) {
@@ -63,13 +61,9 @@ test "whatever becomes of the output, dividing again gives the same results or n
   })
 }
 
-test "another day's output doesn't finish a job whose watcher was killed" with scenarios {
+test "another day's output doesn't finish a job whose watcher was killed" {
   on_machine(() => {
-    write_file("in", readings)
-    Exec.register("load", Script { steps: [:sleep(1h)] })
-    process = start_command("{watch_command} --header-lines 1 load")
-    wait(1s)
-    write_file("out", "+a\n")
+    process = start_and_log("+a\n", 1h)
     wait(1s)
     process.signal(:kill)
     wait(24h)
@@ -88,16 +82,12 @@ test "however a run ends, an output from well afterward finishes nothing" (
   later: List<Meter>,
   is_replaced: Bool,
   delay: u8,
-) with scenarios {
+) {
   output = logged.map(meter => "+{meter.name}\n").join("")
   added = later.map(meter => "+{meter.name}\n").join("")
   stored = [Meter.a, :b, :c, :d, :e].count(meter => logged.has(meter))
   on_machine(() => {
-    write_file("in", readings)
-    Exec.register("load", Script { steps: [:sleep(3s)], code: 1 })
-    process = start_command("{watch_command} --header-lines 1 load")
-    wait(1s)
-    write_file("out", output)
+    process = start_and_log(output, 3s, code: 1)
     wait(1s)
     match end {
       :watcher_killed => process.signal(:kill)
@@ -128,7 +118,7 @@ table Knowledge         | is_in_doubt: Bool {
   appended_then_missing | true
 }
 
-test "only an output that's in doubt, and over 10 s late, needs vouching for" with scenarios {
+test "only an output that's in doubt, and over 10 s late, needs vouching for" {
   knowledge = each(Knowledge.all)
   ten_seconds = 10_000_000_000
   delay = each(-2 * ten_seconds, ten_seconds, ten_seconds + 1, 9000 * ten_seconds)
@@ -168,7 +158,7 @@ test "only an output that's in doubt, and over 10 s late, needs vouching for" wi
   })
 }
 
-test "an output that was never made needs no vouching for" with scenarios {
+test "an output that was never made needs no vouching for" {
   on_machine(() => {
     leave_import(readings, "", [], none)
     remove_file("out")
@@ -177,10 +167,9 @@ test "an output that was never made needs no vouching for" with scenarios {
   })
 }
 
-test "vouching doesn't bring back an output that's known to be gone" with scenarios {
+test "vouching doesn't bring back an output that's known to be gone" {
   on_machine(() => {
-    Exec.register("load", Script { steps: [:sleep(2s)], code: 1 })
-    _ = watch_import_with("+a\n+b\n")
+    expect watch_import("+a\n+b\n").exit_code == 1
     wait(1h)
     if each(true, false) { write_file("out", "+b\n+a\n") } else { remove_file("out") }
     result = run_command("divide --job job --out again --trust-output")
@@ -188,7 +177,7 @@ test "vouching doesn't bring back an output that's known to be gone" with scenar
   })
 }
 
-test "an export doesn't vouch for a late output" with scenarios {
+test "an export doesn't vouch for a late output" {
   on_machine(() => {
     leave_import(readings, "", two_samples, none)
     wait(1h)

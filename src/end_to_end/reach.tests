@@ -6,7 +6,9 @@ import ../main { on_machine }
 import ../positions { Sample }
 import ./helpers { Meter, header, leave_import, readings, two_samples, watch_command }
 
-test "an importer that /proc says nothing about leaves nothing untouched" with scenarios {
+with scenarios
+
+test "an importer that /proc says nothing about leaves nothing untouched" {
   on_machine(() => {
     write_file("in", readings)
     Exec.register("load", Script { steps: [:sleep(3s)], code: 7 })
@@ -26,7 +28,7 @@ test "an importer that /proc says nothing about leaves nothing untouched" with s
   })
 }
 
-test "if the watcher died too, nothing is untouched until there's a margin" with scenarios {
+test "if the watcher died too, nothing is untouched until there's a margin" {
   on_machine(() => {
     leave_import(readings, "ok a\nok b\nok c\n", two_samples, none)
     expect run_command("divide --job job").stderr.contains("divide again with --margin")
@@ -39,7 +41,7 @@ test "if the watcher died too, nothing is untouched until there's a margin" with
   })
 }
 
-test "an importer that was only seen at its first read leaves nothing untouched" with scenarios {
+test "an importer that was only seen at its first read leaves nothing untouched" {
   on_machine(() => {
     // It stopped after the header, got there in two steps, or took in a record with it.
     (first, second, output) = each((7, 7, ""), (3, 7, ""), (11, 11, ""), (11, 11, "ok a\n"))
@@ -53,7 +55,7 @@ test "an importer that was only seen at its first read leaves nothing untouched"
   })
 }
 
-test "a margin of 0 covers the reads of an importer that was seen once or never" with scenarios {
+test "a margin of 0 covers the reads of an importer that was seen once or never" {
   on_machine(() => {
     // It read a, b and c, and died with their lines in its buffer.
     ending = Ending { fate: :killed(9), total_read: 19, output_size: 0 }
@@ -64,7 +66,7 @@ test "a margin of 0 covers the reads of an importer that was seen once or never"
   })
 }
 
-test "an output from past the only offset that was seen confirms the reach" with scenarios {
+test "an output from past the only offset that was seen confirms the reach" {
   on_machine(() => {
     sample = Sample { bytes_read: 11, output: 0, input: 11 }
     ending = Ending { fate: :killed(9), total_read: 19, output_size: 5 }
@@ -74,7 +76,7 @@ test "an output from past the only offset that was seen confirms the reach" with
   })
 }
 
-test "a jump just after the first sample leaves nothing untouched" with scenarios {
+test "a jump just after the first sample leaves nothing untouched" {
   on_machine(() => {
     // It read 2 MB of other files, and then three pieces of 1,600 bytes. The last wasn't seen.
     samples = [(2_001_600, 1600), (2_005_600, 401_600), (2_005_600, 401_600)].map(
@@ -89,8 +91,7 @@ test "a jump just after the first sample leaves nothing untouched" with scenario
   })
 }
 
-test "logged readings are finished, though the importer seemed to rest at the header"
-    with scenarios {
+test "logged readings are finished, though the importer seemed to rest at the header" {
   on_machine(() => {
     input = "meter,time,kwh\nM1,08:00,1.5\nM2,08:00,2.5\nM3,08:00,3.5\nM2,08:00,2.6\n"
     output = "ok M1\nok M2\nok M3\nok M2\n"
@@ -111,7 +112,7 @@ test "whatever the offsets say, a key that has a line for each of its records is
   steps: List<(u8, u8)>,
   further: u8?,
   margin: u8?,
-) with scenarios {
+) {
   input = header + meters.map(meter => "{meter.id()},1\n").join("")
   output =
     logged.map(((meter, is_ok)) => "{if is_ok { "ok" } else { "bad" }} {meter.id()}\n").join("")

@@ -1,17 +1,17 @@
 // Records that the importer rejected, and trying them again.
-import exec { Script }
 import server/scenarios { read_file, run_command, write_file }
 import ../main { on_machine }
-import ./helpers { leave_import, mark, settle_command, settle_readings, watch_readings }
+import ./helpers { leave_import, mark, meter_keys, settle_command, settle_readings, watch_import }
 
-test "a rejection finishes nothing, though it fits the output's pattern too" with scenarios {
+with scenarios
+
+test "a rejection finishes nothing, though it fits the output's pattern too" {
   on_machine(() => {
-    Exec.register("load", Script { steps: [:sleep(2s)], code: 1 })
-    result = watch_readings(
-      "M1,08:00,1.5\nM2,08:00,-1\n",
+    result = watch_import(
       "INSERTED M1 08:00\nREFUSED M2 08:00\n",
-      `* {meter} {time}`,
-      `REFUSED {meter} {time}`,
+      "meter,time,kwh\nM1,08:00,1.5\nM2,08:00,-1\n",
+      `--input-key {meter},{time},* --output-key '* {meter} {time}' `
+        + `--rejected-key 'REFUSED {meter} {time}'`,
     )
     counts = "2 records: 1 finished, 1 doubtful, 0 untouched\nRejected by the importer: 1\n"
     expect result.exit_code == 1 and result.stderr.starts_with(counts)
@@ -25,8 +25,7 @@ test "a rejection finishes nothing, though it fits the output's pattern too" wit
   })
 }
 
-test "divide can supply the pattern for rejections, and only counts rows with that reason"
-    with scenarios {
+test "divide can supply the pattern for rejections, and only counts rows with that reason" {
   on_machine(() => {
     leave_import("id,kwh\na,1\na,2\nb,3\nb,4\nc,5\n", "ok a\n-a\n-b\n-c", [], none)
     result = run_command(`divide --job job --rejected-key=-{id}`)
@@ -43,15 +42,12 @@ test "divide can supply the pattern for rejections, and only counts rows with th
   })
 }
 
-test "rejected records can be tried again with the rest" with scenarios {
+test "rejected records can be tried again with the rest" {
   on_machine(() => {
-    Exec.register("load", Script { steps: [:sleep(2s)], code: 1 })
-    watched = watch_readings(
-      "M1,08:00,1.5\nM2,08:00,2.5\r\nM3,08:00,3.5\nM4,08:00,4.5\nM5,08:00,5.5\nEND\n",
-      "OK M1 08:00\nREJECTED M5 08:00 unknown meter\nREJECTED M2 08:00 unknown meter\n",
-      `OK {meter} {time}`,
-      `REJECTED {meter} {time} *`,
-    )
+    input = "meter,time,kwh\nM1,08:00,1.5\nM2,08:00,2.5\r\nM3,08:00,3.5\nM4,08:00,4.5\n"
+      + "M5,08:00,5.5\nEND\n"
+    output = "OK M1 08:00\nREJECTED M5 08:00 unknown meter\nREJECTED M2 08:00 unknown meter\n"
+    watched = watch_import(output, input, meter_keys)
     expect watched.exit_code == 1 and watched.stderr.contains("Rejected")
     unsettled = run_command("divide --job job --out settled --retry-rejected")
     expect unsettled.exit_code == 2 and unsettled.stderr.contains("--stored")
@@ -77,7 +73,7 @@ test "rejected records can be tried again with the rest" with scenarios {
   })
 }
 
-test "a rejected record isn't tried again if the database may have it" with scenarios {
+test "a rejected record isn't tried again if the database may have it" {
   on_machine(() => {
     // The export has a, one of the b's was stored, and c may be there without its mark.
     input = "id,kwh\na,1\nb,2\nb,3\n{mark}c,4\nd,5\nd,6"
@@ -97,7 +93,7 @@ test "a rejected record isn't tried again if the database may have it" with scen
   })
 }
 
-test "retrying needs a pattern for rejections, though there may be none" with scenarios {
+test "retrying needs a pattern for rejections, though there may be none" {
   on_machine(() => {
     leave_import("id,kwh\na,1\n", "ok a\n", [], none)
     write_file("db", "a\n")

@@ -5,7 +5,9 @@ import server/scenarios { CommandResult, main_host, read_file, run_command, writ
 import ../main { on_machine }
 import ./helpers { leave_crash, leave_import, readings, watch_command }
 
-test "a mistake is refused before the importer starts" with scenarios {
+with scenarios
+
+test "a mistake is refused before the importer starts" {
   on_machine(() => {
     write_file("in", readings)
     write_file("old", "+a\n")
@@ -26,7 +28,7 @@ test "a mistake is refused before the importer starts" with scenarios {
   })
 }
 
-test "an importer that can't start leaves the job free for another try" with scenarios {
+test "an importer that can't start leaves the job free for another try" {
   on_machine(() => {
     write_file("in", "")
     Exec.only_scripts = true
@@ -40,7 +42,7 @@ test "an importer that can't start leaves the job free for another try" with sce
   })
 }
 
-test "a bad request is refused, and earlier results are kept" with scenarios {
+test "a bad request is refused, and earlier results are kept" {
   on_machine(() => {
     leave_crash()
     write_file("kept/review.tsv", "my notes")
@@ -66,7 +68,7 @@ test "a bad request is refused, and earlier results are kept" with scenarios {
   })
 }
 
-test "a mistyped folder is a bad request, and is named" with scenarios {
+test "a mistyped folder is a bad request, and is named" {
   on_machine(() => {
     leave_crash()
     write_file("monday/notes.txt", "no journal here\n")
@@ -80,7 +82,7 @@ test "a mistyped folder is a bad request, and is named" with scenarios {
   })
 }
 
-test "whatever the two paths lead to, divide either works or names the wrong one" with scenarios {
+test "whatever the two paths lead to, divide either works or names the wrong one" {
   job = each("job", "job/", "empty", "in", "absent", "absent/job", "in/job", "/absent")
   out = each(
     "new",
@@ -106,7 +108,7 @@ test "whatever the two paths lead to, divide either works or names the wrong one
   })
 }
 
-test "a pattern can be corrected afterward" with scenarios {
+test "a pattern can be corrected afterward" {
   on_machine(() => {
     leave_import("id,kwh\na,1\n", "done:a\n", [], none)
     expect run_command("divide --job job").stderr.contains("don't fit the pattern: 1")

@@ -1,25 +1,21 @@
 // Settling the review list by an export of the database.
-import exec { Script }
 import system { FileTime }
 import server/scenarios { CommandResult, read_file, run_command, write_file }
 import ../journal { Ending }
 import ../main { on_machine }
 import ../positions { Sample }
 import ./helpers {
-  leave_crash, leave_import, readings, set_modified, settle_command, settle_readings, two_samples,
-  watch_readings,
+  leave_crash, leave_import, meter_keys, readings, set_modified, settle_command, settle_readings,
+  two_samples, watch_import,
 }
 
-test "an export settles the review list, once it has passed its checks" with scenarios {
+with scenarios
+
+test "an export settles the review list, once it has passed its checks" {
   on_machine(() => {
-    Exec.register("load", Script { steps: [:sleep(2s)], code: 1 })
-    watched = watch_readings(
-      "M1,08:00,1.5\nM2,08:00,-1\nM3,08:00,3.5\nM4,08:00,4.5\nM5,08:00,5.5\nM5,08:00,5.6\n"
-        + "M6,08:00,6.5\nEND\n",
-      "OK M1 08:00\nREJECTED M2 08:00 negative\n",
-      `OK {meter} {time}`,
-      `REJECTED {meter} {time} *`,
-    )
+    input = "meter,time,kwh\nM1,08:00,1.5\nM2,08:00,-1\nM3,08:00,3.5\nM4,08:00,4.5\n"
+      + "M5,08:00,5.5\nM5,08:00,5.6\nM6,08:00,6.5\nEND\n"
+    watched = watch_import("OK M1 08:00\nREJECTED M2 08:00 negative\n", input, meter_keys)
     expect watched.exit_code == 1 and watched.stderr.contains("Rejected")
     expect settle_readings("08:00|M1\n08:00|M9\n08:00|M5\n", 4) == CommandResult {
       exit_code: 4,
@@ -48,11 +44,10 @@ test "an export settles the review list, once it has passed its checks" with sce
   })
 }
 
-test "an export can finish every record" with scenarios {
+test "an export can finish every record" {
   on_machine(() => {
-    Exec.register("load", Script { steps: [:sleep(2s)], code: 1 })
-    input = "M1,08:00,1.5\nM1,08:00,1.6\nM2,08:00,2.5"
-    watched = watch_readings(input, "", `OK {meter} {time}`, `BAD {meter} {time}`)
+    input = "meter,time,kwh\nM1,08:00,1.5\nM1,08:00,1.6\nM2,08:00,2.5"
+    watched = watch_import("", input, meter_keys)
     expect watched.exit_code == 1 and watched.stderr.contains("Review")
     result = settle_readings("08:00|M1\r\n08:00|M2\r\n08:00|M1\r\n", 3)
     expect result.exit_code == 0 and not result.stderr.contains("Review")
@@ -60,7 +55,7 @@ test "an export can finish every record" with scenarios {
   })
 }
 
-test "an untouched record that's in the export isn't imported again" with scenarios {
+test "an untouched record that's in the export isn't imported again" {
   on_machine(() => {
     leave_crash()
     write_file("db", "d\nc\na\n")
@@ -83,7 +78,7 @@ test "an untouched record that's in the export isn't imported again" with scenar
   })
 }
 
-test "settling needs no reach, and no remark denies what it found" with scenarios {
+test "settling needs no reach, and no remark denies what it found" {
   on_machine(() => {
     // The reach is unknown, unconfirmed or contradicted.
     (samples, total_read): (List<Sample>, Size?) = each(
@@ -102,7 +97,7 @@ test "settling needs no reach, and no remark denies what it found" with scenario
   })
 }
 
-test "an export from before the journal's last entry is refused" with scenarios {
+test "an export from before the journal's last entry is refused" {
   on_machine(() => {
     leave_crash()
     write_file("db", "a\n")
@@ -117,7 +112,7 @@ test "an export from before the journal's last entry is refused" with scenarios 
   })
 }
 
-test "a shared key is looked for however early it is, and though it was rejected" with scenarios {
+test "a shared key is looked for however early it is, and though it was rejected" {
   on_machine(() => {
     // The first a is finished before the other two are read.
     later = List.filled_by(1001, at => "k{at}")

@@ -6,6 +6,8 @@ import ../main { on_machine }
 import ../positions { Sample }
 import ./helpers { Meter, header, leave_import, mark }
 
+with scenarios
+
 table Newline | text: Str {
   lf          | "\n"
   cr_lf       | "\r\n"
@@ -192,7 +194,7 @@ test "however an import dies, no record is lost or imported twice" (
   records: List<Record>,
   steps: List<Step>,
   given: Circumstances,
-) with scenarios {
+) {
   on_machine(() => {
     (importer, command, reach) = leave_simulated_import(records, steps, given)
     importer.check_results(run_command(command), reach)
@@ -279,7 +281,7 @@ test "however an import dies, an export settles it as the model does" (
   is_export_marked: Bool,
   retries: Bool,
   rejects_early: Bool,
-) with scenarios {
+) {
   // Steps that are all drawn seldom get as far as a finished record, or a rejected one.
   records = first_readings.map(meter => Record.reading(meter, :lf)) + other_records
   var start: List<Step> = [:commit(0, :lf), :flush(255)]
