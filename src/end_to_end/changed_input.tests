@@ -4,8 +4,8 @@ import server/scenarios { read_file, remove_file, run_command, wait, write_file 
 import ../main { on_machine }
 import ../positions { Sample }
 import ./helpers {
-  copy_input, edit_input_in_secret, leave_crash, leave_import, readings, set_modified,
-  settle_command, start_import, two_samples,
+  copy_input, divide, edit_input_in_secret, leave_crash, leave_export, leave_import, readings,
+  set_modified, start_import, two_samples,
 }
 
 with scenarios
@@ -98,10 +98,10 @@ test "a changed input is reported ahead of a late output, vouched for or not" {
 test "a changed input is reported ahead of a bad export" {
   on_machine(() => {
     leave_crash()
-    write_file("db", each("a\nb", "a\n", "b\nc\n", "a\nb\n"))
+    export = leave_export(each("a\nb", "a\n", "b\nc\n", "a\nb\n"), count: 2)
     if each(true, false) { set_modified("db", FileTime.from_nanos(7)) }
     edit_input_in_secret(readings.replace("5", "6"))
-    expect run_command(settle_command(2)).exit_code == 3
+    expect divide(export).exit_code == 3
     expect read_file("job/result/summary.txt") is none
   })
 }

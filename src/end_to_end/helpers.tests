@@ -77,6 +77,9 @@ pub const watch_command =
 pub const meter_keys = `--input-key {meter},{time},* --output-key 'OK {meter} {time}' `
   + `--rejected-key 'REJECTED {meter} {time} *'`
 
+// The pattern for an export of such a job.
+pub const meter_row = `{time}|{meter}`
+
 // Starts to watch an importer that does nothing for `duration`, and then exits with `code`.
 pub fn start_import(duration: Duration, code: Int = 0, options: Str = "") -> HostProcess {
   Exec.register("load", Script { steps: [:sleep(duration)], code })
@@ -107,14 +110,12 @@ pub fn watch_import(output: Str, input: Str = readings, options: Str = "") -> Co
   }
 }
 
-pub fn settle_command(count: Int) -> Text {
-  "divide --job job --stored db --stored-key \{id} --stored-count {count}"
-}
+pub fn divide(options: Str = "") -> CommandResult { run_command("divide --job job {options}") }
 
-pub fn settle_readings(rows: Str, count: Int, flag: Str = "") -> CommandResult {
+// Writes an export, and returns the options that settle by it. The count is true unless it's given.
+pub fn leave_export(rows: Str, key: Str = `{id}`, count: Int? = none) -> Text {
   write_file("db", rows)
-  export = `--stored db --stored-key {time}|{meter}`
-  run_command("divide --job job --out settled {export} --stored-count {count} {flag}")
+  "--stored db --stored-key {key} --stored-count {count else rows.count("\n")}"
 }
 
 // Writes the input with a time of its own, as `cp -p` does.

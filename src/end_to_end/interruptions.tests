@@ -5,9 +5,7 @@ import server/scenarios {
   write_file,
 }
 import ../main { on_machine }
-import ./helpers {
-  leave_crash, leave_import, readings, settle_command, start_and_log, start_import,
-}
+import ./helpers { leave_crash, leave_export, leave_import, readings, start_and_log, start_import }
 
 with scenarios
 
@@ -54,8 +52,7 @@ test "whatever fails, the results are whole or missing" {
 test "whatever fails, settled results are whole or missing" {
   on_machine(() => {
     leave_crash()
-    write_file("db", "d\nc\na\n")
-    check_all_or_nothing(settle_command(3))
+    check_all_or_nothing("divide --job job {leave_export("d\nc\na\n")}")
   })
 }
 

@@ -2,7 +2,7 @@
 import exec { Script }
 import server/scenarios { read_file, run_command, write_file }
 import ../main { on_machine }
-import ./helpers { leave_import, settle_readings, watch_command }
+import ./helpers { divide, leave_export, leave_import, meter_row, watch_command }
 
 with scenarios
 
@@ -76,7 +76,8 @@ test "a reading is finished, whatever carriage returns end its lines" {
     leave_import(input, output, [], none)
     keys = `--input-key *,{meter},{time} --output-key 'OK {meter} {time}'`
     expect run_command("divide --job job {keys}").exit_code == if is_logged { 0 } else { 1 }
-    expect settle_readings("08:00|M1\n08:00|M2\n08:00|M3\r\r\r\n", 3, keys).exit_code == 0
+    export = leave_export("08:00|M1\n08:00|M2\n08:00|M3\r\r\r\n", meter_row)
+    expect divide("--out settled {export} {keys}").exit_code == 0
     expect read_file("settled/remaining") == "kwh,meter,time\r\r\n"
   })
 }

@@ -1,8 +1,8 @@
 // Byte-order marks, in any of the files.
-import server/scenarios { CommandResult, read_file, run_command, write_file }
+import server/scenarios { CommandResult, read_file, run_command }
 import ../journal { Ending }
 import ../main { on_machine }
-import ./helpers { leave_import, mark, settle_command, two_samples }
+import ./helpers { divide, leave_export, leave_import, mark, two_samples }
 
 with scenarios
 
@@ -11,14 +11,13 @@ test "a byte-order mark hides no rejection, and no row of an export" {
     input = "{mark}M1,08:00,1.5\nM2,08:00,-1\nM3,08:00,3.5\nM4,08:00,4.5\r\r\n"
     output = "{mark}REFUSED M2 08:00\nINSERTED {mark}M1 08:00\n"
     leave_import(input, output, [], none, header_lines: 0)
-    command = `divide --job job --input-key {meter},{time},* --output-key '* {meter} {time}'`
+    keys = `--input-key {meter},{time},* --output-key '* {meter} {time}'`
       + ` --rejected-key 'REFUSED {meter} {time}'`
-    expect run_command(command).stderr
+    expect divide(keys).stderr
       .starts_with("4 records: 1 finished, 3 doubtful, 0 untouched\nRejected by the importer: 1\n")
 
-    write_file("db", "{mark}M1|08:00\n{mark}M3|08:00\r\r\n")
-    export = `--stored db --stored-key {meter}|{time} --stored-count 2`
-    result = run_command("{command} --out settled {export}")
+    export = leave_export("{mark}M1|08:00\n{mark}M3|08:00\r\r\n", `{meter}|{time}`)
+    result = divide("{keys} --out settled {export}")
     expect result.exit_code == 1 and result.stderr.starts_with("""
       4 records: 2 finished, 1 doubtful, 1 untouched
       Rejected by the importer: 1
@@ -44,8 +43,7 @@ test "a doubtful record that begins with a byte-order mark stays as it was" {
 
     // The importer stored none of them, dropped the marks or kept them.
     rows = each("b\n", "b\na\nc\n", "b\n{mark}a\n{mark}c\n")
-    write_file("db", rows)
-    expect run_command(settle_command(rows.count("\n"))).stderr.starts_with(
+    expect divide(leave_export(rows)).stderr.starts_with(
       "5 records: 1 finished, 3 doubtful, 1 untouched\nSettled by the export: 1 stored, 1 not stored\n"
     )
     expect read_file("job/result/remaining") == "d,{mark}5\n"
@@ -58,8 +56,7 @@ test "an untouched record is found in the export without its mark" {
   on_machine(() => {
     ending = Ending { fate: :killed(9), total_read: 115, output_size: 10 }
     leave_import("id,kwh\na,1\nb,2\n{mark}c,3\n{mark}d,4\n", "ok a\nok b\n", two_samples, ending)
-    write_file("db", "a\nb\nc\n")
-    expect run_command(settle_command(3)).exit_code == 1
+    expect divide(leave_export("a\nb\nc\n")).exit_code == 1
     expect read_file("job/result/review.tsv") == "4\tin export\t{mark}c,3\n"
     expect read_file("job/result/remaining") == "id,kwh\n{mark}d,4\n"
   })
@@ -69,16 +66,14 @@ test "an export has to have a shared key, and a marked record's is spelled witho
   on_machine(() => {
     input = "{mark}M1,08:00,1.5\nM2,08:00,2.5\nM2,08:00,2.6\nM3,08:00,3.5\n"
     leave_import(input, "ok M1\nok M2\n", [], none, header_lines: 0)
-    write_file("db", "M1\n")
-    expect run_command(settle_command(1)) == CommandResult {
+    expect divide(leave_export("M1\n")) == CommandResult {
       exit_code: 4,
       stderr: "resume-import: the export db can't be used: it lacks the key of a record that shares "
         + "it with a stored one, so it may have the wrong table or format. "
         + "That's line 2 of the input: M2,08:00,2.5\n",
     }
 
-    write_file("db", "M2\nM1\n")
-    result = run_command(settle_command(2))
+    result = divide(leave_export("M2\nM1\n"))
     expect result.exit_code == 1
       and result.stderr.starts_with(
         "4 records: 1 finished, 2 doubtful, 1 untouched\nSettled by the export: 0 stored, 1 not stored\n"
@@ -146,9 +141,9 @@ test "a reading goes by what became of it, however its lines are spelled" (
 
   on_machine(() => {
     leave_import(input, output, [], none, header_lines: 0)
-    write_file("db", export + "first\n")
+    options = leave_export(export + "first\n")
     keys = `--input-key kwh,{id} --output-key '* {id}' --rejected-key 'bad {id}'`
-    result = run_command("{settle_command(export.count("\n") + 1)} {keys} --margin {reach}")
+    result = divide("{options} {keys} --margin {reach}")
     expect read_file("job/result/review.tsv") == review
     expect read_file("job/result/remaining") == remaining
     expect result.exit_code == if review.is_empty() and remaining.is_empty() { 0 } else { 1 }

@@ -4,7 +4,8 @@ import ../journal { Ending }
 import ../main { on_machine }
 import ../positions { Sample }
 import ./helpers {
-  leave_import, meter_keys, readings, set_free_bytes, settle_readings, start_and_log, start_import,
+  divide, leave_export, leave_import, meter_keys, meter_row, readings, set_free_bytes,
+  start_and_log, start_import,
 }
 
 with scenarios
@@ -38,7 +39,8 @@ test "a log that was moved away is missed, and counts once it's back" {
     wait(1s)
     remove_file("out")
     expect process.wait_for_exit(1m) == 4 and process.stderr().contains("/here/out")
-    expect settle_readings("08:00:00|M1\n08:00:00|M3\n", 2).exit_code == 4
+    export = leave_export("08:00:00|M1\n08:00:00|M3\n", meter_row)
+    expect divide("--out settled {export}").exit_code == 4
     expect read_file("job/result/summary.txt") is none and read_file("settled/summary.txt") is none
 
     write_file("out", log)

@@ -7,7 +7,7 @@ import ../journal { Ending }
 import ../main { on_machine }
 import ../positions { Sample }
 import ./helpers {
-  Meter, leave_import, readings, set_modified, settle_command, start_and_log, two_samples,
+  Meter, divide, leave_export, leave_import, readings, set_modified, start_and_log, two_samples,
   watch_import,
 }
 
@@ -182,8 +182,8 @@ test "an export doesn't vouch for a late output" {
     leave_import(readings, "", two_samples, none)
     wait(1h)
     write_file("out", "ok a\n")
-    write_file("db", "a\n")
-    expect run_command(settle_command(1)).exit_code == 4
-    expect run_command(settle_command(1) + " --trust-output").exit_code == 1
+    export = leave_export("a\n")
+    expect divide(export).exit_code == 4
+    expect divide("{export} --trust-output").exit_code == 1
   })
 }

@@ -1,7 +1,7 @@
 // Records that the importer rejected, and trying them again.
 import server/scenarios { read_file, run_command, write_file }
 import ../main { on_machine }
-import ./helpers { leave_import, mark, meter_keys, settle_command, settle_readings, watch_import }
+import ./helpers { divide, leave_export, leave_import, mark, meter_keys, meter_row, watch_import }
 
 with scenarios
 
@@ -52,7 +52,8 @@ test "rejected records can be tried again with the rest" {
     unsettled = run_command("divide --job job --out settled --retry-rejected")
     expect unsettled.exit_code == 2 and unsettled.stderr.contains("--stored")
 
-    result = settle_readings("{mark}08:00|M4\n08:00|M9\n08:00|M1\n", 3, "--retry-rejected")
+    export = leave_export("{mark}08:00|M4\n08:00|M9\n08:00|M1\n", meter_row)
+    result = divide("--out settled {export} --retry-rejected")
     expect result.exit_code == 1 and result.stderr.contains("again")
     expect read_file("settled/remaining")
       == "meter,time,kwh\nM2,08:00,2.5\r\nM3,08:00,3.5\nM5,08:00,5.5\n"
@@ -67,7 +68,6 @@ test "rejected records can be tried again with the rest" {
       """
 
     // The job doesn't remember the flag.
-    export = `--stored db --stored-key {time}|{meter} --stored-count 3`
     expect run_command("divide --job job --out again {export}").stderr
       .contains("1 untouched\nRejected by the importer: 2\nSettled")
   })
@@ -78,8 +78,7 @@ test "a rejected record isn't tried again if the database may have it" {
     // The export has a, one of the b's was stored, and c may be there without its mark.
     input = "id,kwh\na,1\nb,2\nb,3\n{mark}c,4\nd,5\nd,6"
     leave_import(input, "-a\nok b\n-b\n-{mark}c\n-d\n", [], none)
-    write_file("db", "a\nb\n")
-    expect run_command(settle_command(2) + ` --rejected-key=-{id} --retry-rejected`).stderr
+    expect divide(leave_export("a\nb\n") + ` --rejected-key=-{id} --retry-rejected`).stderr
       .starts_with("""
         6 records: 0 finished, 4 doubtful, 2 untouched
         Rejected by the importer: 2
@@ -96,15 +95,14 @@ test "a rejected record isn't tried again if the database may have it" {
 test "retrying needs a pattern for rejections, though there may be none" {
   on_machine(() => {
     leave_import("id,kwh\na,1\n", "ok a\n", [], none)
-    write_file("db", "a\n")
-    command = settle_command(1) + " --retry-rejected"
-    refused = run_command(command)
+    options = leave_export("a\n") + " --retry-rejected"
+    refused = divide(options)
     expect refused.exit_code == 2 and refused.stderr.contains("--rejected-key")
-    result = run_command(command + ` --rejected-key=-{id}`)
+    result = divide(options + ` --rejected-key=-{id}`)
     expect result.exit_code == 0 and result.stderr.contains("Rejected, to be tried again: 0\n")
 
     // A bad request is reported ahead of a changed input.
     write_file("in", "")
-    expect run_command(command + " --out again") == refused
+    expect divide(options + " --out again") == refused
   })
 }

@@ -1,11 +1,11 @@
 // Settling the review list by an export of the database.
 import system { FileTime }
-import server/scenarios { CommandResult, read_file, run_command, write_file }
+import server/scenarios { CommandResult, read_file, run_command }
 import ../journal { Ending }
 import ../main { on_machine }
 import ../positions { Sample }
 import ./helpers {
-  leave_crash, leave_import, meter_keys, readings, set_modified, settle_command, settle_readings,
+  divide, leave_crash, leave_export, leave_import, meter_keys, meter_row, readings, set_modified,
   two_samples, watch_import,
 }
 
@@ -17,14 +17,18 @@ test "an export settles the review list, once it has passed its checks" {
       + "M5,08:00,5.5\nM5,08:00,5.6\nM6,08:00,6.5\nEND\n"
     watched = watch_import("OK M1 08:00\nREJECTED M2 08:00 negative\n", input, meter_keys)
     expect watched.exit_code == 1 and watched.stderr.contains("Rejected")
-    expect settle_readings("08:00|M1\n08:00|M9\n08:00|M5\n", 4) == CommandResult {
+    short = leave_export("08:00|M1\n08:00|M9\n08:00|M5\n", meter_row, count: 4)
+    expect divide("--out settled {short}") == CommandResult {
       exit_code: 4,
       stderr: "resume-import: the export db can't be used: it has 3 lines, but --stored-count is 4\n",
     }
 
-    seconds = settle_readings("08:00:00|M9\n08:00:00|M5\n08:00:00|M4\n08:00:00|M1\n", 4)
-    expect seconds.exit_code == 4 and seconds.stderr.ends_with("2 of the input: M1,08:00,1.5\n")
-    expect settle_readings("08:00|M9\n08:00|M5\n08:00|M4\n08:00|M1\n", 4).exit_code == 1
+    with_seconds = leave_export("08:00:00|M9\n08:00:00|M5\n08:00:00|M4\n08:00:00|M1\n", meter_row)
+    refused = divide("--out settled {with_seconds}")
+    expect refused.exit_code == 4 and refused.stderr.ends_with("2 of the input: M1,08:00,1.5\n")
+
+    good = leave_export("08:00|M9\n08:00|M5\n08:00|M4\n08:00|M1\n", meter_row)
+    expect divide("--out settled {good}").exit_code == 1
     expect read_file("settled/remaining") == "meter,time,kwh\nM3,08:00,3.5\nM6,08:00,6.5\n"
     expect read_file("settled/review.tsv") == """
       3\trejected\tM2,08:00,-1
@@ -49,7 +53,8 @@ test "an export can finish every record" {
     input = "meter,time,kwh\nM1,08:00,1.5\nM1,08:00,1.6\nM2,08:00,2.5"
     watched = watch_import("", input, meter_keys)
     expect watched.exit_code == 1 and watched.stderr.contains("Review")
-    result = settle_readings("08:00|M1\r\n08:00|M2\r\n08:00|M1\r\n", 3)
+    export = leave_export("08:00|M1\r\n08:00|M2\r\n08:00|M1\r\n", meter_row)
+    result = divide("--out settled {export}")
     expect result.exit_code == 0 and not result.stderr.contains("Review")
     expect result.stderr.contains("Settled by the export: 3 stored, 0 not stored\n")
   })
@@ -58,8 +63,7 @@ test "an export can finish every record" {
 test "an untouched record that's in the export isn't imported again" {
   on_machine(() => {
     leave_crash()
-    write_file("db", "d\nc\na\n")
-    expect run_command(settle_command(3)) == CommandResult {
+    expect divide(leave_export("d\nc\na\n")) == CommandResult {
       exit_code: 1,
       stderr: """
         5 records: 2 finished, 1 doubtful, 2 untouched
@@ -90,8 +94,7 @@ test "settling needs no reach, and no remark denies what it found" {
     ending = total_read.map(_ => Ending { fate: :killed(9), total_read, output_size: output.size })
     leave_import(readings, output, samples, ending)
     expect run_command("divide --job job --out usual").stderr.contains("is called untouched")
-    write_file("db", "d\n")
-    summary = run_command(settle_command(1)).stderr
+    summary = divide(leave_export("d\n")).stderr
     expect summary.starts_with("5 records: 1 finished, 0 doubtful, 4 untouched\n")
     expect summary.count("untouched") == 1 and not summary.contains("margin")
   })
@@ -100,12 +103,12 @@ test "settling needs no reach, and no remark denies what it found" {
 test "an export from before the journal's last entry is refused" {
   on_machine(() => {
     leave_crash()
-    write_file("db", "a\n")
+    export = leave_export("a\n")
     written = 1_900_000_000_000_000_000
     delay = each(-1, 0, 1)
     set_modified("job/journal", FileTime.from_nanos(written))
     set_modified("db", FileTime.from_nanos(written + delay))
-    result = run_command(settle_command(1))
+    result = divide(export)
     expect result.exit_code == if delay < 0 { 4 } else { 1 }
     expect result.stderr.contains("db can't be used: it was modified before") == (delay < 0)
     expect (read_file("job/result/summary.txt") is none) == (delay < 0)
@@ -119,8 +122,7 @@ test "a shared key is looked for however early it is, and though it was rejected
     input = "id,kwh\na,1\na,2\na,3\n" + later.map(id => "{id},1\n").join("")
     output = "ok a\nok a\n{each("", "-a\n")}" + later.map(id => "ok {id}\n").join("")
     leave_import(input, output, [Sample { bytes_read: 11, output: 5, input: 11 }], none)
-    write_file("db", later.join("\n") + "\n")
-    result = run_command(settle_command(1001) + ` --rejected-key=-{id}`)
+    result = divide(leave_export(later.join("\n") + "\n") + ` --rejected-key=-{id}`)
     expect result.exit_code == 4 and result.stderr.ends_with("line 3 of the input: a,2\n")
     expect read_file("job/result/summary.txt") is none
   })

@@ -1,10 +1,10 @@
 // Compares the results with a simulated importer, which knows what became of each record, and with
 // a plain model of settling.
-import server/scenarios { CommandResult, read_file, run_command, write_file }
+import server/scenarios { CommandResult, read_file, run_command }
 import ../journal { Ending }
 import ../main { on_machine }
 import ../positions { Sample }
-import ./helpers { Meter, header, leave_import, mark }
+import ./helpers { Meter, header, leave_export, leave_import, mark }
 
 with scenarios
 
@@ -292,11 +292,10 @@ test "however an import dies, an export settles it as the model does" (
     usual = importer.usual_places(reach)
     export = (earlier_rows + importer.database.reversed()).filter(meter => omitted != meter)
     rows = export.map(meter => meter.id() + newline.text).join("")
-    write_file("db", if is_export_marked { "{mark}{rows}unrelated\n" } else { "unrelated\n{rows}" })
-    options = "--stored db --stored-key \{id} --stored-count {export.size + 1}"
-    result = run_command(
-      "{command} --out settled {options}{if retries { " --retry-rejected" } else { "" }}"
-    )
+    options =
+      leave_export(if is_export_marked { "{mark}{rows}unrelated\n" } else { "unrelated\n{rows}" })
+    flag = if retries { "--retry-rejected" } else { "" }
+    result = run_command("{command} --out settled {options} {flag}")
     lacks_a_key = List.filled_by(records.size, index => index).any(index => {
       usual[index] is "finished" | "shared key" and records[index].meter() == omitted
     })
