@@ -1,6 +1,6 @@
 // An input that has changed since the journal began.
 import system { FileTime }
-import server/scenarios { read_file, remove_file, run_command, wait, write_file }
+import server/scenarios { read_file, remove_file, wait, write_file }
 import ../main { on_machine }
 import ../positions { Sample }
 import ./helpers {
@@ -14,7 +14,7 @@ test "a changed input gets no resume file" {
   on_machine(() => {
     leave_crash()
     write_file("in", each(readings + "f,6\n", readings.replace("5", "6"), ""))
-    expect run_command("divide --job job").exit_code == 3
+    expect divide().exit_code == 3
     expect read_file("job/result/remaining") is none
   })
 }
@@ -27,7 +27,7 @@ test "an input that changed during the run stays changed, though it's restored" 
     write_file("in", readings.replace("b,2\n", ""))
     expect process.wait_for_exit(1m) == 3
     copy_input(readings)
-    expect run_command("divide --job job --margin 0").exit_code == 3
+    expect divide("--margin 0").exit_code == 3
     expect read_file("job/result/remaining") is none
   })
 }
@@ -62,7 +62,7 @@ test "no change to the input during the run is forgotten" (
     expect process.wait_for_exit(1m) is not none
     copy_input(readings)
     if is_noticeable {
-      expect run_command("divide --job job --margin 0 --out again").exit_code == 3
+      expect divide("--margin 0 --out again").exit_code == 3
       expect read_file("job/result/remaining") is none and read_file("again/remaining") is none
     }
   })
@@ -72,7 +72,7 @@ test "a changed input is reported ahead of a carriage return" {
   on_machine(() => {
     leave_import("id\ra,1\r", "", [], none)
     edit_input_in_secret("id\rb,1\r")
-    expect run_command("divide --job job").exit_code == 3
+    expect divide().exit_code == 3
   })
 }
 
@@ -81,7 +81,7 @@ test "a changed input is reported ahead of a missing output" {
     leave_import(readings, "", [Sample { bytes_read: 0, output: 5, input: 0 }], none)
     remove_file("out")
     edit_input_in_secret(readings.replace("5", "6"))
-    expect run_command("divide --job job").exit_code == 3
+    expect divide().exit_code == 3
   })
 }
 
@@ -91,7 +91,7 @@ test "a changed input is reported ahead of a late output, vouched for or not" {
     wait(1h)
     write_file("out", "ok a\n")
     edit_input_in_secret(readings.replace("5", "6"))
-    expect run_command("divide --job job{each("", " --trust-output")}").exit_code == 3
+    expect divide(each("", "--trust-output")).exit_code == 3
   })
 }
 

@@ -4,7 +4,7 @@ import system { FileTime }
 import server/scenarios { main_host, power_loss, read_file, run_command, wait, write_file }
 import ../main { on_machine }
 import ./helpers {
-  copy_input, readings, set_free_bytes, start_and_log, start_import, watch_command,
+  copy_input, divide, readings, set_free_bytes, start_and_log, start_import, watch_command,
 }
 
 with scenarios
@@ -21,7 +21,7 @@ test "an import only starts if its ending will fit" (free_bytes: u16) {
       expect run_command("{watch_command} load").exit_code == 1
     }
 
-    summary = run_command("divide --job job --out again").stderr
+    summary = divide("--out again").stderr
     expect summary.contains("exited with code 7") and not summary.contains("damaged")
   })
 }
@@ -46,7 +46,7 @@ test "a disk that's full when the importer dies doesn't lose the ending" {
     set_free_bytes(0)
     expect process.wait_for_exit(1m) == 4
     set_free_bytes(1 << 30)
-    expect run_command("divide --job job").stderr.contains("The importer exited with code 7.")
+    expect divide().stderr.contains("The importer exited with code 7.")
   })
 }
 
@@ -74,7 +74,7 @@ test "whenever the disk fills, the ending and any change to the input are rememb
     exit_code = process.wait_for_exit(1m)
     set_free_bytes(1 << 30)
     copy_input(readings)
-    result = run_command("divide --job job --out again")
+    result = divide("--out again")
     if input_edit is :not_edited {
       expect result.stderr.contains("exited with code 7") and not result.stderr.contains("damaged")
     } else {
@@ -108,7 +108,7 @@ test "kept room isn't a damaged line, though the watcher never used it" {
     process.signal(:kill)
     wait(1s)
     set_free_bytes(1 << 30)
-    result = run_command("divide --job job")
+    result = divide()
     expect result.exit_code == 1 and not result.stderr.contains("damaged")
   })
 }

@@ -1,11 +1,12 @@
 // Kills, power cuts and failing disks, and two divisions at once.
 import io
 import server/scenarios {
-  check_all_or_nothing, check_concurrent, main_host, power_loss, read_file, run_command, wait,
-  write_file,
+  check_all_or_nothing, check_concurrent, main_host, power_loss, read_file, wait, write_file,
 }
 import ../main { on_machine }
-import ./helpers { leave_crash, leave_export, leave_import, readings, start_and_log, start_import }
+import ./helpers {
+  divide, leave_crash, leave_export, leave_import, readings, start_and_log, start_import,
+}
 
 with scenarios
 
@@ -16,7 +17,7 @@ test "the journal can be divided after a power cut in the middle of the import" 
     power_loss()
     expect read_file("job/journal") is some(saved) and saved.contains(`"output":6`)
     write_file("out", "+a\n+\u{0}\n")
-    expect run_command("divide --job job --margin 15").exit_code == 1
+    expect divide("--margin 15").exit_code == 1
     expect read_file("job/result/review.tsv") == "3\tno output\tb,2\n"
     expect read_file("job/result/remaining") == "id,kwh\nc,3\nd,4\ne,5\n"
   })
@@ -33,7 +34,7 @@ test "a power cut just after the import's end leaves it fit to divide" {
 
     expect process.wait_for_exit(1m) == 1
     power_loss()
-    expect run_command("divide --job job --out again").stderr.starts_with("5 records: 1 finished")
+    expect divide("--out again").stderr.starts_with("5 records: 1 finished")
   })
 }
 

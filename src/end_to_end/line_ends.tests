@@ -29,7 +29,7 @@ test "a carriage return is allowed at a line's end, and in later records" {
   on_machine(() => {
     input = "meter,time,kwh\r\r\nM1,08:00,1.5\r\nM2,08:00,2.5,a\rb\nM3,08:00,3.5\r"
     leave_import(input, "ok M1\nok M2\nok M3\n", [], none)
-    expect run_command("divide --job job").exit_code == 0
+    expect divide().exit_code == 0
   })
 }
 
@@ -55,7 +55,7 @@ test "any mix of line ends is either refused, or counted by its line feeds" (
       run_command("{watch_command} --header-lines {header_lines} load")
     } else {
       leave_import(input, "", [], none, header_lines: header_lines)
-      run_command("divide --job job")
+      divide()
     }
 
     if hides_a_line {
@@ -75,7 +75,7 @@ test "a reading is finished, whatever carriage returns end its lines" {
     output = if is_logged { "OK M1 08:00\nOK M2 08:00\r\r\nOK M3 08:00\n" } else { "" }
     leave_import(input, output, [], none)
     keys = `--input-key *,{meter},{time} --output-key 'OK {meter} {time}'`
-    expect run_command("divide --job job {keys}").exit_code == if is_logged { 0 } else { 1 }
+    expect divide(keys).exit_code == if is_logged { 0 } else { 1 }
     export = leave_export("08:00|M1\n08:00|M2\n08:00|M3\r\r\r\n", meter_row)
     expect divide("--out settled {export} {keys}").exit_code == 0
     expect read_file("settled/remaining") == "kwh,meter,time\r\r\n"

@@ -1,5 +1,5 @@
 // Byte-order marks, in any of the files.
-import server/scenarios { CommandResult, read_file, run_command }
+import server/scenarios { CommandResult, read_file }
 import ../journal { Ending }
 import ../main { on_machine }
 import ./helpers { divide, leave_export, leave_import, mark, two_samples }
@@ -32,7 +32,7 @@ test "a byte-order mark hides no rejection, and no row of an export" {
 test "an output line that's torn inside a byte-order mark finishes nothing" {
   on_machine(() => {
     leave_import("id,kwh\n{mark}a,1\n", "ok {mark}a\n".bytes[..each(4, 5)], [], none)
-    expect run_command("divide --job job").stderr.contains("lines that are incomplete: 1\n")
+    expect divide().stderr.contains("lines that are incomplete: 1\n")
     expect read_file("job/result/review.tsv") == "2\tno output\t{mark}a,1\n"
   })
 }

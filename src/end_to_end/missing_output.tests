@@ -1,5 +1,5 @@
 // An output that was never made, or was moved away.
-import server/scenarios { read_file, remove_file, run_command, wait, write_file }
+import server/scenarios { read_file, remove_file, wait, write_file }
 import ../journal { Ending }
 import ../main { on_machine }
 import ../positions { Sample }
@@ -12,14 +12,13 @@ with scenarios
 
 // Once the output is back with lines for a, b, c, d and e, the first `counted` of them count.
 fn check_missing_output(line_start: Str, was_seen: Bool, counted: Int) {
-  missing = run_command("divide --job job --out missing --trust-output")
+  missing = divide("--out missing --trust-output")
   expect missing.exit_code == if was_seen { 4 } else { 1 }
   expect missing.stderr.contains("/here/out") == was_seen
   expect (read_file("missing/summary.txt") is none) == was_seen
 
   write_file("out", "abcde".char_list().map(id => "{line_start}{id}\n").join(""))
-  expect run_command("divide --job job --out back --trust-output").stderr
-    .starts_with("5 records: {counted} finished")
+  expect divide("--out back --trust-output").stderr.starts_with("5 records: {counted} finished")
 }
 
 test "a missing output is only taken as empty if it was never seen" {
@@ -27,7 +26,7 @@ test "a missing output is only taken as empty if it was never seen" {
     output_size = each(0, 5)
     leave_import(readings, "", [], Ending { fate: :exited(1), total_read: 0, output_size })
     remove_file("out")
-    expect run_command("divide --job job").exit_code == if output_size == 0 { 1 } else { 4 }
+    expect divide().exit_code == if output_size == 0 { 1 } else { 4 }
   })
 }
 
@@ -44,7 +43,7 @@ test "a log that was moved away is missed, and counts once it's back" {
     expect read_file("job/result/summary.txt") is none and read_file("settled/summary.txt") is none
 
     write_file("out", log)
-    expect run_command("divide --job job --out again --trust-output").stderr
+    expect divide("--out again --trust-output").stderr
       .starts_with("3 records: 2 finished, 1 doubtful, 0 untouched\nRejected by the importer: 1\n")
   })
 }

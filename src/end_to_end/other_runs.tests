@@ -2,7 +2,7 @@
 import codec
 import sha256
 import system { FileTime }
-import server/scenarios { power_loss, read_file, remove_file, run_command, wait, write_file }
+import server/scenarios { power_loss, read_file, remove_file, wait, write_file }
 import ../journal { Ending }
 import ../main { on_machine }
 import ../positions { Sample }
@@ -17,8 +17,7 @@ test "the output of earlier and later runs finishes nothing" {
   on_machine(() => {
     ending = Ending { fate: :exited(1), total_read: 115, output_size: 14 }
     leave_import(readings, "ok b\nok a\nok b\nok e\n", two_samples, ending, output_start: 5)
-    expect run_command("divide --job job").stderr
-      .starts_with("5 records: 1 finished, 1 doubtful, 3 un")
+    expect divide().stderr.starts_with("5 records: 1 finished, 1 doubtful, 3 un")
   })
 }
 
@@ -26,7 +25,7 @@ test "an output that a later run made finishes nothing" {
   on_machine(() => {
     ending = Ending { fate: :exited(1), total_read: 0, output_size: none }
     leave_import(readings, "ok a\nok b\n", [], ending)
-    expect run_command("divide --job job").stderr.starts_with("5 records: 0 finished, 5 doubtful")
+    expect divide().stderr.starts_with("5 records: 0 finished, 5 doubtful")
   })
 }
 
@@ -34,7 +33,7 @@ test "a later run's output in place of this one's finishes nothing" {
   on_machine(() => {
     expect watch_import("+a\nconnection refused\n").exit_code == 1
     write_file("out", "+a\n+b\n+c\n+d\n+e\n")
-    expect run_command("divide --job job --out again").exit_code == 4
+    expect divide("--out again").exit_code == 4
     expect read_file("again/summary.txt") is none
   })
 }
@@ -51,7 +50,7 @@ test "whatever becomes of the output, dividing again gives the same results or n
     expect watch_import(output).exit_code == 1
     summary = read_file("job/result/summary.txt")
     write_file("out", now)
-    result = run_command("divide --job job --out again")
+    result = divide("--out again")
     if now.starts_with(output) {
       expect result.exit_code == 1 and read_file("again/summary.txt") == summary
       expect read_file("again/review.tsv") == read_file("job/result/review.tsv")
@@ -68,7 +67,7 @@ test "another day's output doesn't finish a job whose watcher was killed" {
     process.signal(:kill)
     wait(24h)
     write_file("out", "+a\n+b\n+c\n+d\n+e\n")
-    result = run_command("divide --job job")
+    result = divide()
     expect result.exit_code == 4 and read_file("job/result/summary.txt") is none
     expect result.stderr.contains("/here/out") and result.stderr.contains("--trust-output")
   })
@@ -98,7 +97,7 @@ test "however a run ends, an output from well afterward finishes nothing" (
 
     wait(12s + 1m * Int(delay))
     write_file("out", if is_replaced { added } else { output + added })
-    result = run_command("divide --job job --out again")
+    result = divide("--out again")
     if read_file("again/summary.txt") is some(summary) {
       expect summary.words().get(2)?.to_int() is some(finished) and finished <= stored
     } else {
@@ -143,15 +142,15 @@ test "only an output that's in doubt, and over 10 s late, needs vouching for" {
     written = 1_800_000_000_999_999_999
     set_modified("job/journal", FileTime.from_nanos(written))
     set_modified("out", FileTime.from_nanos(written))
-    expect run_command("divide --job job --out prompt").exit_code == 1
+    expect divide("--out prompt").exit_code == 1
     usual = read_file("prompt/summary.txt") else panic("there's no summary")
 
     set_modified("out", FileTime.from_nanos(written + delay))
     is_needed = knowledge.is_in_doubt and delay > ten_seconds
-    expect run_command("divide --job job").exit_code == if is_needed { 4 } else { 1 }
+    expect divide().exit_code == if is_needed { 4 } else { 1 }
     expect read_file("job/result/summary.txt") == if is_needed { none } else { usual }
 
-    expect run_command("divide --job job --out vouched --trust-output").exit_code == 1
+    expect divide("--out vouched --trust-output").exit_code == 1
     remark = "The operator vouched for the output, which was modified well after the journal.\n"
     expect read_file("vouched/summary.txt") == if is_needed { usual + remark } else { usual }
     expect read_file("vouched/review.tsv") == read_file("prompt/review.tsv")
@@ -163,7 +162,7 @@ test "an output that was never made needs no vouching for" {
     leave_import(readings, "", [], none)
     remove_file("out")
     set_modified("job/journal", FileTime.from_nanos(7))
-    expect run_command("divide --job job").exit_code == 1
+    expect divide().exit_code == 1
   })
 }
 
@@ -172,7 +171,7 @@ test "vouching doesn't bring back an output that's known to be gone" {
     expect watch_import("+a\n+b\n").exit_code == 1
     wait(1h)
     if each(true, false) { write_file("out", "+b\n+a\n") } else { remove_file("out") }
-    result = run_command("divide --job job --out again --trust-output")
+    result = divide("--out again --trust-output")
     expect result.exit_code == 4 and result.stderr.contains("/here/out")
   })
 }

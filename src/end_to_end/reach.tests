@@ -4,7 +4,7 @@ import server/scenarios { read_file, run_command, start_command, wait, write_fil
 import ../journal { Ending }
 import ../main { on_machine }
 import ../positions { Sample }
-import ./helpers { Meter, header, leave_import, readings, two_samples, watch_command }
+import ./helpers { Meter, divide, header, leave_import, readings, two_samples, watch_command }
 
 with scenarios
 
@@ -15,7 +15,7 @@ test "an importer that /proc says nothing about leaves nothing untouched" {
     process = start_command("{watch_command} --header-lines 1 load --fast in")
     wait(1s)
     write_file("out", "+a\n")
-    expect run_command("divide --job job").stderr.contains("still running")
+    expect divide().stderr.contains("still running")
     expect run_command("{watch_command} --append load").exit_code == 2
     expect process.wait_for_exit(1m) == 1
     expect read_file("job/result/summary.txt") == """
@@ -31,12 +31,11 @@ test "an importer that /proc says nothing about leaves nothing untouched" {
 test "if the watcher died too, nothing is untouched until there's a margin" {
   on_machine(() => {
     leave_import(readings, "ok a\nok b\nok c\n", two_samples, none)
-    expect run_command("divide --job job").stderr.contains("divide again with --margin")
+    expect divide().stderr.contains("divide again with --margin")
     expect read_file("job/result/remaining") == "id,kwh\n"
-    expect run_command("divide --job job --margin 0 --out small").stderr
-      .contains("may be too small")
+    expect divide("--margin 0 --out small").stderr.contains("may be too small")
     expect read_file("small/remaining") == "id,kwh\n"
-    expect run_command("divide --job job --margin 8 --out enough").exit_code == 1
+    expect divide("--margin 8 --out enough").exit_code == 1
     expect read_file("enough/remaining") == "id,kwh\ne,5\n"
   })
 }
@@ -48,9 +47,9 @@ test "an importer that was only seen at its first read leaves nothing untouched"
     samples = [first, second, second].map(input => Sample { bytes_read: input, output: 0, input })
     ending = Ending { fate: :killed(9), total_read: 15, output_size: output.size }
     leave_import(readings, output, samples, ending)
-    expect run_command("divide --job job").stderr.contains("divide again with --margin 0")
+    expect divide().stderr.contains("divide again with --margin 0")
     expect read_file("job/result/remaining") == "id,kwh\n"
-    expect run_command("divide --job job --margin 0 --out vouched").exit_code == 1
+    expect divide("--margin 0 --out vouched").exit_code == 1
     expect read_file("vouched/remaining") == "id,kwh\nc,3\nd,4\ne,5\n"
   })
 }
@@ -61,7 +60,7 @@ test "a margin of 0 covers the reads of an importer that was seen once or never"
     ending = Ending { fate: :killed(9), total_read: 19, output_size: 0 }
     samples = [Sample { bytes_read: 11, output: 0, input: 11 }]
     leave_import(readings, "", samples[..each(1, 0)], ending)
-    expect run_command("divide --job job --margin 0").exit_code == 1
+    expect divide("--margin 0").exit_code == 1
     expect read_file("job/result/remaining") == "id,kwh\nd,4\ne,5\n"
   })
 }
@@ -71,7 +70,7 @@ test "an output from past the only offset that was seen confirms the reach" {
     sample = Sample { bytes_read: 11, output: 0, input: 11 }
     ending = Ending { fate: :killed(9), total_read: 19, output_size: 5 }
     leave_import(readings, "ok b\n", [sample, sample], ending)
-    expect run_command("divide --job job").exit_code == 1
+    expect divide().exit_code == 1
     expect read_file("job/result/remaining") == "id,kwh\nd,4\ne,5\n"
   })
 }
@@ -85,7 +84,7 @@ test "a jump just after the first sample leaves nothing untouched" {
     input = List.filled_by(60_000, at => "M{at.zero_pad(6)},08:00,1\n").join("")
     ending = Ending { fate: :exited(1), total_read: 2_007_200, output_size: 0 }
     leave_import(input, "", samples, ending, header_lines: 0)
-    summary = run_command("divide --job job").stderr
+    summary = divide().stderr
     expect summary.starts_with("60000 records: 0 finished, 60000 doubtful, 0 untouched\n")
     expect summary.contains("--margin")
   })
@@ -98,7 +97,7 @@ test "logged readings are finished, though the importer seemed to rest at the he
     samples = [0, output.size].map(written => Sample { bytes_read: 15, output: written, input: 15 })
     ending = Ending { fate: :exited(0), total_read: 15, output_size: output.size }
     leave_import(input, output, samples, ending)
-    result = run_command("divide --job job{each("", " --margin 0", " --margin 1G")}")
+    result = divide(each("", "--margin 0", "--margin 1G"))
     expect result.exit_code == 0 and result.stderr.starts_with("4 records: 4 finished")
     expect result.stderr.contains("it wrote records that it seemed not to have read")
     expect not result.stderr.contains("no record was waiting for")
@@ -131,7 +130,7 @@ test "whatever the offsets say, a key that has a line for each of its records is
     })
 
     option = if margin is some(bytes) { "--margin {bytes % 16}" } else { "" }
-    result = run_command("divide --job job --rejected-key 'bad \{id}' {option}")
+    result = divide("--rejected-key 'bad \{id}' {option}")
     review = read_file("job/result/review.tsv") else panic("there's no review list")
     var whole_match = ""
     for index, meter in meters {

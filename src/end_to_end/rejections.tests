@@ -1,5 +1,5 @@
 // Records that the importer rejected, and trying them again.
-import server/scenarios { read_file, run_command, write_file }
+import server/scenarios { read_file, write_file }
 import ../main { on_machine }
 import ./helpers { divide, leave_export, leave_import, mark, meter_keys, meter_row, watch_import }
 
@@ -18,9 +18,9 @@ test "a rejection finishes nothing, though it fits the output's pattern too" {
     expect read_file("job/result/review.tsv") == "3\trejected\tM2,08:00,-1\n"
 
     // The job remembers the pattern, and divide can replace it.
-    expect run_command("divide --job job --out again").exit_code == 1
+    expect divide("--out again").exit_code == 1
     expect read_file("again/summary.txt") is some(summary) and summary.starts_with(counts)
-    other = run_command(`divide --job job --out other --rejected-key 'BAD {meter} {time}'`)
+    other = divide(`--out other --rejected-key 'BAD {meter} {time}'`)
     expect other.exit_code == 0 and not other.stderr.contains("Rejected")
   })
 }
@@ -28,7 +28,7 @@ test "a rejection finishes nothing, though it fits the output's pattern too" {
 test "divide can supply the pattern for rejections, and only counts rows with that reason" {
   on_machine(() => {
     leave_import("id,kwh\na,1\na,2\nb,3\nb,4\nc,5\n", "ok a\n-a\n-b\n-c", [], none)
-    result = run_command(`divide --job job --rejected-key=-{id}`)
+    result = divide(`--rejected-key=-{id}`)
     expect result.stderr.contains("Rejected by the importer: 2\n")
     expect not result.stderr.contains("don't fit")
     expect read_file("job/result/review.tsv") == """
@@ -49,7 +49,7 @@ test "rejected records can be tried again with the rest" {
     output = "OK M1 08:00\nREJECTED M5 08:00 unknown meter\nREJECTED M2 08:00 unknown meter\n"
     watched = watch_import(output, input, meter_keys)
     expect watched.exit_code == 1 and watched.stderr.contains("Rejected")
-    unsettled = run_command("divide --job job --out settled --retry-rejected")
+    unsettled = divide("--out settled --retry-rejected")
     expect unsettled.exit_code == 2 and unsettled.stderr.contains("--stored")
 
     export = leave_export("{mark}08:00|M4\n08:00|M9\n08:00|M1\n", meter_row)
@@ -68,7 +68,7 @@ test "rejected records can be tried again with the rest" {
       """
 
     // The job doesn't remember the flag.
-    expect run_command("divide --job job --out again {export}").stderr
+    expect divide("--out again {export}").stderr
       .contains("1 untouched\nRejected by the importer: 2\nSettled")
   })
 }

@@ -3,7 +3,7 @@ import exec { Script }
 import io
 import server/scenarios { CommandResult, main_host, read_file, run_command, write_file }
 import ../main { on_machine }
-import ./helpers { leave_crash, leave_import, readings, watch_command }
+import ./helpers { divide, leave_crash, leave_import, readings, watch_command }
 
 with scenarios
 
@@ -63,7 +63,7 @@ test "a bad request is refused, and earlier results are kept" {
       `--stored out --stored-key {other} --stored-count 0`,
       `--stored out --stored-key {id} --stored-count=-1`,
     )
-    expect run_command("divide --job job {options}").exit_code == 2
+    expect divide(options).exit_code == 2
     expect read_file("kept/review.tsv") == "my notes" and read_file("job/result/remaining") is none
   })
 }
@@ -111,7 +111,7 @@ test "whatever the two paths lead to, divide either works or names the wrong one
 test "a pattern can be corrected afterward" {
   on_machine(() => {
     leave_import("id,kwh\na,1\n", "done:a\n", [], none)
-    expect run_command("divide --job job").stderr.contains("don't fit the pattern: 1")
-    expect run_command(`divide --job job --out fixed --output-key done:{id}`).exit_code == 0
+    expect divide().stderr.contains("don't fit the pattern: 1")
+    expect divide(`--out fixed --output-key done:{id}`).exit_code == 0
   })
 }

@@ -1,6 +1,6 @@
 // Settling the review list by an export of the database.
 import system { FileTime }
-import server/scenarios { CommandResult, read_file, run_command }
+import server/scenarios { CommandResult, read_file }
 import ../journal { Ending }
 import ../main { on_machine }
 import ../positions { Sample }
@@ -93,7 +93,7 @@ test "settling needs no reach, and no remark denies what it found" {
     output = if total_read == 115 { "ok d\n" } else { "" }
     ending = total_read.map(_ => Ending { fate: :killed(9), total_read, output_size: output.size })
     leave_import(readings, output, samples, ending)
-    expect run_command("divide --job job --out usual").stderr.contains("is called untouched")
+    expect divide("--out usual").stderr.contains("is called untouched")
     summary = divide(leave_export("d\n")).stderr
     expect summary.starts_with("5 records: 1 finished, 0 doubtful, 4 untouched\n")
     expect summary.count("untouched") == 1 and not summary.contains("margin")
