@@ -1,11 +1,11 @@
 // An input that has changed since the journal began.
 import system { FileTime }
-import server/scenarios { read_file, remove_file, wait, write_file }
+import server/scenarios { CommandResult, read_file, remove_file, wait, write_file }
 import ../main { on_machine }
 import ../positions { Sample }
 import ./helpers {
   copy_input, divide, edit_input_in_secret, leave_crash, leave_export, leave_import, readings,
-  set_modified, start_import, two_samples,
+  set_modified, start_and_log, start_import, two_samples, watch_import,
 }
 
 with scenarios
@@ -15,6 +15,15 @@ test "a changed input gets no resume file" {
     leave_crash()
     write_file("in", each(readings + "f,6\n", readings.replace("5", "6"), ""))
     expect divide().exit_code == 3
+    expect read_file("job/result/remaining") is none
+  })
+}
+
+test "an importer that adds to its own input gets no resume file" {
+  on_machine(() => {
+    process = start_and_log("+a\n", 2s, code: 1)
+    write_file("in", readings + "f,6\n")
+    expect process.wait_for_exit(1m) == 3 and process.stderr().contains("changed")
     expect read_file("job/result/remaining") is none
   })
 }
@@ -103,5 +112,21 @@ test "a changed input is reported ahead of a bad export" {
     edit_input_in_secret(readings.replace("5", "6"))
     expect divide(export).exit_code == 3
     expect read_file("job/result/summary.txt") is none
+  })
+}
+
+// NOTES.md asks whether this should be so.
+test "an output that was replaced is reported ahead of a change that only the hash shows" {
+  on_machine(() => {
+    expect watch_import("+a\n").exit_code == 1
+    write_file("out", "+b\n")
+    edit_input_in_secret(readings.replace("5", "6"))
+    expect divide("--out again") == CommandResult {
+      exit_code: 4,
+      stderr: "resume-import: \"/here/out\" no longer holds what this run wrote\n",
+    }
+
+    write_file("out", "+a\n")
+    expect divide("--out again").exit_code == 3 and read_file("again/remaining") is none
   })
 }

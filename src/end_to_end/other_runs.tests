@@ -7,8 +7,8 @@ import ../journal { Ending }
 import ../main { on_machine }
 import ../positions { Sample }
 import ./helpers {
-  Meter, divide, leave_export, leave_import, readings, set_modified, start_and_log, two_samples,
-  watch_import,
+  Meter, divide, leave_export, leave_import, meter_keys, readings, set_modified, start_and_log,
+  two_samples, watch_import,
 }
 
 with scenarios
@@ -18,6 +18,16 @@ test "the output of earlier and later runs finishes nothing" {
     ending = Ending { fate: :exited(1), total_read: 115, output_size: 14 }
     leave_import(readings, "ok b\nok a\nok b\nok e\n", two_samples, ending, output_start: 5)
     expect divide().stderr.starts_with("5 records: 1 finished, 1 doubtful, 3 un")
+  })
+}
+
+test "with --append, only what the importer adds to the output counts" {
+  on_machine(() => {
+    write_file("out", "OK M1 08:00\n")
+    input = "meter,time,kwh\nM1,08:00,1.5\nM2,08:00,2.5\n"
+    result = watch_import("OK M1 08:00\nOK M2 08:00\n", input, "{meter_keys} --append")
+    expect result.exit_code == 1 and result.stderr.contains("Review")
+    expect read_file("job/result/review.tsv") == "2\tno output\tM1,08:00,1.5\n"
   })
 }
 

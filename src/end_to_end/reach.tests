@@ -1,10 +1,12 @@
 // How far the importer is taken to have read, and so which records are untouched.
 import exec { Script }
-import server/scenarios { read_file, run_command, start_command, wait, write_file }
+import server/scenarios { CommandResult, read_file, run_command, start_command, wait, write_file }
 import ../journal { Ending }
 import ../main { on_machine }
 import ../positions { Sample }
-import ./helpers { Meter, divide, header, leave_import, readings, two_samples, watch_command }
+import ./helpers {
+  Meter, divide, header, leave_import, meter_keys, readings, two_samples, watch_command,
+}
 
 with scenarios
 
@@ -87,6 +89,27 @@ test "a jump just after the first sample leaves nothing untouched" {
     summary = divide().stderr
     expect summary.starts_with("60000 records: 0 finished, 60000 doubtful, 0 untouched\n")
     expect summary.contains("--margin")
+  })
+}
+
+test "a rejection of a record that seemed unread leaves nothing untouched" {
+  on_machine(() => {
+    input = "meter,time,kwh\nM1,08:00,1.5\nM2,08:00,-1\nM3,08:00,3.5\n"
+    output = "REJECTED M2 08:00 negative\n"
+    samples = [0, output.size].map(written => Sample { bytes_read: 15, output: written, input: 15 })
+    ending = Ending { fate: :exited(1), total_read: 15, output_size: output.size }
+    leave_import(input, output, samples, ending)
+    expect divide(meter_keys) == CommandResult {
+      exit_code: 1,
+      stderr: """
+        3 records: 0 finished, 3 doubtful, 0 untouched
+        Rejected by the importer: 1
+        The importer exited with code 1.
+        It was seen at input offset 15 of 53, but it wrote records that it seemed not to have read. So none is called untouched.
+        Review job/result/review.tsv
+
+        """,
+    }
   })
 }
 

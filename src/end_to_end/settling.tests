@@ -1,6 +1,6 @@
 // Settling the review list by an export of the database.
 import system { FileTime }
-import server/scenarios { CommandResult, read_file }
+import server/scenarios { CommandResult, read_file, wait }
 import ../journal { Ending }
 import ../main { on_machine }
 import ../positions { Sample }
@@ -79,6 +79,41 @@ test "an untouched record that's in the export isn't imported again" {
 
     expect read_file("job/result/remaining") == "id,kwh\nb,2\ne,5\n"
     expect read_file("job/result/review.tsv") == "5\tin export\td,4\n"
+  })
+}
+
+test "the offsets give a resume file, and a fresh export corrects it" {
+  on_machine(() => {
+    // The importer read a few kilobytes more after it was last seen, which end inside M3.
+    (columns, long) = ("meter,time,kwh\n", "M3,08:00,3.5,{"0".repeat(100_000)}\n")
+    input = "{columns}M1,08:00,1.5\nM2,08:00,2.5\n{long}M4,08:00,4.5\nM5,08:00,5.5\n"
+    first = Sample { bytes_read: 17_335, output: 12, input: 28 }
+    second = Sample { bytes_read: 24_324, output: 40, input: 41 }
+    ending = Ending { fate: :exited(1), total_read: 24_563, output_size: 40 }
+    old_export = leave_export("08:00|M1\n", meter_row)
+    wait(1s)
+    output = "OK M1 08:00\nREJECTED M2 08:00 duplicate\n"
+    leave_import(input, output, [first, first, second, second], ending)
+    expect divide(meter_keys).stderr
+      .starts_with("5 records: 1 finished, 2 doubtful, 2 untouched\nRejected by the importer: 1\n")
+    expect read_file("job/result/remaining") == "{columns}M4,08:00,4.5\nM5,08:00,5.5\n"
+    expect read_file("job/result/review.tsv") == "3\trejected\tM2,08:00,2.5\n4\tno output\t{long}"
+
+    refused = divide("{meter_keys} --out settled {old_export}")
+    expect refused.exit_code == 4 and refused.stderr.contains("modified before the journal")
+
+    export = leave_export("08:00|M4\n08:00|M2\n08:00|M1\n", meter_row)
+    result = divide("{meter_keys} --out settled {export} --retry-rejected")
+    expect result.exit_code == 1 and result.stderr.starts_with("""
+      5 records: 1 finished, 2 doubtful, 2 untouched
+      Rejected by the importer: 1
+      Rejected, to be tried again: 0
+      Settled by the export: 0 stored, 1 not stored
+
+      """)
+    expect read_file("settled/remaining") == "{columns}{long}M5,08:00,5.5\n"
+    expect read_file("settled/review.tsv")
+      == "3\trejected\tM2,08:00,2.5\n5\tin export\tM4,08:00,4.5\n"
   })
 }
 
