@@ -13,7 +13,7 @@ from contextlib import contextmanager
 from pathlib import Path
 
 PROGRAM = os.environ["PROGRAM"]
-IMPORTER = [sys.executable, "-S", str(Path(__file__).resolve().with_name("importer.py"))]
+IMPORTER = [sys.executable, "-BS", str(Path(__file__).resolve().with_name("importer.py"))]
 UNSEEN_IMPORTER = [*IMPORTER[:2], str(Path(IMPORTER[2]).with_name("unseen_importer.py"))]
 SEEKING_IMPORTER = [*IMPORTER[:2], str(Path(IMPORTER[2]).with_name("seeking_importer.py"))]
 HEADER = b"meter,time,kwh\n"

@@ -12,39 +12,33 @@ INPUT and OUTPUT may be - for the standard streams.
 """
 import mmap
 import os
-import signal
 import sys
 import time
+
+from stand_in import Store, die, pause, touch, wait_for
 
 input_name, output_name = sys.argv[1:3]
 options = {name: int(value) for name, value in (word.split("=") for word in sys.argv[3:])}
 source = open(0 if input_name == "-" else input_name, "rb", buffering=4096)
-log = open(1 if output_name == "-" else output_name, "ab", buffering=4096)
-database = open("database", "ab", buffering=0)
+store = Store(1 if output_name == "-" else output_name, buffer_size=4096)
 if options.get("mmap"):
     source = mmap.mmap(source.fileno(), 0, prot=mmap.PROT_READ)
 
 source.readline()
 for number, line in enumerate(iter(source.readline, b""), start=1):
-    if number == 1:
-        # Stay until the watcher has had a look, however busy the machine is.
-        while not options.get("mmap") and not os.path.exists("go"):
-            time.sleep(0.01)
+    if number == 1 and not options.get("mmap"):
+        wait_for("go")  # Stay until the watcher has had a look, however busy the machine is.
     if "drop" in options and number % options["drop"] == 0:
         continue
-    meter, moment, _ = line.split(b",")
-    database.write(line)
-    log.write(b"stored %s of %s\n" % (moment, meter))
+    store.add(line)
     if number == options.get("pause"):
-        open("paused", "w").close()
-        while not os.path.exists("go-on"):
-            time.sleep(0.01)
+        pause()
     if number == options.get("leap"):
         source.seek(500_000, os.SEEK_CUR)
         source.readline()
     if number == options.get("die"):
-        os.kill(os.getpid(), signal.SIGKILL)
+        die()
     if number == options.get("hang"):
-        open("hanging", "w").close()
+        touch("hanging")
         time.sleep(60)
-log.close()
+store.log.close()

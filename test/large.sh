@@ -1,5 +1,9 @@
 #!/bin/sh
-# Imports 3 million readings with awk, which drops one early on and is killed at two million.
+# Tries the built program on 3 million readings, in four runs:
+#   1. an import that's killed partway through
+#   2. settling that import by an export
+#   3. a resumed import that rejects some readings, and a retry of those
+#   4. an import whose output contradicts its offsets
 set -eu
 
 awk 'BEGIN {
@@ -7,6 +11,7 @@ awk 'BEGIN {
   for (n = 1; n <= 3000000; n++) printf "M%06d,T%d,%d.5\n", n % 100000, n / 100000, n % 977
 }' > in
 
+# 1. The importer is awk, which drops a reading early on and is killed at two million.
 code=0
 "$PROGRAM" watch --job job --input in --header-lines 1 --input-key '{meter},{time},*' \
   --output out --output-key 'ok {meter} {time}' \
@@ -23,7 +28,7 @@ tail -n +2 job/result/review.tsv | cut -f 3- > unfinished
 tail -n +2 job/result/remaining >> unfinished
 tail -n +2000002 in | cmp - unfinished
 
-# The database also has the 100 readings after the crash, and a million from another import.
+# 2. The database also has the 100 readings after the crash, and a million from another import.
 awk -F, 'NR > 1 && NR != 50 && NR <= 2000101 { print $2 "|" $1 }
   END { for (n = 1; n <= 1000000; n++) print "T99|X" n }' in > export
 
@@ -38,8 +43,8 @@ in_export=$(wc -l < settled/review.tsv)
 grep -q "^3000000 records: $((2000099 - in_export)) finished" settled/summary.txt
 awk 'NR == 1 || NR == 50 || NR > 2000101' in | cmp - settled/remaining
 
-# The next run rejects every hundredth reading. The database has one of those all the same, as its
-# export's first row, after a byte-order mark.
+# 3. The next import rejects every hundredth reading. The database has one of those all the same,
+# as its export's first row, after a byte-order mark.
 mv settled/remaining rest
 code=0
 "$PROGRAM" watch --job next --input rest --header-lines 1 --input-key '{meter},{time},*' \
@@ -60,7 +65,7 @@ grep -qx 'Rejected, to be tried again: 9998' retry/summary.txt
 test "$(cut -f 1,2 retry/review.tsv)" = "$(printf '100\trejected')"
 awk 'NR == 1 || (NR > 100 && NR % 100 == 0)' rest | cmp - retry/remaining
 
-# An importer rests at the header, and its log has every reading. It waits for a sample of that.
+# 4. An importer rests at the header, and its log has every reading. It waits for a sample of that.
 awk -F, 'NR > 1 { print "ok", $1, $2 }' in > whole
 "$PROGRAM" watch --job ahead --input in --header-lines 1 --input-key '{meter},{time},*' \
   --output ahead.log --output-key 'ok {meter} {time}' \

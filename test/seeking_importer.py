@@ -4,26 +4,23 @@ It reads a reply from its database for each reading, lets a sample see every few
 killed just after its second seek forward, with that chunk's output still in its buffer.
 """
 import os
-import signal
 import time
+
+from stand_in import Store, die
 
 CHUNK = 100_000
 
 source = open("in", "rb", buffering=4096)
-log = open("out", "ab", buffering=1 << 20)
-database = open("database", "ab", buffering=0)
+store = Store("out", buffer_size=1 << 20)
 replies = open("/dev/zero", "rb", buffering=0)
 
 
-def store(count, end):
+def load(count, end):
     for _ in range(count):
         if source.tell() > end:
             return
-        line = source.readline()
-        meter, moment, _ = line.split(b",")
-        database.write(line)
+        store.add(source.readline())
         replies.read(16)
-        log.write(b"stored %s of %s\n" % (moment, meter))
 
 
 for chunk in [0, 2, 1, 3, 5]:
@@ -32,9 +29,9 @@ for chunk in [0, 2, 1, 3, 5]:
     end = (chunk + 1) * CHUNK
     while source.tell() <= end:
         journal_size = os.path.getsize("job/journal")
-        store(200, end)
+        load(200, end)
         if chunk == 5:
-            os.kill(os.getpid(), signal.SIGKILL)
+            die()
         while os.path.getsize("job/journal") == journal_size:
             time.sleep(0.001)
-    log.flush()
+    store.log.flush()

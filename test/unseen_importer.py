@@ -23,7 +23,8 @@ import mmap
 import os
 import signal
 import sys
-import time
+
+from stand_in import Store, die, pause, wait_for
 
 SA_NOCLDWAIT = 2
 
@@ -37,29 +38,9 @@ class SignalAction(ctypes.Structure):
     ]
 
 
-def wait_for(name):
-    while not os.path.exists(name):
-        time.sleep(0.01)
-
-
-def pause():
-    open("paused", "w").close()
-    wait_for("go-on")
-
-
-def store(line):
-    meter, moment, _ = line.split(b",")
-    database.write(line)
-    log.write(b"stored %s of %s\n" % (moment, meter))
-
-
-def die():
-    os.kill(os.getpid(), signal.SIGKILL)
-
-
 def store_and_die(read_line, count=3000):
     for number in range(1, count + 1):
-        store(read_line())
+        store.add(read_line())
         if number == 1000 and "pause" in words:
             pause()
     die()
@@ -86,14 +67,13 @@ if way == "ignore":
     signal.signal(signal.SIGCHLD, signal.SIG_IGN)
 
 source = open("in", "rb", buffering=4096 if "buffered" in words else 0)
-log = open("out", "ab", buffering=1 << 20)
-database = open("database", "ab", buffering=0)
+store = Store("out", buffer_size=1 << 20)
 source.readline()
 wait_for("go")
 if "logged" in words:
     for _ in range(20):
-        store(source.readline())
-    log.flush()
+        store.add(source.readline())
+    store.log.flush()
 
 if way == "map":
     mapped = mmap.mmap(source.fileno(), 0, prot=mmap.PROT_READ)
