@@ -46,6 +46,11 @@ pub data Journal {
   damaged_lines: Int = 0,
 }
 
+// For comparing a file's time with `Journal.last_written`.
+pub fn nanos_of(time: FileTime) -> i128 {
+  i128(time.seconds) * 1_000_000_000 + time.subsecond_nanos
+}
+
 pub data Unreadable {}
 
 // This holds the longest ending, and a note on each side of it that the input has changed.

@@ -9,12 +9,13 @@ import io
 import settings
 import sockets
 import system
-import ./dividing { Choices, ExportChoice, Refusal }
+import ./dividing
 import ./exports { BadExport }
 import ./fingerprint { InputChanged }
 import ./importer { CannotStart, Importer }
 import ./journal { Beginning }
 import ./proc
+import ./requests { Choices, ExportChoice, Refusal }
 import ./results
 import ./watching { Watched }
 
@@ -120,10 +121,10 @@ fn watch(job: Path, program: cli.Setting, arguments: cli.Rest, options: Watch) -
 
 // Finds the mistakes that would otherwise only show when the import was over.
 fn check_request(job: Path, options: Watch) {
-  _ = dividing.parse_patterns(options.input_key, options.output_key, options.rejected_key)
+  _ = requests.parse_patterns(options.input_key, options.output_key, options.rejected_key)
   (input, output) = (options.input.path(), options.output.path())
   if io.stat(input)?.kind != :file { refuse("--input has to be a regular file") }
-  dividing.check_line_ends(io.open(input), options.header_lines)
+  requests.check_line_ends(io.open(input), options.header_lines)
   if io.is_same_file(input, output) { refuse("--input and --output are the same file") }
   if io.stat(output) is some(stat) {
     if stat.kind is not :file { refuse("--output has to be a regular file") }

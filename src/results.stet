@@ -9,40 +9,12 @@ import ./keys { Pattern }
 import ./lines { Lines, lines_of }
 import ./matching { key_in }
 import ./search { Findings, Group }
+import ./summary { Counts }
 import ./verdicts { Doubt, Settling, Verdict }
 
 pub const resume_name = "remaining"
 pub const review_name = "review.tsv"
 const summary_name = "summary.txt"
-
-pub data Counts {
-  finished: Size = 0,
-  doubtful: Size = 0,
-  untouched: Size = 0,
-  rejected: Size = 0,  // the doubtful records that have that reason
-  is_settled: Bool = false,
-  stored: Size = 0,      // the doubtful records that the export made finished
-  not_stored: Size = 0,  // and those that it made untouched
-  is_retrying: Bool = false,
-  retried: Size = 0,  // the rejected records that were made untouched
-}
-
-pub fn Counts.total(self) -> Int { @finished + @doubtful + @untouched }
-
-// The first lines of the summary.
-pub fn Counts.lines(self) -> List<Text> {
-  totals = "{@finished} finished, {@doubtful} doubtful, {@untouched} untouched"
-  var lines: List<Text> = [
-    "{@total()} {if @total() == 1 { "record" } else { "records" }}: {totals}",
-  ]
-  if @rejected > 0 { lines.push("Rejected by the importer: {@rejected}") }
-  if @is_retrying { lines.push("Rejected, to be tried again: {@retried}") }
-  if @is_settled {
-    lines.push("Settled by the export: {@stored} stored, {@not_stored} not stored")
-  }
-
-  lines
-}
 
 // What the records are divided by.
 pub data Basis {
@@ -172,6 +144,7 @@ fn write_lists(edit tree: TreeWriter, basis: Basis) -> Tally {
   var (header, records) = lines.split_header(basis.input, basis.beginning.header_lines)
   is_retrying = basis.settling?.retries_rejected == true
   var tally = Tally { counts: Counts { is_settled: basis.settling is not none, is_retrying } }
+
   tree.add_file(review_name, add => write_review(edit records, edit tally, header, basis, add))
   if basis.settling is none {
     tree.add_file(resume_name, add => write_remaining(edit records, edit tally, header, basis, add))

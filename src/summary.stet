@@ -1,0 +1,94 @@
+// The wording of the summary.
+import ./journal { Journal }
+import ./outputs
+import ./requests { Choices }
+import ./search { Findings, Unused }
+
+pub data Counts {
+  finished: Size = 0,
+  doubtful: Size = 0,
+  untouched: Size = 0,
+  rejected: Size = 0,  // the doubtful records that have that reason
+  is_settled: Bool = false,
+  stored: Size = 0,      // the doubtful records that the export made finished
+  not_stored: Size = 0,  // and those that it made untouched
+  is_retrying: Bool = false,
+  retried: Size = 0,  // the rejected records that were made untouched
+}
+
+pub fn Counts.total(self) -> Int { @finished + @doubtful + @untouched }
+
+// The first lines of the summary.
+pub fn Counts.lines(self) -> List<Text> {
+  totals = "{@finished} finished, {@doubtful} doubtful, {@untouched} untouched"
+  var lines: List<Text> = [
+    "{@total()} {if @total() == 1 { "record" } else { "records" }}: {totals}",
+  ]
+  if @rejected > 0 { lines.push("Rejected by the importer: {@rejected}") }
+  if @is_retrying { lines.push("Rejected, to be tried again: {@retried}") }
+  if @is_settled {
+    lines.push("Settled by the export: {@stored} stored, {@not_stored} not stored")
+  }
+
+  lines
+}
+
+pub fn describe_ending(history: Journal) -> Text {
+  match history.ending?.fate {
+    some(:exited(code)) => "The importer exited with code {code}."
+    some(:killed(signal)) => "The importer was killed by signal {signal}."
+    none => "The journal doesn't say how the importer ended."
+  }
+}
+
+// An export can make records untouched whatever the reach, so with one this doesn't deny that, or
+// advise a margin.
+pub fn describe_reach(history: Journal, findings: Findings, choices: Choices) -> Text {
+  size = history.beginning.fingerprint.size
+  seen = "It was seen at input offset {history.trail.furthest} of {size}"
+  if findings.reach is some(reach)
+      and not findings.is_contradicted
+      and not (findings.is_unconfirmed and reach < size) {
+    grounds = if choices.margin is some(bytes) { "with a margin of {bytes} it" } else { "it" }
+    return "{seen}, and {grounds} read no further than {min(reach, size)}."
+  }
+
+  (doubt, conclusion) = if findings.is_contradicted {
+    cause = if choices.margin is none { "" } else { " The margin may be too small." }
+    (
+      "{seen}, but it wrote records that it seemed not to have read",
+      ". So none is called untouched.{cause}",
+    )
+  } else if findings.reach is not none {
+    (
+      "{seen}, but nothing shows how it read on from there",
+      ", so no record is called untouched. "
+        + "If it only uses plain reads, divide again with --margin 0.",
+    )
+  } else if history.trail.furthest == 0 {
+    ("It was never seen to move through the input", ", so no record is called untouched.")
+  } else {
+    (
+      "{seen}, but it may have read on",
+      ", so no record is called untouched. To say how far, divide again with --margin. "
+        + "Its longest step between two samples was {history.trail.longest_step()} bytes.",
+    )
+  }
+
+  if choices.export is none { doubt + conclusion } else { "{doubt}, so the export had to decide." }
+}
+
+pub fn describe_losses(history: Journal, unused: Unused, output_size: Int) -> List<Text> {
+  losses = [
+    ("Output lines that are incomplete", unused.incomplete),
+    ("Output lines that don't fit the pattern", unused.without_key),
+    ("Output lines that no record was waiting for", unused.without_record),
+    (
+      "Bytes that the output has lost since they were written",
+      outputs.size_seen(history) - output_size,
+    ),
+    ("Journal lines that are damaged", history.damaged_lines),
+  ]
+
+  losses.filter_map(((label, count)) => if count > 0 { "{label}: {count}" } else { none })
+}
