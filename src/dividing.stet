@@ -5,16 +5,21 @@ import system
 import ./exports { Export, Stored }
 import ./fingerprint { InputChanged }
 import ./journal { Journal, nanos_of }
-import ./keys { Pattern }
 import ./lines
 import ./outputs
-import ./requests { Choices, ExportChoice, Refusal }
+import ./requests { Choices, ExportPlan, Plan, Refusal }
 import ./results { Basis }
 import ./search { Findings, Patterns }
 import ./summary { Counts }
 import ./verdicts { Settling }
 
 pub data Report { counts: Counts, remarks: List<Text> }
+
+// A file couldn't be read during the search, or the output no longer holds what the run wrote.
+pub data SearchFailed { message: Text }
+
+// What the files say about the records, once they've passed every check.
+data Evidence { findings: Findings, settling: Settling?, remarks: List<Text> }
 
 // Makes the folder `to`. The caller has to hold the job's lock.
 pub fn divide(journal_path: Path, to: Path, choices: Choices) -> Report {
@@ -34,10 +39,10 @@ pub fn divide(journal_path: Path, to: Path, choices: Choices) -> Report {
   claim before results.save(_, basis, _) {
     match (choices.export, basis.settling) {
       (none, none) => true
-      (some(chosen), some(settling)) => any read_export(choice, _, input, _) returned found {
+      (some(chosen), some(settling)) => any read_export(planned, input, _) returned found {
         identical(found, settling.stored)
           and settling.retries_rejected == chosen.retries_rejected
-          and identical(choice, chosen)
+          and identical(planned.choice, chosen)
           and input.file.name == basis.input.name
           and input.header_lines == basis.beginning.header_lines
           and identical(input.pattern, basis.input_key)
@@ -52,7 +57,7 @@ pub fn divide(journal_path: Path, to: Path, choices: Choices) -> Report {
     last journal.load(journal_path) returned loaded and identical(history, loaded)
   }
 
-  claim before read_export(_, _, _, history) {
+  claim before read_export(_, _, history) {
     last journal.load(journal_path) returned loaded and identical(history, loaded)
   }
 
@@ -95,77 +100,49 @@ pub fn divide(journal_path: Path, to: Path, choices: Choices) -> Report {
   }
 
   beginning = history.beginning
-  patterns = requests.parse_patterns(
-    choices.input_key else beginning.input_key,
-    choices.output_key else beginning.output_key,
-    choices.rejected_key else beginning.rejected_key,
-  )
-  stored_key: Pattern? = if choices.export is some(export) {
-    requests.parse_like(patterns.input, "--stored-key", export.key)
-  } else {
-    none
-  }
-
-  if choices.export?.retries_rejected == true and patterns.rejected is none {
-    fail Refusal { message: "--retry-rejected needs --rejected-key, since the job has none" }
-  }
-
-  if history.has_input_changed { fail InputChanged {} }
-  input = io.open(system.any_path(beginning.input))
-  if not beginning.fingerprint.fits(input.stat()) { fail InputChanged {} }
-  requests.check_line_ends(input, beginning.header_lines) catch Refusal(refusal) {
-    fingerprint.check_contents(input, beginning.fingerprint)  // A change is reported first.
-    fail refusal
-  }
-
-  output = open_output(history) catch e {
-    fingerprint.check_contents(input, beginning.fingerprint)  // A change is reported first.
+  plan = choices.plan(beginning)
+  input = open_input(history)
+  Evidence { findings, settling, remarks } = examine(input, history, plan) catch e {
+    // A changed input is reported first, even if only its hash shows that. NOTES.md asks about the
+    // exception.
+    if e is not SearchFailed(_) { fingerprint.check_contents(input, beginning.fingerprint) }
     fail e
   }
 
-  findings = find(input, output, history, patterns, choices.margin)
-  outputs.check_hash(output, history)
-  is_late = outputs.needs_vouching(history, output.stat())
-  if is_late and not choices.trusts_output {
-    fingerprint.check_contents(input, beginning.fingerprint)  // A change is reported first.
-    fail error.other(
-      "{beginning.output} was modified more than {outputs.grace_seconds} seconds after the journal, so it may be another run's. If its lines are this run's, divide with --trust-output"
-    )
-  }
+  basis = Basis { input, beginning, input_key: plan.patterns.input, findings, settling }
+  Report { counts: results.save(to, basis, remarks), remarks }
+}
 
-  var settling: Settling? = none
-  if choices.export is some(export) and stored_key is some(pattern) {
-    records = exports.Input {
-      file: input,
-      header_lines: beginning.header_lines,
-      pattern: patterns.input,
-      matcher: findings.matcher,
+// This only looks for a change that takes no reading to see.
+fn open_input(history: Journal) -> io.File {
+  if history.has_input_changed { fail InputChanged {} }
+  input = io.open(system.any_path(history.beginning.input))
+  if not history.beginning.fingerprint.fits(input.stat()) { fail InputChanged {} }
+  input
+}
+
+// Every check of the files belongs here, so that `divide` can report a changed input ahead of it.
+fn examine(input: io.File, history: Journal, plan: Plan) -> Evidence {
+  requests.check_line_ends(input, history.beginning.header_lines)
+  output = outputs.open(system.any_path(history.beginning.output), history)
+  findings = search_output(input, output, history, plan)
+  is_vouched_for = outputs.check_time(output, history, plan.trusts_output)
+  settling = settle(input, history, plan, findings)
+  remarks = summary.remarks(history, plan, findings, output.size(), is_vouched_for)
+  Evidence { findings, settling, remarks }
+}
+
+fn search_output(input: io.File, output: io.File, history: Journal, plan: Plan) -> Findings {
+  {
+    findings = find(input, output, history, plan.patterns, plan.margin)
+    outputs.check_hash(output, history)
+    findings
+  } catch e {
+    match e {
+      io.Error(failure) => fail SearchFailed { message: failure.unquoted() }
+      error.Error(failure) => fail SearchFailed { message: "{failure}" }
     }
-
-    stored = read_export(export, pattern, records, history) catch e {
-      fingerprint.check_contents(input, beginning.fingerprint)  // A change is reported first.
-      fail e
-    }
-
-    settling = Settling { stored, retries_rejected: export.retries_rejected }
   }
-
-  var remarks = [
-    summary.describe_ending(history),
-    summary.describe_reach(history, findings, choices),
-  ] + summary.describe_losses(history, findings.unused, output.size())
-  if is_late {
-    remarks.push("The operator vouched for the output, which was modified well after the journal.")
-  }
-
-  basis = Basis { input, beginning, input_key: patterns.input, findings, settling }
-  counts = results.save(to, basis, remarks) catch error.Error(failure) {
-    // Saving ends with this check. A full disk mustn't hide a change, which may be undone later.
-    fingerprint.check_contents(input, beginning.fingerprint)
-    fail failure
-  }
-
-  Report { counts, remarks }
 }
 
 fn find(
@@ -235,16 +212,25 @@ fn find(
   Findings { ..whole, reach, is_contradicted: true }
 }
 
-fn read_export(
-  choice: ExportChoice,
-  pattern: Pattern,
-  input: exports.Input,
-  history: Journal,
-) -> Stored {
+// Returns none if there's no export.
+fn settle(input: io.File, history: Journal, plan: Plan, findings: Findings) -> Settling? {
+  export = try plan.export
+  records = exports.Input {
+    file: input,
+    header_lines: history.beginning.header_lines,
+    pattern: plan.patterns.input,
+    matcher: findings.matcher,
+  }
+
+  stored = read_export(export, records, history)
+  Settling { stored, retries_rejected: export.choice.retries_rejected }
+}
+
+fn read_export(planned: ExportPlan, input: exports.Input, history: Journal) -> Stored {
   // The counts are from an export that's no older than the journal, and passed the other checks.
   claim before exports.check_and_count(export, given) {
-    export.row_count == choice.row_count
-      and identical(export.pattern, pattern)
+    export.row_count == planned.choice.row_count
+      and identical(export.pattern, planned.pattern)
       and identical(given, input)
       and any io.File.stat(opened) returned stat {
         opened.name == export.file.name
@@ -256,19 +242,11 @@ fn read_export(
     last exports.check_and_count returned found and identical(found, result)
   }
 
-  file = io.open(choice.path)
-  export = Export { file, pattern, row_count: choice.row_count }
+  file = io.open(planned.choice.path)
+  export = Export { file, pattern: planned.pattern, row_count: planned.choice.row_count }
   if nanos_of(file.stat().modified) < nanos_of(history.last_written) {
     fail export.fault("it was modified before the journal was last written")
   }
 
   exports.check_and_count(export, input)
-}
-
-// An importer may die before it makes its output. But if there was one, it has been moved.
-fn open_output(history: Journal) -> io.File {
-  io.open(system.any_path(history.beginning.output)) catch e {
-    if e.reason is not :missing or outputs.size_seen(history) > 0 { fail e }
-    io.open("/dev/null")
-  }
 }

@@ -9,7 +9,7 @@ import io
 import settings
 import sockets
 import system
-import ./dividing
+import ./dividing { SearchFailed }
 import ./exports { BadExport }
 import ./fingerprint { InputChanged }
 import ./importer { CannotStart, Importer }
@@ -245,6 +245,7 @@ fn main() -> u8 {
           "the input has changed since the journal began, so there's no resume file",
         )
       }
+      SearchFailed(failure) => stop(:failed, failure.message)
       BadExport(bad) => stop(:failed, "the export {bad.name} can't be used: {bad.cause}")
       io.Error(failure) => stop(:failed, failure.unquoted())
       error.Error(failure) => stop(:failed, "{failure}")

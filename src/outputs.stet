@@ -7,7 +7,15 @@ import ./journal { Journal, nanos_of }
 import ./lines { Lines }
 
 // An output that's modified later than this after the journal may be another run's.
-pub const grace_seconds = 10
+const grace_seconds = 10
+
+// An importer may die before it makes its output. But if there was one, it has been moved.
+pub fn open(path: Path, history: Journal) -> io.File {
+  io.open(path) catch e {
+    if e.reason is not :missing or size_seen(history) > 0 { fail e }
+    io.open("/dev/null")
+  }
+}
 
 pub fn lines_of_run(output: io.File, history: Journal) -> Lines {
   Lines.of(output, history.beginning.output_start, end_of_run(history))
@@ -22,9 +30,21 @@ pub fn check_hash(output: io.File, history: Journal) {
   }
 }
 
+// Refuses a late output, unless the operator trusts it. Returns whether that trust was needed.
+pub fn check_time(output: io.File, history: Journal, is_trusted: Bool) -> Bool {
+  is_late = needs_vouching(history, output.stat())
+  if is_late and not is_trusted {
+    fail error.other(
+      "{history.beginning.output} was modified more than {grace_seconds} seconds after the journal, so it may be another run's. If its lines are this run's, divide with --trust-output"
+    )
+  }
+
+  is_late
+}
+
 // If the journal has no hash of this run's lines, only the output's time can show that they're
 // another run's. /dev/null, which stands in for one that was never made, has none.
-pub fn needs_vouching(history: Journal, output: system.Stat) -> Bool {
+fn needs_vouching(history: Journal, output: system.Stat) -> Bool {
   is_in_doubt = match history.ending {
     some(ending) if ending.output_size is none => size_seen(history) > 0
     some(ending) => ending.output_sha256 is none

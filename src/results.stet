@@ -108,7 +108,11 @@ pub fn save(to: Path, basis: Basis, remarks: [Text]) -> Counts {
   options = system.TreeOptions { max_total_bytes: system.no_limit }
   file_trees.save_tree_with(to, options, (edit tree) => {
     counts = fill(edit tree, basis, remarks)
-  })
+  }) catch error.Error(failure) {
+    // `fill` ends with this check. A full disk mustn't hide a change, which may be undone later.
+    fingerprint.check_contents(basis.input, basis.beginning.fingerprint)
+    fail failure
+  }
 
   counts
 }

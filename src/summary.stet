@@ -1,7 +1,7 @@
 // The wording of the summary.
 import ./journal { Journal }
 import ./outputs
-import ./requests { Choices }
+import ./requests { Plan }
 import ./search { Findings, Unused }
 
 pub data Counts {
@@ -33,7 +33,24 @@ pub fn Counts.lines(self) -> List<Text> {
   lines
 }
 
-pub fn describe_ending(history: Journal) -> Text {
+// The lines that follow the counts.
+pub fn remarks(
+  history: Journal,
+  plan: Plan,
+  findings: Findings,
+  output_size: Size,
+  is_vouched_for: Bool,
+) -> List<Text> {
+  var lines = [describe_ending(history), describe_reach(history, findings, plan)]
+    + describe_losses(history, findings.unused, output_size)
+  if is_vouched_for {
+    lines.push("The operator vouched for the output, which was modified well after the journal.")
+  }
+
+  lines
+}
+
+fn describe_ending(history: Journal) -> Text {
   match history.ending?.fate {
     some(:exited(code)) => "The importer exited with code {code}."
     some(:killed(signal)) => "The importer was killed by signal {signal}."
@@ -43,18 +60,18 @@ pub fn describe_ending(history: Journal) -> Text {
 
 // An export can make records untouched whatever the reach, so with one this doesn't deny that, or
 // advise a margin.
-pub fn describe_reach(history: Journal, findings: Findings, choices: Choices) -> Text {
+fn describe_reach(history: Journal, findings: Findings, plan: Plan) -> Text {
   size = history.beginning.fingerprint.size
   seen = "It was seen at input offset {history.trail.furthest} of {size}"
   if findings.reach is some(reach)
       and not findings.is_contradicted
       and not (findings.is_unconfirmed and reach < size) {
-    grounds = if choices.margin is some(bytes) { "with a margin of {bytes} it" } else { "it" }
+    grounds = if plan.margin is some(bytes) { "with a margin of {bytes} it" } else { "it" }
     return "{seen}, and {grounds} read no further than {min(reach, size)}."
   }
 
   (doubt, conclusion) = if findings.is_contradicted {
-    cause = if choices.margin is none { "" } else { " The margin may be too small." }
+    cause = if plan.margin is none { "" } else { " The margin may be too small." }
     (
       "{seen}, but it wrote records that it seemed not to have read",
       ". So none is called untouched.{cause}",
@@ -75,10 +92,10 @@ pub fn describe_reach(history: Journal, findings: Findings, choices: Choices) ->
     )
   }
 
-  if choices.export is none { doubt + conclusion } else { "{doubt}, so the export had to decide." }
+  if plan.export is none { doubt + conclusion } else { "{doubt}, so the export had to decide." }
 }
 
-pub fn describe_losses(history: Journal, unused: Unused, output_size: Int) -> List<Text> {
+fn describe_losses(history: Journal, unused: Unused, output_size: Int) -> List<Text> {
   losses = [
     ("Output lines that are incomplete", unused.incomplete),
     ("Output lines that don't fit the pattern", unused.without_key),
