@@ -9,7 +9,7 @@ import ./lines
 import ./outputs
 import ./requests { Choices, ExportPlan, Plan, Refusal }
 import ./results { Basis }
-import ./search { Findings, Patterns }
+import ./search { Files, Findings, Patterns, Reach }
 import ./summary { Counts }
 import ./verdicts { Settling }
 
@@ -173,43 +173,36 @@ fn find(
   // An importer that was only seen at one offset, and finished nothing, isn't taken to have
   // stopped.
   claim if succeeds and margin is none and not result.matcher.finished.has(true) {
-    result.is_unconfirmed
+    result.reach is not :known(_)
       or history.trail.samples.any(sample => sample.input != history.trail.furthest)
   }
 
+  // The reach is the trail's, unless the search found that the output contradicts it.
   claim if succeeds {
-    result.reach == history.trail.reach(history.ending?.total_read, margin)
+    result.reach is :contradicted
+      or result.reach.offset() == history.trail.reach(history.ending?.total_read, margin)
   }
 
-  // Searching again doesn't make the offsets right.
-  claim if succeeds and (any search.run returned searched { searched.is_contradicted }) {
-    result.is_contradicted
+  claim if succeeds { last search.run returned found and identical(found, result) }
+
+  files = Files {
+    input,
+    header_lines: history.beginning.header_lines,
+    output,
+    output_start: history.beginning.output_start,
+    output_end: outputs.end_of_run(history),
   }
 
-  (_, records) = lines.split_header(input, history.beginning.header_lines)
-  reach = history.trail.reach(history.ending?.total_read, margin)
+  search.run(patterns, files, history.trail.windows(), reach_by_offsets(input, history, margin))
+}
 
-  // Linux doesn't count every way of reading. So unless the operator vouches for the reach, either
-  // the offsets or the output have to show that the importer got records by reads that it counts.
-  needs_confirming = margin is none and not history.trail.shows_progress(records.start())
-  {
-    outputs = outputs.lines_of_run(output, history)
-    found = search.run(patterns, records, outputs, history.trail.windows(), reach, needs_confirming)
-    if not found.is_contradicted { return found }
-  }
-
-  // The offsets were wrong, so the search starts over without them. The block above has freed the
-  // first one's memory.
-  (_, all_records) = lines.split_header(input, history.beginning.header_lines)
-  whole = search.run(
-    patterns,
-    all_records,
-    outputs.lines_of_run(output, history),
-    [],
-    none,
-    needs_confirming,
-  )
-  Findings { ..whole, reach, is_contradicted: true }
+// Linux doesn't count every way of reading. So unless the operator vouches for the reach, either
+// the offsets or the output have to show that the importer got records by reads that it counts.
+fn reach_by_offsets(input: io.File, history: Journal, margin: Size?) -> Reach {
+  end = history.trail.reach(history.ending?.total_read, margin) else return :unknown
+  if margin is not none { return :known(end) }
+  (header, _) = lines.split_header(input, history.beginning.header_lines)
+  if history.trail.shows_progress(header.size) { :known(end) } else { :unconfirmed(end) }
 }
 
 // Returns none if there's no export.

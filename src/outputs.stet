@@ -4,7 +4,6 @@ import io
 import system
 import ./fingerprint
 import ./journal { Journal, nanos_of }
-import ./lines { Lines }
 
 // An output that's modified later than this after the journal may be another run's.
 const grace_seconds = 10
@@ -15,10 +14,6 @@ pub fn open(path: Path, history: Journal) -> io.File {
     if e.reason is not :missing or size_seen(history) > 0 { fail e }
     io.open("/dev/null")
   }
-}
-
-pub fn lines_of_run(output: io.File, history: Journal) -> Lines {
-  Lines.of(output, history.beginning.output_start, end_of_run(history))
 }
 
 // Another run's output may have taken its name. This comes after the search, to cover that too.
@@ -56,7 +51,7 @@ fn needs_vouching(history: Journal, output: system.Stat) -> Bool {
 }
 
 // What comes after this offset isn't from this run.
-fn end_of_run(history: Journal) -> Size {
+pub fn end_of_run(history: Journal) -> Size {
   ending = history.ending else return system.no_limit
   ending.output_size else size_seen(history)
 }

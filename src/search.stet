@@ -3,11 +3,20 @@
 // in memory, with a byte for each of the others.
 import io
 import ./keys { Key, Pattern }
-import ./lines { Lines, position_of }
+import ./lines { Lines, lines_between, position_of, records_in }
 import ./matching { Matcher, key_in }
 import ./positions { Window }
 
 pub data Patterns { input: Pattern, output: Pattern, rejected: Pattern? = none }
+
+// What's searched: the input's records, and the output's lines between two offsets.
+pub data Files {
+  input: read io.File,
+  header_lines: Size,
+  output: read io.File,
+  output_start: Size,
+  output_end: Size,
+}
 
 // How many of the lines are complete, have the key and aren't rejections.
 spec fn outputs_with(key: Key, patterns: Patterns, lines: [List<u8>]) -> Int {
@@ -27,17 +36,27 @@ pub type Group = finished | doubtful | untouched
 // The output lines that finished nothing.
 pub data Unused { incomplete: Int = 0, without_key: Int = 0, without_record: Int = 0 }
 
+// How far the importer can have read. Only a known reach makes any record untouched.
+pub type Reach =
+  | known(Int)
+  | unconfirmed(Int)  // It becomes known if a record past all of the windows is finished.
+  // The output has a record that, by the offsets, the importer couldn't yet have read. So it reads
+  // in a way that they don't show, or the margin is too small.
+  | contradicted
+  | unknown
+
+pub fn Reach.offset(self) -> Int? {
+  match self {
+    :known(end) | :unconfirmed(end) => end
+    :contradicted | :unknown => none
+  }
+}
+
 pub data Findings {
   matcher: Matcher,
   rejections: Map<Key, Int>,  // each key that was rejected, and how many records that accounts for
   unused: Unused,
-  reach: Int?,
-  // The output has a record that, by the offsets, the importer couldn't yet have read. So it reads
-  // in a way that they don't show, or the margin is too small. A search that finds this has passed
-  // over some lines, and has to be run again with no windows and no reach.
-  is_contradicted: Bool,
-  // The reach had to be confirmed by an output for a record past all of the windows, and wasn't.
-  is_unconfirmed: Bool,
+  reach: Reach,
 }
 
 // `record` is the record's number, and `start` is its offset in the input.
@@ -45,18 +64,13 @@ pub fn Findings.group_of(self, record: Size, start: Int) -> Group {
   claim (result is :finished) == (@matcher.finished.get(record) == true)
 
   // A record is only imported again if the importer can't have seen even its first byte.
-  claim if result is :untouched {
-    not @is_contradicted and not @is_unconfirmed and @reach is some(end) and end <= start
-  }
+  claim if result is :untouched { @reach is :known(end) and end <= start }
 
   // And the review list has no record that's known to be safe.
-  claim if result is :doubtful and @reach is some(end) {
-    start < end or @is_contradicted or @is_unconfirmed
-  }
+  claim if result is :doubtful and @reach is :known(end) { start < end }
 
   if @matcher.finished.get(record) == true { return :finished }
-  is_beyond_reach = @reach is some(end) and start >= end
-  if is_beyond_reach and not (@is_contradicted or @is_unconfirmed) { :untouched } else { :doubtful }
+  if @reach is :known(end) and start >= end { :untouched } else { :doubtful }
 }
 
 // The same for a proof's numbers, which have no limit.
@@ -151,35 +165,54 @@ spec fn Search.has_added_outputs(self) -> Bool {
   has_outputs_of(@matcher, @patterns, @outputs.passed)
 }
 
-// `records` has to be past the input's header.
-pub fn run(
-  take patterns: Patterns,
-  take records: Lines,
-  take outputs: Lines,
-  windows: [Window],
-  reach: Int?,
-  needs_confirming: Bool = false,
-) -> Findings {
-  proved require outputs.passed == [] and records.passed.size <= Size.largest()
+// If the output contradicts the windows or the reach, this searches again without them.
+pub fn run(patterns: Patterns, files: Files, windows: [Window], reach: Reach) -> Findings {
   claim never uses files except [files.read]
-  claim if succeeds { result.reach == reach }
-  claim if succeeds and needs_confirming and not result.matcher.finished.has(true) {
-    result.is_unconfirmed
-  }
-
   claim every input: List<u8>, output: List<u8> {
-    if succeeds
-        and io.holds((old records).name(), input)
-        and (old records).follows(input)
-        and io.holds((old outputs).name(), output)
-        and (old outputs).follows(output) {
-      ahead = (old records).ahead(input)
-      has_keys_of(result.matcher, (old patterns).input, ahead)
-        and has_outputs_of(result.matcher, old patterns, (old outputs).all(output))
-        and result.is_backed(old patterns, ahead, (old outputs).all(output))
+    if succeeds and io.holds(files.input.name, input) and io.holds(files.output.name, output) {
+      result.is_backed(
+        patterns,
+        records_in(input, files.header_lines),
+        lines_between(output, files.output_start, files.output_end),
+      )
     }
   }
 
+  // Searching again doesn't make the offsets right.
+  claim if succeeds {
+    if attempt returned none { result.reach is :contradicted } else { result.keeps(reach) }
+  }
+
+  attempt(patterns, files, windows, reach)
+    else attempt(patterns, files, [], :contradicted)
+    else panic("a search with no offsets has nothing to contradict")
+}
+
+// The reach is as it was given, unless a finished record has confirmed it.
+spec fn Findings.keeps(self, given: Reach) -> Bool {
+  @reach == given
+    or (given is :unconfirmed(end) and @reach == :known(end) and @matcher.finished.has(true))
+}
+
+// Returns none if the output contradicts the offsets, since some lines have then been passed over.
+fn attempt(patterns: Patterns, files: Files, windows: [Window], reach: Reach) -> Findings? {
+  claim never uses files except [files.read]
+  claim if succeeds and result is some(findings) { findings.keeps(reach) }
+  claim every input: List<u8>, output: List<u8> {
+    if succeeds
+        and io.holds(files.input.name, input)
+        and io.holds(files.output.name, output)
+        and result is some(findings) {
+      records = records_in(input, files.header_lines)
+      outputs = lines_between(output, files.output_start, files.output_end)
+      has_keys_of(findings.matcher, patterns.input, records)
+        and has_outputs_of(findings.matcher, patterns, outputs)
+        and findings.is_backed(patterns, records, outputs)
+    }
+  }
+
+  (_, records) = lines.split_header(files.input, files.header_lines)
+  outputs = Lines.of(files.output, files.output_start, files.output_end)
   header_lines: ProofOnly<Size> = proof_only(records.passed.size)
   var search = Search { patterns, records, outputs, header_lines }
   spec first = search
@@ -190,8 +223,9 @@ pub fn run(
   }
 
   windowed = search.matcher.finished.size
-  search.match_tail(reach)
+  search.match_tail(reach.offset())
   search.look_beyond_reach()
+  if search.is_contradicted { return none }
   prove search.continues(first)
   prove every input: List<u8> {
     if search.records.follows(input) {
@@ -207,9 +241,13 @@ pub fn run(
     position_of(search.outputs, output)
   }
 
-  Search { matcher, rejections, unused, is_contradicted, .. } = take search
-  is_unconfirmed = needs_confirming and not matcher.finished[windowed..].has(true)
-  findings = Findings { matcher, rejections, unused, reach, is_contradicted, is_unconfirmed }
+  Search { matcher, rejections, unused, .. } = take search
+  judged: Reach = match reach {
+    :unconfirmed(end) if matcher.finished[windowed..].has(true) => :known(end)
+    else => reach
+  }
+
+  findings = Findings { matcher, rejections, unused, reach: judged }
   prove every input: List<u8>, output: List<u8> {
     ahead = first.records.ahead(input)
     if has_keys_of(findings.matcher, first.patterns.input, ahead)

@@ -7,14 +7,15 @@ with Fs, Disk, FileInfo, FileControl = FakeDisk.new()
 fn findings_for(letters: Str, output: Str, windows: [Window], reach: Int?) -> Findings {
   io.save("in", letters.char_list().map(letter => "{letter},1\n").join(""))
   io.save("out", output)
-  (input_file, output_file) = (io.open("in"), io.open("out"))
+  (input, log) = (io.open("in"), io.open("out"))
+  files = Files { input, header_lines: 0, output: log, output_start: 0, output_end: output.size }
   patterns = Patterns {
     input: Pattern.parse(`{id},*`),
     output: Pattern.parse(`+{id}`),
     rejected: Pattern.parse(`-{id}`),
   }
 
-  run(patterns, Lines.of(input_file), Lines.of(output_file), windows, reach)
+  run(patterns, files, windows, if reach is some(end) { :known(end) } else { :unknown })
 }
 
 // Returns the first letter of each record's group.
@@ -49,10 +50,10 @@ test "the offsets tell apart records that share a key" {
 
 test "with no reach, nothing is untouched" { expect groups("abc", "+b\n", reach: none) == "dfd" }
 
-// `dividing.find` then searches again, which finishes the second record that has a line.
-test "an output that the offsets can't explain leaves nothing untouched" {
-  expect groups("abcd", "+a\n+c\n", reach: 4) == "fddd"
-  expect groups("abcd", "+a\n+b\n", 12, [Window { output_end: 6, input_end: 4 }]) == "fddd"
+test "an output that the offsets can't explain is matched without them, and nothing is untouched" {
+  expect groups("abcd", "+a\n+c\n", reach: 4) == "fdfd"
+  expect groups("abcd", "+a\n+b\n", 12, [Window { output_end: 6, input_end: 4 }]) == "ffdd"
+  expect findings_for("abcd", "+a\n+c\n", [], 4).reach is :contradicted
 }
 
 test "other lines in the output are counted, and change nothing" {
@@ -87,7 +88,7 @@ test "a rejection needs a record of its own, though records share its key" {
   windows = [Window { output_end: each(0, 3, 6), input_end: 4 }]
   expect groups("aba", "-a\n", 4, windows) == "duu"
   expect groups("aba", "-a\n-a\n", 4, windows) == "ddd"
-  expect groups("aba", each("-a\n+a\n", "+a\n-a\n"), 4, windows) == "fdd"
+  expect groups("aba", each("-a\n+a\n", "+a\n-a\n"), 4, windows) == "ddd"
 }
 
 type Letter = a | b | c | d | e

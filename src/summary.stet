@@ -2,7 +2,7 @@
 import ./journal { Journal }
 import ./outputs
 import ./requests { Plan }
-import ./search { Findings, Unused }
+import ./search { Findings, Reach, Unused }
 
 pub data Counts {
   finished: Size = 0,
@@ -41,7 +41,7 @@ pub fn remarks(
   output_size: Size,
   is_vouched_for: Bool,
 ) -> List<Text> {
-  var lines = [describe_ending(history), describe_reach(history, findings, plan)]
+  var lines = [describe_ending(history), describe_reach(history, findings.reach, plan)]
     + describe_losses(history, findings.unused, output_size)
   if is_vouched_for {
     lines.push("The operator vouched for the output, which was modified well after the journal.")
@@ -60,32 +60,31 @@ fn describe_ending(history: Journal) -> Text {
 
 // An export can make records untouched whatever the reach, so with one this doesn't deny that, or
 // advise a margin.
-fn describe_reach(history: Journal, findings: Findings, plan: Plan) -> Text {
+fn describe_reach(history: Journal, reach: Reach, plan: Plan) -> Text {
   size = history.beginning.fingerprint.size
   seen = "It was seen at input offset {history.trail.furthest} of {size}"
-  if findings.reach is some(reach)
-      and not findings.is_contradicted
-      and not (findings.is_unconfirmed and reach < size) {
-    grounds = if plan.margin is some(bytes) { "with a margin of {bytes} it" } else { "it" }
-    return "{seen}, and {grounds} read no further than {min(reach, size)}."
-  }
-
-  (doubt, conclusion) = if findings.is_contradicted {
-    cause = if plan.margin is none { "" } else { " The margin may be too small." }
-    (
-      "{seen}, but it wrote records that it seemed not to have read",
-      ". So none is called untouched.{cause}",
-    )
-  } else if findings.reach is not none {
-    (
+  (doubt, conclusion): (Text, Text) = match reach {
+    // One that covers the whole input needs no confirming, since it leaves nothing untouched.
+    :unconfirmed(end) if end < size => (
       "{seen}, but nothing shows how it read on from there",
       ", so no record is called untouched. "
         + "If it only uses plain reads, divide again with --margin 0.",
     )
-  } else if history.trail.furthest == 0 {
-    ("It was never seen to move through the input", ", so no record is called untouched.")
-  } else {
-    (
+    :known(end) | :unconfirmed(end) => {
+      grounds = if plan.margin is some(bytes) { "with a margin of {bytes} it" } else { "it" }
+      return "{seen}, and {grounds} read no further than {min(end, size)}."
+    }
+    :contradicted => {
+      cause = if plan.margin is none { "" } else { " The margin may be too small." }
+      (
+        "{seen}, but it wrote records that it seemed not to have read",
+        ". So none is called untouched.{cause}",
+      )
+    }
+    :unknown if history.trail.furthest == 0 => {
+      ("It was never seen to move through the input", ", so no record is called untouched.")
+    }
+    :unknown => (
       "{seen}, but it may have read on",
       ", so no record is called untouched. To say how far, divide again with --margin. "
         + "Its longest step between two samples was {history.trail.longest_step()} bytes.",
