@@ -13,7 +13,7 @@ import ./search { Files, Findings, Patterns, Reach }
 import ./summary { Counts }
 import ./verdicts { Settling }
 
-pub data Report { counts: Counts, remarks: List<Text> }
+pub data Report { counts: Counts, summary: List<Text> }
 
 // A file couldn't be read during the search, or the output no longer holds what the run wrote.
 pub data SearchFailed { message: Text }
@@ -110,7 +110,8 @@ pub fn divide(journal_path: Path, to: Path, choices: Choices) -> Report {
   }
 
   basis = Basis { input, beginning, input_key: plan.patterns.input, findings, settling }
-  Report { counts: results.save(to, basis, remarks), remarks }
+  counts = results.save(to, basis, remarks)
+  Report { counts, summary: summary.lines_for(counts, basis.settling, remarks) }
 }
 
 // This only looks for a change that takes no reading to see.
@@ -128,7 +129,7 @@ fn examine(input: io.File, history: Journal, plan: Plan) -> Evidence {
   findings = search_output(input, output, history, plan)
   is_vouched_for = outputs.check_time(output, history, plan.trusts_output)
   settling = settle(input, history, plan, findings)
-  remarks = summary.remarks(history, plan, findings, output.size(), is_vouched_for)
+  remarks = summary.remarks_on(history, plan, findings, output.size(), is_vouched_for)
   Evidence { findings, settling, remarks }
 }
 

@@ -215,7 +215,7 @@ fn lock(job: Path) -> io.Lock {
 fn divide_and_report(job: Path, to: Path, choices: Choices) -> u8 {
   report = dividing.divide("{job}/journal", to, choices)
   counts = report.counts
-  for line in counts.lines() + report.remarks { io.print_error(line) }
+  for line in report.summary { io.print_error(line) }
   if counts.untouched > 0 {
     io.print_error("Resume with {to.display()}/{results.resume_name}")
   }

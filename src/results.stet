@@ -130,7 +130,7 @@ fn fill(edit tree: TreeWriter, basis: Basis, remarks: [Text]) -> Counts {
 
   counts = write_lists(edit tree, basis).counts
   tree.add_file(summary_name, add => {
-    for line in counts.lines() + remarks { add("{line}\n") }
+    for line in summary.lines_for(counts, basis.settling, remarks) { add("{line}\n") }
   })
 
   fingerprint.check_contents(basis.input, basis.beginning.fingerprint)
@@ -146,8 +146,7 @@ fn write_lists(edit tree: TreeWriter, basis: Basis) -> Tally {
   }
 
   var (header, records) = lines.split_header(basis.input, basis.beginning.header_lines)
-  is_retrying = basis.settling?.retries_rejected == true
-  var tally = Tally { counts: Counts { is_settled: basis.settling is not none, is_retrying } }
+  var tally = Tally {}
 
   tree.add_file(review_name, add => write_review(edit records, edit tally, header, basis, add))
   if basis.settling is none {

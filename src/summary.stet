@@ -3,38 +3,35 @@ import ./journal { Journal }
 import ./outputs
 import ./requests { Plan }
 import ./search { Findings, Reach, Unused }
+import ./verdicts { Settling }
 
 pub data Counts {
   finished: Size = 0,
   doubtful: Size = 0,
   untouched: Size = 0,
-  rejected: Size = 0,  // the doubtful records that have that reason
-  is_settled: Bool = false,
+  rejected: Size = 0,    // the doubtful records that have that reason
   stored: Size = 0,      // the doubtful records that the export made finished
   not_stored: Size = 0,  // and those that it made untouched
-  is_retrying: Bool = false,
-  retried: Size = 0,  // the rejected records that were made untouched
+  retried: Size = 0,     // the rejected records that were made untouched
 }
 
 pub fn Counts.total(self) -> Int { @finished + @doubtful + @untouched }
 
-// The first lines of the summary.
-pub fn Counts.lines(self) -> List<Text> {
-  totals = "{@finished} finished, {@doubtful} doubtful, {@untouched} untouched"
-  var lines: List<Text> = [
-    "{@total()} {if @total() == 1 { "record" } else { "records" }}: {totals}",
-  ]
-  if @rejected > 0 { lines.push("Rejected by the importer: {@rejected}") }
-  if @is_retrying { lines.push("Rejected, to be tried again: {@retried}") }
-  if @is_settled {
-    lines.push("Settled by the export: {@stored} stored, {@not_stored} not stored")
+pub fn lines_for(counts: Counts, settling: Settling?, remarks: [Text]) -> List<Text> {
+  total = counts.total()
+  groups = "{counts.finished} finished, {counts.doubtful} doubtful, {counts.untouched} untouched"
+  var lines: List<Text> = ["{total} {if total == 1 { "record" } else { "records" }}: {groups}"]
+  if counts.rejected > 0 { lines.push("Rejected by the importer: {counts.rejected}") }
+  if settling is some(how) {
+    if how.retries_rejected { lines.push("Rejected, to be tried again: {counts.retried}") }
+    lines.push("Settled by the export: {counts.stored} stored, {counts.not_stored} not stored")
   }
 
-  lines
+  lines + remarks
 }
 
 // The lines that follow the counts.
-pub fn remarks(
+pub fn remarks_on(
   history: Journal,
   plan: Plan,
   findings: Findings,
