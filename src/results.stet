@@ -25,6 +25,12 @@ pub data Basis {
   settling: Settling? = none,
 }
 
+// Whether the two files share one pass over the input, which is only for speed. With no export, all
+// of the untouched records come last, and they may be most of a huge input. So the resume file goes
+// on from where the review list stopped. An export can leave them anywhere, and then each file
+// takes a whole pass.
+fn Basis.takes_one_pass(self) -> Bool { @settling is none }
+
 // The size of each group, and the bytes of the review list and of the resume file.
 spec data Outcome {
   finished: Int = 0,
@@ -147,60 +153,79 @@ fn write_lists(edit tree: TreeWriter, basis: Basis) -> Tally {
 
   var (header, records) = lines.split_header(basis.input, basis.beginning.header_lines)
   var tally = Tally {}
+  tree.add_file(review_name, add => write_review(edit records, edit tally, basis, add))
 
-  tree.add_file(review_name, add => write_review(edit records, edit tally, header, basis, add))
-  if basis.settling is none {
-    tree.add_file(resume_name, add => write_remaining(edit records, edit tally, header, basis, add))
-  } else {
-    tree.add_file(resume_name, add => write_settled_remaining(edit tally, basis, add))
+  var next: Size = tally.counts.total()
+  if not basis.takes_one_pass() {
+    proof lines.end_of(records)
+    (header, records) = lines.split_header(basis.input, basis.beginning.header_lines)
+    next = 0
   }
+
+  tree.add_file(resume_name, add => {
+    tally.add_to_remaining(header, add)
+    write_remaining(edit records, next, edit tally, basis, add)
+  })
 
   proof lines.end_of(records)
   tally
 }
 
-// All is right for the lines that `records` has passed, but that the resume file has yet to be
-// written. With no export, that's just the header so far.
-spec fn Tally.owes_only(self, header: [u8], records: Lines, basis: Basis) -> Bool {
-  outcome = outcome_of(basis, records.passed)
-  is_past_header(records, basis)
-    and @outcome() == Outcome { ..outcome, remaining: [] }
-    and if basis.settling is none { outcome.remaining == header }
+// What `write_review` is responsible for.
+spec fn Outcome.review_part(self) -> Outcome { Outcome { ..self, untouched: 0, remaining: [] } }
+
+// What `write_remaining` is responsible for.
+spec fn Outcome.resume_part(self) -> Outcome {
+  Outcome { untouched: @untouched, remaining: @remaining }
 }
 
-spec fn is_past_header(records: Lines, basis: Basis) -> Bool {
-  records.from == 0 and (records.is_done() or records.passed.size >= basis.beginning.header_lines)
+// `records` is at the record with this number, unless it has run out.
+spec fn is_at(records: Lines, record: Int, basis: Basis) -> Bool {
+  records.from == 0
+    and (records.is_done() or records.passed.size == basis.beginning.header_lines + record)
 }
 
-// With no export, this goes as far as the first untouched record. Only the proof uses the header.
+// Lists the doubtful records, and counts those and the finished ones.
 fn write_review(
   edit records: Lines,
   edit tally: Tally,
-  header: [u8],
   basis: Basis,
   add: fn([u8]) fails error.Error,
 ) {
-  proved require tally.owes_only(header, records, basis)
+  proved require is_at(records, 0, basis) and tally.counts.total() == 0
+  proved require tally.outcome() == outcome_of(basis, records.passed).review_part()
   claim if succeeds {
-    records.continues(old records) and tally.owes_only(header, records, basis)
+    outcome = outcome_of(basis, records.passed)
+    records.continues(old records)
+      and tally.outcome() == outcome.review_part()
+      and if basis.takes_one_pass() {
+        outcome.resume_part() == outcome_of(basis, (old records).passed).resume_part()
+          and is_at(records, tally.counts.total(), basis)
+      } else {
+        records.is_done()
+      }
   }
 
-  claim if succeeds and basis.settling is not none { records.is_done() }
-
+  var record: Size = 0
   var label = ""  // Reusing this saves an allocation for each row.
   while not records.is_done() {
-    invariant records.continues(old records) and tally.owes_only(header, records, basis)
+    invariant records.continues(old records) and is_at(records, record, basis)
+    invariant tally.outcome() == outcome_of(basis, records.passed).review_part()
+    invariant if basis.takes_one_pass() {
+      outcome_of(basis, records.passed).resume_part()
+          == outcome_of(basis, (old records).passed).resume_part()
+        and record == tally.counts.total()
+    }
 
-    group = basis.findings.group_of(tally.counts.total(), records.start())
+    group = basis.findings.group_of(record, records.start())
     match verdict_on(records.line(), group, basis) {
       :finished => {
         tally.counts.finished += 1
         if group is :doubtful { tally.counts.stored += 1 }
       }
       :doubtful(doubt) => {
-        line_number = basis.beginning.header_lines + tally.counts.total() + 1
         label.clear()
-        label.add_int(line_number)
+        label.add_int(basis.beginning.header_lines + record + 1)
         label.push('\t')
         label.add(doubt.text)
         label.push('\t')
@@ -210,14 +235,61 @@ fn write_review(
         tally.counts.doubtful += 1
         if doubt is :rejected { tally.counts.rejected += 1 }
       }
-      :untouched(grounds) => {
-        if basis.settling is none { return }
-        tally.counts.untouched += 1
-        if grounds is :not_stored { tally.counts.not_stored += 1 }
-        if grounds is :retried { tally.counts.retried += 1 }
-      }
+      :untouched(_) => if basis.takes_one_pass() { return }
     }
 
+    record += 1
+    records.advance()
+  }
+}
+
+// Copies and counts the untouched records. `records` is at the one with the number `first`.
+fn write_remaining(
+  edit records: Lines,
+  first: Size,
+  edit tally: Tally,
+  basis: Basis,
+  add: fn([u8]) fails error.Error,
+) {
+  proved require is_at(records, first, basis)
+  proved require tally.outcome().resume_part() == outcome_of(basis, records.passed).resume_part()
+  claim tally.outcome().review_part() == (old tally).outcome().review_part()
+  claim if succeeds {
+    outcome = outcome_of(basis, records.passed)
+    records.continues(old records)
+      and records.is_done()
+      and tally.outcome().resume_part() == outcome.resume_part()
+      and if basis.takes_one_pass() {
+        outcome.review_part() == outcome_of(basis, (old records).passed).review_part()
+      }
+  }
+
+  is_one_pass = basis.takes_one_pass()
+  var record: Size = first
+  while not records.is_done() {
+    invariant records.continues(old records) and is_at(records, record, basis)
+    invariant tally.outcome().resume_part() == outcome_of(basis, records.passed).resume_part()
+    invariant if basis.takes_one_pass() {
+      outcome_of(basis, records.passed).review_part()
+        == outcome_of(basis, (old records).passed).review_part()
+    }
+
+    group = basis.findings.group_of(record, records.start())
+
+    // The search stopped at the reach, so only a different input has another group after it.
+    if is_one_pass and group is not :untouched { fail fingerprint.InputChanged {} }
+    if verdict_on(records.line(), group, basis) is :untouched(grounds) {
+      tally.counts.untouched += 1
+      match grounds {
+        :unread => {}
+        :not_stored => tally.counts.not_stored += 1
+        :retried => tally.counts.retried += 1
+      }
+
+      tally.add_to_remaining(records.line(), add)
+    }
+
+    record += 1
     records.advance()
   }
 }
@@ -232,70 +304,8 @@ inline fn verdict_on(record: [u8], group: Group, basis: Basis) -> Verdict {
     basis.settling,
   )
 
-  if group is :finished { return :finished }  // Most records are, and finding a key takes time.
+  // Most records are one of these, and finding a key takes time.
+  if group is :finished { return :finished }
+  if group is :untouched and basis.settling is none { return :untouched(:unread) }
   verdicts.decide(group, record, basis.input_key.key_of(record), basis.findings, basis.settling)
-}
-
-fn write_remaining(
-  edit records: Lines,
-  edit tally: Tally,
-  header: [u8],
-  basis: Basis,
-  add: fn([u8]) fails error.Error,
-) {
-  proved require basis.settling is none and tally.owes_only(header, records, basis)
-  claim if succeeds {
-    records.continues(old records)
-      and records.is_done()
-      and tally.outcome() == outcome_of(basis, records.passed)
-  }
-
-  tally.add_to_remaining(header, add)
-  while not records.is_done() {
-    invariant records.continues(old records) and is_past_header(records, basis)
-    invariant tally.outcome() == outcome_of(basis, records.passed)
-
-    // The search stopped at the reach, so only a different input has another group after it.
-    if basis.findings.group_of(tally.counts.total(), records.start()) is not :untouched {
-      fail fingerprint.InputChanged {}
-    }
-
-    tally.add_to_remaining(records.line(), add)
-    tally.counts.untouched += 1
-    records.advance()
-  }
-}
-
-// An export can leave untouched records anywhere, so this reads the input again. They've been
-// counted already.
-fn write_settled_remaining(edit tally: Tally, basis: Basis, add: fn([u8]) fails error.Error) {
-  proved require tally.remaining.is_empty()
-  claim tally.counts == old tally.counts and tally.review == old tally.review
-  claim every contents: List<u8> {
-    if succeeds and io.holds(basis.input.name, contents) {
-      tally.remaining == outcome_of(basis, lines_of(contents)).remaining
-    }
-  }
-
-  var (header, records) = lines.split_header(basis.input, basis.beginning.header_lines)
-  prove outcome_of(basis, records.passed).remaining == header
-  tally.add_to_remaining(header, add)
-  prove tally.remaining == header
-  var record: Size = 0
-  spec first = records
-  while not records.is_done() {
-    invariant records.continues(first) and is_past_header(records, basis)
-    invariant records.is_done() or records.passed.size == basis.beginning.header_lines + record
-    invariant tally.remaining == outcome_of(basis, records.passed).remaining
-
-    group = basis.findings.group_of(record, records.start())
-    if verdict_on(records.line(), group, basis) is :untouched(_) {
-      tally.add_to_remaining(records.line(), add)
-    }
-
-    record += 1
-    records.advance()
-  }
-
-  proof lines.end_of(records)
 }
