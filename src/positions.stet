@@ -28,7 +28,7 @@ pub type Trail {
   pub readonly furthest: Size = 0,
   pub readonly longest_output: Size = 0,  // in any sample, even one that isn't kept
   // If samples are missing, those that are left can't judge the final count, so an abridgment has.
-  pub readonly verdict: Bool? = none,
+  pub readonly trusts_count: Bool? = none,
 }
   claim every sample in @samples { sample.input <= @furthest }
   claim every at in 1..@samples.size { @samples[at - 1].input <= @samples[at].input }
@@ -59,7 +59,7 @@ pub fn Trail.abridge(self, total_read: Size?) -> Abridgment {
   kept.dedup()
   Abridgment {
     last_samples: kept.filter_map(at => @samples.get(at)),
-    trusts_count: total_read is some(total) and @trusts_count(total),
+    trusts_count: total_read is some(total) and @can_trust(total),
     longest_output: @longest_output,
   }
 }
@@ -68,7 +68,7 @@ pub fn Trail.abridge(self, total_read: Size?) -> Abridgment {
 pub fn Trail.completed_by(self, abridgment: Abridgment) -> Trail {
   var trail = Trail {
     longest_output: max(@longest_output, abridgment.longest_output),
-    verdict: abridgment.trusts_count,
+    trusts_count: abridgment.trusts_count,
   }
 
   for sample in @samples {
@@ -123,11 +123,12 @@ pub fn Trail.reach(self, total_read: Size?, margin: Size?) -> Int? {
   total = total_read else return @furthest + try margin
   counted = counted_reach(@samples, total)
   if margin is some(extra) { return counted + extra }
-  if @trusts_count(total) { counted } else { none }
+  if @can_trust(total) { counted } else { none }
 }
 
-fn Trail.trusts_count(self, total_read: Size) -> Bool {
-  @samples.size >= 2 and (@verdict else (@is_explained_by(total_read) and @has_no_jump(total_read)))
+fn Trail.can_trust(self, total_read: Size) -> Bool {
+  if @samples.size < 2 { return false }
+  @trusts_count else (@is_explained_by(total_read) and not @has_jump(total_read))
 }
 
 // How far an importer that reads in order can have got, once it has read `total_read` bytes.
@@ -162,30 +163,40 @@ fn Trail.is_explained_by(self, total_read: Size) -> Bool {
   true
 }
 
-// Whether each offset was within the reach that the samples before it gave. The final count can't
-// tell, since a long run's other reads would make up for any jump.
-//
-// What an importer reads as it starts up would do that too, so nothing from before the first offset
-// can explain a later one, even though that first sample may have come up a buffer short.
-fn Trail.has_no_jump(self, total_read: Size) -> Bool {
-  var before_last_move: Size = 0
+// Whether the offset ever moved further than the reads around that time can explain. The final
+// count can't tell, since a long run's other reads would make up for any jump.
+fn Trail.has_jump(self, total_read: Size) -> Bool {
   for at, sample in @samples {
-    if at > 0 and sample.input == @samples[at - 1].input { continue }
+    has_moved = at == 0 or sample.input != @samples[at - 1].input
+    if not has_moved { continue }
 
-    // A sample's count is older than its offset, and the next may miss a worker that's being
-    // reaped.
-    read_by_then = if at + 2 < @samples.size {
-      max(@samples[at + 1].bytes_read, @samples[at + 2].bytes_read)
-    } else {
-      total_read
+    read_by_then = @count_after(at, total_read)
+    if @starts_of_move(at).all(start => reach_after(start, read_by_then) < sample.input) {
+      return true
     }
-
-    earlier = if at == 0 { @lead_in[..] } else { @samples[before_last_move..at] }
-    if earlier.all(each => reach_after(each, read_by_then) < sample.input) { return false }
-    before_last_move = max(at - 1, 0)
   }
 
-  true
+  false
+}
+
+// The samples that the move to the offset of sample `at` may be measured from. As in
+// `counted_reach`, they go back to just before the move before it.
+//
+// What an importer reads as it starts up could explain any jump. So the lead-in only counts for the
+// first move, even though the first sample of the input may have come up a buffer short.
+fn Trail.starts_of_move(self, at: Size) -> [Sample] {
+  if at == 0 { return @lead_in }
+  earlier = @samples[..at]
+  resting = earlier[at - 1].input
+  first = earlier.find_last_where(sample => sample.input < resting) else 0
+  earlier[first..]
+}
+
+// A count that covers all that had been read at the offset of sample `at`. The sample's own count
+// is older than its offset, and the next one may miss a worker that's being reaped.
+fn Trail.count_after(self, at: Size, total_read: Size) -> Size {
+  [next, after_next, ..] = @samples[at + 1..] else return total_read
+  max(next.bytes_read, after_next.bytes_read)
 }
 
 fn reach_after(sample: Sample, total_read: Size) -> Int {

@@ -116,7 +116,8 @@ type Event =
   | sample_in_reaping   // A worker's count is missed, on its way to its parent's.
 
 test "an importer never gets past its reach, whenever it's sampled" (events: List<Event>) {
-  var trail = Trail.new(), offset = 0, furthest = 0, total = 0, is_first_short = false
+  var trail = Trail.new(), offset = 0, furthest = 0, total = 0
+  var count_owed = 0  // what the count has to get to, to make up for a first sample that's short
   for event in events {
     match event {
       :read_input(size) => (offset, total) = (offset + size, total + size)
@@ -128,7 +129,7 @@ test "an importer never gets past its reach, whenever it's sampled" (events: Lis
       }
       :sample => trail.add(Sample { bytes_read: total, output: 0, input: offset })
       :sample_in_read(size) => {
-        if trail.samples.is_empty() and offset > 0 and size > 0 { is_first_short = true }
+        if trail.samples.is_empty() and offset > 0 and size > 0 { count_owed = total + size + size }
         trail.add(Sample { bytes_read: total + size, output: 0, input: offset })
         (offset, total) = (offset + size, total + size)
         trail.add(Sample { bytes_read: total, output: 0, input: offset })
@@ -145,7 +146,14 @@ test "an importer never gets past its reach, whenever it's sampled" (events: Lis
   if trail.reach(total, none) is some(reach) { expect reach >= furthest }
   expect trail.reach(total, 0) is some(vouched) and vouched >= furthest
 
-  // All of its reads are counted, so there's no reason to give up on it. But if the first sample of
-  // its input came up short, the samples are just those of an importer that jumped from there.
-  expect trail.reach(total, none) is not none or trail.samples.size < 2 or is_first_short
+  // All of its reads are counted, so there's no reason to give up on it. But say that the first
+  // sample of its input came up short, and that it hadn't read as much again by the two samples
+  // after the one that ended that read. Its samples are then just those of an importer that jumped.
+  counted_soon = match trail.samples {
+    [_, _, third, fourth, ..] => max(third.bytes_read, fourth.bytes_read)
+    else => total
+  }
+
+  looks_like_a_jump = counted_soon < count_owed
+  expect (trail.reach(total, none) is none) == (trail.samples.size < 2 or looks_like_a_jump)
 }
