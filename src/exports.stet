@@ -2,7 +2,7 @@
 import fnv
 import io
 import ./keys { Key, Pattern }
-import ./lines { Lines, lines_after_mark, records_in }
+import ./lines { Lines, byte_order_mark, lines_of, records_in }
 import ./matching { Matcher, key_in }
 
 // The export has to have the keys of this many of the last finished records.
@@ -34,6 +34,11 @@ pub fn Stored.occurrences(self, key: Key) -> Occurrences? { @by_key.get(key) }
 
 pub spec fn lines_with(key: Key, pattern: Pattern, all: [List<u8>]) -> Int {
   all.count(line => key_in(pattern, line) == key)
+}
+
+// An empty export may still have a byte-order mark, which would pass for an incomplete line.
+spec fn rows_in(contents: [u8]) -> List<List<u8>> {
+  if contents == [0xEF, 0xBB, 0xBF] { [] } else { lines_of(contents) }
 }
 
 // There's a complete line with a key for each of the database's rows.
@@ -101,7 +106,7 @@ pub fn check_and_count(export: Export, input: Input) -> Stored {
     if succeeds
         and io.holds(export.file.name, export_bytes)
         and io.holds(input.file.name, input_bytes) {
-      rows = lines_after_mark(export_bytes)
+      rows = rows_in(export_bytes)
       records = records_in(input_bytes, input.header_lines)
       export.is_whole(rows)
         and export.has_last_finished(input, rows, records)
@@ -115,7 +120,7 @@ pub fn check_and_count(export: Export, input: Input) -> Stored {
   stored.count_records(export, input, first_checked)
   prove every export_bytes: List<u8>, input_bytes: List<u8> {
     if io.holds(export.file.name, export_bytes) and io.holds(input.file.name, input_bytes) {
-      rows = lines_after_mark(export_bytes)
+      rows = rows_in(export_bytes)
       records = records_in(input_bytes, input.header_lines)
       export.has_last_finished(input, rows, records)
     }
@@ -123,7 +128,7 @@ pub fn check_and_count(export: Export, input: Input) -> Stored {
 
   prove every export_bytes: List<u8>, input_bytes: List<u8> {
     if io.holds(export.file.name, export_bytes) and io.holds(input.file.name, input_bytes) {
-      rows = lines_after_mark(export_bytes)
+      rows = rows_in(export_bytes)
       records = records_in(input_bytes, input.header_lines)
       export.has_shared_keys(input, rows, records)
     }
@@ -131,7 +136,7 @@ pub fn check_and_count(export: Export, input: Input) -> Stored {
 
   prove every export_bytes: List<u8>, input_bytes: List<u8> {
     if io.holds(export.file.name, export_bytes) and io.holds(input.file.name, input_bytes) {
-      rows = lines_after_mark(export_bytes)
+      rows = rows_in(export_bytes)
       records = records_in(input_bytes, input.header_lines)
       stored.is_exact(export, input, rows, records)
     }
@@ -209,16 +214,30 @@ spec fn Stored.has_lines(self, pattern: Pattern, wanted: Set<u64>, rows: [List<u
   }) and every _, count in @by_key { count.records == 0 }
 }
 
+fn Export.rows(self) -> Lines {
+  claim never uses files except [files.read]
+  claim if succeeds { result.name() == @file.name and result.passed == [] }
+  claim every contents: List<u8> {
+    if succeeds and io.holds(@file.name, contents) {
+      result.follows(contents) and result.all(contents) == rows_in(contents)
+    }
+  }
+
+  size = byte_order_mark.size
+  is_only_a_mark =
+    @file.size() == size and @file.read_exact(0, size) is some(bytes) and bytes == byte_order_mark
+  if is_only_a_mark { Lines.of(@file, to: 0) } else { Lines.of(@file) }
+}
+
 fn count_lines(export: Export, wanted: Set<u64>) -> Stored {
   claim every contents: List<u8> {
     if succeeds and io.holds(export.file.name, contents) {
-      rows = lines_after_mark(contents)
+      rows = rows_in(contents)
       export.is_whole(rows) and result.has_lines(export.pattern, wanted, rows)
     }
   }
 
-  // An empty export may still have a byte-order mark, which would pass for an incomplete line.
-  var rows = Lines.after_mark(export.file), stored = Stored { by_key: Map() }, count = 0
+  var rows = export.rows(), stored = Stored { by_key: Map() }, count = 0
   spec first = rows
   while not rows.is_done() {
     invariant rows.continues(first) and count == rows.passed.size

@@ -56,6 +56,7 @@ test "byte-order marks are left out of any row, and an export of just one is emp
   expect stored_for(["a"], [true], "\u{feff}\u{feff}|a\n\u{feff}|a\u{feff}\n", 2).of("a")
     == Occurrences { lines: 2, records: 1 }
   expect cause_for(["a"], [], "\u{feff}", 0) is none
+  expect cause_for(["a"], [], each("\u{feff}\u{feff}", "\u{fefe}"), 0) == "line 1 is incomplete"
   expect cause_for(["a"], [], each("\u{feff}\n", "|\u{feff}\n", "\u{fefe}|a\n"), 1)
     == "line 1 has no key"
 }

@@ -1,5 +1,5 @@
-// Steps through a file's lines. Unlike the usual readers it drops no line ending, nor a byte-order
-// mark unless it's asked to, so that offsets add up and records can be copied exactly.
+// Steps through a file's lines. Unlike the usual readers it drops no line ending or byte-order
+// mark, so that offsets add up and records can be copied exactly.
 import io
 import system
 
@@ -32,11 +32,6 @@ pub spec fn lines_of(bytes: [u8]) -> List<List<u8>> {
   [bytes[..size]] + lines_of(bytes[size..])
 }
 
-// The lines that follow any byte-order mark at the very start.
-pub spec fn lines_after_mark(bytes: [u8]) -> List<List<u8>> {
-  lines_of(if is_marked(bytes) { bytes[3..] } else { bytes })
-}
-
 spec fn part_of(bytes: [u8], from: Int, to: Int) -> [u8] {
   if 0 <= from < min(to, bytes.size) { bytes[from..min(to, bytes.size)] } else { [] }
 }
@@ -56,7 +51,6 @@ pub type Lines {
   // For the proofs: the range that was asked for, and the lines that it has moved past.
   pub readonly from: ProofOnly<Size>,
   pub readonly to: ProofOnly<Size>,
-  pub readonly is_after_mark: ProofOnly<Bool> = proof_only(false),  // a line begins at `from`
   pub readonly passed: ProofOnly<List<List<u8>>> = proof_only([]),
 }
   claim @size <= @reader.buffered().size
@@ -66,11 +60,7 @@ pub spec fn Lines.name(self) -> Str { @reader.name }
 
 // The lines that it steps through, if the file holds `contents`.
 pub spec fn Lines.all(self, contents: [u8]) -> List<List<u8>> {
-  if @is_after_mark {
-    lines_of(part_of(contents, @from, @to))
-  } else {
-    lines_between(contents, @from, @to)
-  }
+  lines_between(contents, @from, @to)
 }
 
 // Those that it has yet to move past.
@@ -100,7 +90,6 @@ pub spec fn Lines.continues(self, earlier: Lines) -> Bool {
   @name() == earlier.name()
     and @from == earlier.from
     and @to == earlier.to
-    and @is_after_mark == earlier.is_after_mark
     and every contents: List<u8> {
       if io.holds(@name(), contents) and earlier.follows(contents) { @follows(contents) }
     }
@@ -127,11 +116,7 @@ pub proof fn end_of(lines: Lines) {
 pub fn Lines.of(file: io.File, from: Size = 0, to: Size = system.no_limit) -> Lines {
   claim never uses files except [files.read]
   claim if succeeds {
-    result.name() == file.name
-      and result.from == from
-      and result.to == to
-      and result.passed == []
-      and not result.is_after_mark
+    result.name() == file.name and result.from == from and result.to == to and result.passed == []
   }
 
   claim every contents: List<u8> {
@@ -149,30 +134,6 @@ pub fn Lines.of(file: io.File, from: Size = 0, to: Size = system.no_limit) -> Li
 
   size = buffer_line(edit reader)
   Lines { reader, size, from: proof_only(from), to: proof_only(to) }
-}
-
-// Starts after the file's byte-order mark, if it has one.
-pub fn Lines.after_mark(file: io.File) -> Lines {
-  claim never uses files except [files.read]
-  claim if succeeds { result.name() == file.name and result.passed == [] }
-  claim every contents: List<u8> {
-    if succeeds and io.holds(file.name, contents) {
-      result.follows(contents) and result.all(contents) == lines_after_mark(contents)
-    }
-  }
-
-  var reader = file.reader()
-  _ = reader.fill(byte_order_mark.size)
-  from: Size = if reader.buffered().starts_with(byte_order_mark) { byte_order_mark.size } else { 0 }
-  reader.skip(from)
-  size = buffer_line(edit reader)
-  Lines {
-    reader,
-    size,
-    from: proof_only(from),
-    to: proof_only(system.no_limit),
-    is_after_mark: proof_only(true),
-  }
 }
 
 // The current line, with its ending. It's empty only after the last line.
