@@ -247,7 +247,7 @@ fn count_lines(export: Export, wanted: Set<u64>) -> Stored {
     }
 
     count += 1
-    key = matching.key_of_output(export.pattern, rows.line()) else {
+    key = matching.key_if_complete(export.pattern, rows.line()) else {
       flaw = if matching.is_complete(rows.line()) { "has no key" } else { "is incomplete" }
       fail export.fault("line {count} {flaw}")
     }

@@ -1,14 +1,24 @@
 // Pairs output records with the input records that had been read when they were written.
 import ./keys { Key, Pattern }
 
-// A proof's lines can be longer than any that code could hold.
+// The most bytes that code can hold in a list. A proof's lists have no limit, so a claim has to
+// check this before it passes one to code.
+const longest_list = 1 << 48
+
+// `Pattern.key_of`, for a proof's lines.
 pub spec fn key_in(pattern: Pattern, line: [u8]) -> Key? {
-  if line.size <= 1 << 48 { pattern.key_of(line) } else { none }
+  if line.size <= longest_list { pattern.key_of(line) } else { none }
 }
 
-// Returns the key of an output line, if the line is complete. A crash can cut the last line short,
-// and a power cut can leave zeros that join the start of one line to the end of another.
-pub fn key_of_output(pattern: Pattern, line: [u8]) -> Key? {
+// `Pattern.fits`, for a proof's lines.
+pub spec fn fits(pattern: Pattern, line: [u8]) -> Bool {
+  line.size <= longest_list and pattern.fits(line)
+}
+
+// Returns the key of a line of the output or an export, if the line is complete. A crash can cut
+// the last line short, and a power cut can leave zeros that join the start of one line to the end
+// of another.
+pub fn key_if_complete(pattern: Pattern, line: [u8]) -> Key? {
   claim if result is not none { line.last() == '\n' and not line.has(0) }
 
   if is_complete(line) { pattern.key_of(line) } else { none }
@@ -94,12 +104,14 @@ pub fn Matcher.add_output(edit self, key: Key) -> Bool {
 }
 
 // Whether some of the unfinished records with this key were imported, but not all.
-pub fn Matcher.is_ambiguous(self, key: Key) -> Bool {
+pub fn Matcher.is_shared_key(self, key: Key) -> Bool {
   @waiting.get(key) is some(group) and group.outputs > 0
 }
 
-// The same for a proof's keys, which can be longer than any that code could hold.
-pub spec fn Matcher.is_shared(self, key: Key) -> Bool { key.size <= 1 << 48 and @is_ambiguous(key) }
+// The same for a proof's keys.
+pub spec fn Matcher.is_shared(self, key: Key) -> Bool {
+  key.size <= longest_list and @is_shared_key(key)
+}
 
 // There are usually few, so looking among them is much quicker than asking about every record.
 pub fn Matcher.shared_keys(self) -> Set<Key> {

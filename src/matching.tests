@@ -17,8 +17,8 @@ fn after(steps: [Step]) -> Matcher {
 
 test "only a whole output line has a key" {
   pattern = Pattern.parse(`{meter},*`)
-  expect key_of_output(pattern, "M1,ok\n") is not none
-  expect key_of_output(pattern, each("M1,ok", "M1,ok\r", "M1,o\u{0}\u{0}9,ok\n")) is none
+  expect key_if_complete(pattern, "M1,ok\n") is not none
+  expect key_if_complete(pattern, each("M1,ok", "M1,ok\r", "M1,o\u{0}\u{0}9,ok\n")) is none
 }
 
 test "outputs may come in any order, and a record that was passed over stays unfinished" {
@@ -34,9 +34,9 @@ test "outputs may come in any order, and a record that was passed over stays unf
 
 test "records that share a key are finished together" {
   var matcher = after([:read_record(:a), :read_record(:a), :write_output(:a)])
-  expect matcher.finished == [false, false] and matcher.is_ambiguous(Meter.a.key())
+  expect matcher.finished == [false, false] and matcher.is_shared_key(Meter.a.key())
   expect matcher.add_output(Meter.a.key())
-  expect matcher.finished == [true, true] and not matcher.is_ambiguous(Meter.a.key())
+  expect matcher.finished == [true, true] and not matcher.is_shared_key(Meter.a.key())
 }
 
 test "an output can't finish a record that's read later" {

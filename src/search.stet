@@ -24,7 +24,7 @@ spec fn outputs_with(key: Key, patterns: Patterns, lines: [List<u8>]) -> Int {
     line.last() == '\n'
       and not line.has(0)
       and key_in(patterns.output, line) == key
-      and not (patterns.rejected is some(pattern) and line.size <= 1 << 48 and pattern.fits(line))
+      and not (patterns.rejected is some(pattern) and matching.fits(pattern, line))
   })
 }
 
@@ -395,10 +395,10 @@ fn Search.next_output(edit self) -> Answer {
 
 fn answer_in(line: [u8], patterns: Patterns) -> Answer {
   if patterns.rejected is some(pattern) and pattern.fits(line) {
-    return :rejection(matching.key_of_output(pattern, line) else return :nothing)
+    return :rejection(matching.key_if_complete(pattern, line) else return :nothing)
   }
 
-  :success(matching.key_of_output(patterns.output, line) else return :nothing)
+  :success(matching.key_if_complete(patterns.output, line) else return :nothing)
 }
 
 fn Search.add_output(edit self, key: Key) {

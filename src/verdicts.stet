@@ -142,11 +142,11 @@ inline fn decide_doubtful(
     // The database may have a rejected record, if it was a duplicate or a second try stored it.
     if how.retries_rejected
         and how.stored.occurrences(key) is none
-        and not findings.matcher.is_ambiguous(key) {
+        and not findings.matcher.is_shared_key(key) {
       return :untouched(:retried)
     }
   }
 
-  if findings.matcher.is_ambiguous(key) { return :doubtful(:shared_key) }
+  if findings.matcher.is_shared_key(key) { return :doubtful(:shared_key) }
   :doubtful(if is_rejected { :rejected } else { :no_output })
 }
