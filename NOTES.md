@@ -1,7 +1,7 @@
 # Notes
 
 ## Open questions about the spec
-- **Should a changed input also be reported ahead of an output that was replaced?** It comes ahead of a missing or late one. But if only the input's hash shows the change, and the output no longer holds what the run wrote or a file can't be read, `divide` exits with 4 and not 3. There's no resume file either way. It's left so because no answer was to change.
+- **Should a changed input also be reported ahead of an output that was replaced?** It comes ahead of a missing or late one. But if only the input's hash shows the change, and the output no longer holds what the run wrote or a read fails during the search, `divide` exits with 4 and not 3. There's no resume file either way. It's left so because no answer was to change.
 
 ## Rules that must always hold
 1. Every input record lands in exactly one group: finished, doubtful or untouched.
