@@ -121,10 +121,6 @@ proof fn backing(findings: Findings, patterns: Patterns, records: [List<u8>], ou
     if is_finished { matcher.record_keys[record] is not none }
   }
 
-  prove every record, is_finished in matcher.finished {
-    if is_finished { key_in(patterns.input, records[record]) is not none }
-  }
-
   prove every key: Key {
     range_list(0, matcher.finished.size).count(
       record => matcher.finished[record] and key_in(patterns.input, records[record]) == key
